@@ -1,0 +1,24 @@
+import ./samples { tree_of }
+
+test case_key {
+  "Hero.PNG" => "hero.png"
+  "ÉLODIE"   => "élodie"
+  "ΟΔΟΣ"     => "οδοσ"
+  "οδος"     => "οδοσ"
+  "Straße"   => "straße"
+}
+
+test "a name is found exactly, or with all of its twins" {
+  tree = tree_of(["Hero.png", "hero.png", "art/HERO.png"])
+  expect tree.find(tree.top, "hero.png").map(id => tree.path(id)) == "hero.png"
+  expect tree.find(tree.top, "HERO.png") is none
+  expect tree.find_any_case(tree.top, "HERO.png").map(id => tree.path(id))
+    == ["Hero.png", "hero.png"]
+}
+
+test "only what's below the asset folder is an asset, with a relative path" {
+  tree = tree_of(["art/hero.png"])
+  expect tree.entries.map(entry => entry.is_asset) == [false, false, false, true, true]
+  expect List.filled_by(5, at => tree.path(Id.at(tree.entries, at)))
+    == ["/", "/game", "/game/assets", "art", "art/hero.png"]
+}
