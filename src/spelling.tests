@@ -1,0 +1,31 @@
+fn name_of(current: Str, mentions: Str) -> Name {
+  Name { current, mentions: mentions.words().map(word => "{word}") }
+}
+
+fn spelling_of_art(mentions: Str) -> Text { choose([name_of("art", mentions)])[0] }
+
+test spelling_of_art {
+  ""                    => "art"
+  "Art"                 => "art"  // One edit ties with one rename.
+  "Art Art"             => "Art"
+  "Art Art art"         => "art"
+  "Art Art Art art"     => "Art"
+  "Art ART aRT"         => "art"
+  "Art Art ART ART ART" => "ART"
+  "Art ART ART Art"     => "Art"  // Of two new spellings that tie, the first one met wins.
+}
+
+test "a rename counts as an edit, beside its knock-on edits" {
+  name = name_of("art", "Art Art Art art")
+  expect name.edits("art") == 3 and name.edits("Art") == 2
+}
+
+test "a pinned name stays" {
+  expect choose([Name { ..name_of("art", "Art Art"), is_pinned: true }]) == ["art"]
+}
+
+test "a name doesn't take a twin's spelling, old or new" {
+  expect choose([name_of("art", "Art Art"), name_of("Art", "")]) == ["art", "Art"]
+  expect choose([name_of("art", "ART ART"), name_of("Art", "ART ART ART aRT aRT")])
+    == ["ART", "aRT"]
+}
