@@ -54,6 +54,12 @@ pub fn Name.cheapest(self, taken: [Text]) -> Text {
   best
 }
 
+// Returns the commonest spelling other than the current one, if there's any.
+pub fn Name.rival(self) -> Text? {
+  others = tally(@mentions).entry_list().filter(entry => entry.key != @current)
+  others.min_by(entry => -entry.value)?.key
+}
+
 // Whether twin number `at` has the spelling that it should, given those chosen before it.
 spec fn is_best(twins: [Name], at: Int, earlier: [Text], spelling: Str) -> Bool {
   if not 0 <= at < twins.size { return false }

@@ -29,3 +29,8 @@ test "a name doesn't take a twin's spelling, old or new" {
   expect choose([name_of("art", "ART ART"), name_of("Art", "ART ART ART aRT aRT")])
     == ["ART", "aRT"]
 }
+
+test "the rival is the commonest other spelling" {
+  expect name_of("art", "art art art ART Art Art").rival() == "Art"
+  expect name_of("art", "art").rival() is none
+}

@@ -51,6 +51,12 @@ fn Tree.insert(edit self, parent: Id, name: Str, take kind: Kind, is_asset: Bool
   id
 }
 
+pub fn Tree.change_case(edit self, id: Id, name: Str) {
+  require @entries[id].is_asset and case_key(name) == case_key(@entries[id].name)
+
+  @entries[id].name = name
+}
+
 pub fn Tree.holds_assets(self, folder: Id) -> Bool { folder == @top or @entries[folder].is_asset }
 
 // Returns the entries of `folder` that have this name when case is ignored.
@@ -60,6 +66,11 @@ pub fn Tree.find_any_case(self, folder: Id, name: Str) -> [Id] {
 
 pub fn Tree.find(self, folder: Id, name: Str) -> Id? {
   @find_any_case(folder, name).first_where(id => @entries[id].name == name)
+}
+
+// Returns the entry itself and its twins.
+pub fn Tree.namesakes(self, id: Id) -> [Id] {
+  @find_any_case(@entries[id].parent, @entries[id].name)
 }
 
 // Returns an asset's path from the asset folder, and any other entry's from /.

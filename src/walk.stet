@@ -18,6 +18,8 @@ pub data Walk {
 // The other parts of a path only move about, and have no case.
 pub fn is_name(part: Str) -> Bool { part != "" and part != "." and part != ".." }
 
+pub fn names_in(path: Str) -> List<Str> { path.split('/').filter(is_name) }
+
 pub fn follow(tree: Tree, start: Id, path: Str, matching: Matching) -> Walk {
   var walk = Walk { routes: [Route { end: if path.starts_with("/") { root } else { start } }] }
   for part in path.split('/') {

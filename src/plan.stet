@@ -1,0 +1,138 @@
+// Works out the renames and the edits that make the references work where case matters.
+import ./resolve { Resolution }
+import ./spelling { Name }
+import ./tree { Id, Tree }
+import ./walk { Route }
+
+// Where a reference is written.
+pub type Source = line(list: Text, number: Int)
+
+pub data Reference { source: Source, path: Text }
+
+pub data Finding {
+  reference: Reference,
+  resolution: Resolution,
+  new_path: Text,  // what the reference says once the plan is carried out
+}
+
+// What becomes of a name that some reference spells in another way.
+pub data Decision {
+  entry: Id,
+  rival: Text,  // its new name, or else the one that it came nearest to getting
+  is_renamed: Bool,
+  edits_to_keep: Int,
+  edits_to_rename: Int,
+}
+
+pub data Plan {
+  findings: List<Finding>,    // one for each reference
+  decisions: List<Decision>,  // A folder comes after all that's in it.
+}
+
+pub fn make(tree: Tree, take references: List<Reference>) -> Plan {
+  claim is_sound(tree, result)
+
+  var findings = List<Finding>()
+  for reference in take references {
+    resolution = resolve.resolve(tree, tree.top, reference.path)
+    findings.push(Finding { new_path: reference.path, reference, resolution })
+  }
+
+  decisions = decide(tree, weigh(tree, findings))
+  renamed = with_renames(tree, decisions)
+  for edit finding in findings {
+    if finding.resolution.route() is some(route) {
+      finding.new_path = respell(renamed, finding.reference.path, route)
+    }
+  }
+
+  plan = Plan { findings, decisions }
+  if not is_sound(tree, plan) { panic("the plan failed its rehearsal, so it wasn't printed") }
+  plan
+}
+
+// Collects how the references spell each entry's name.
+fn weigh(tree: Tree, findings: [Finding]) -> SideTable<Id, Name> {
+  var names = SideTable<Id, Name>.filled(tree.entries, Name { current: "", mentions: [] })
+  for id: Id, entry in tree.entries { names[id].current = entry.name }
+  for finding in findings {
+    if finding.resolution.route() is some(route) {
+      for at, written in walk.names_in(finding.reference.path) {
+        names[route.named[at]].mentions.push(written)
+      }
+    } else if finding.resolution.outcome is not :missing {
+      // Renaming one of these twins could make the choice that's left for a person.
+      for id in finding.resolution.forks { names[id].is_pinned = true }
+    }
+  }
+
+  names
+}
+
+fn decide(tree: Tree, names: SideTable<Id, Name>) -> List<Decision> {
+  var decisions = List<Decision>()
+  for id: Id, entry in tree.entries {
+    if not entry.is_asset or tree.namesakes(id)[0] != id { continue }
+
+    // A spelling that two twins want goes to the one that saves more edits by a rename.
+    twins = tree.namesakes(id).sorted_by(twin => -best_saving(names[twin]))
+    for at, chosen in spelling.choose(twins.map(twin => names[twin])) {
+      name = names[twins[at]]
+      is_renamed = chosen != name.current
+      rival = if is_renamed { chosen } else { name.rival() else continue }
+      decisions.push(Decision {
+        entry: twins[at],
+        is_renamed,
+        edits_to_keep: name.edits(name.current),
+        edits_to_rename: name.edits(rival),
+        rival,
+      })
+    }
+  }
+
+  decisions.sort_by_int(decision => -Int(decision.entry))
+  decisions
+}
+
+fn best_saving(name: Name) -> Int {
+  rival = name.rival() else return 0
+  name.edits(name.current) - name.edits(rival)
+}
+
+fn with_renames(take tree: Tree, decisions: [Decision]) -> Tree {
+  for decision in decisions {
+    // allow(slow-guard): It compares one name, once for each rename.
+    if decision.is_renamed { tree.change_case(decision.entry, decision.rival) }
+  }
+
+  tree
+}
+
+// Gives each name in `path` its entry's spelling, and leaves the slashes and dots as they are.
+fn respell(tree: Tree, path: Str, route: Route) -> Text {
+  var parts = path.split('/').list(), next = 0
+  for edit part in parts {
+    if walk.is_name(part) {
+      part = tree.entries[route.named[next]].name
+      next += 1
+    }
+  }
+
+  parts.join("/")
+}
+
+// Rehearses the plan on a copy of the tree, and follows every reference there as Linux would.
+pub fn is_sound(tree: Tree, plan: Plan) -> Bool {
+  after = with_renames(tree, plan.decisions)
+  plan.decisions.all(decision => has_own_name(after, decision.entry))
+    and plan.findings.all(finding => is_honored(after, finding))
+}
+
+fn has_own_name(tree: Tree, id: Id) -> Bool {
+  tree.namesakes(id).count(other => tree.entries[other].name == tree.entries[id].name) == 1
+}
+
+fn is_honored(after: Tree, finding: Finding) -> Bool {
+  route = finding.resolution.route() else return finding.new_path == finding.reference.path
+  walk.follow(after, after.top, finding.new_path, :exact).routes.any(each => each.end == route.end)
+}

@@ -1,0 +1,86 @@
+import ./samples { tree_of }
+
+fn plan_for(tree: Tree, paths: Str) -> Plan {
+  make(tree, paths.words().map(path => Reference { source: :line("list", 1), path }))
+}
+
+// Gives the renames in order, and then what each reference says afterward.
+fn outline(entries: [Str], paths: Str) -> Text {
+  tree = tree_of(entries)
+  plan = plan_for(tree, paths)
+  renames = plan.decisions
+    .filter(decision => decision.is_renamed)
+    .map(decision => "{tree.path(decision.entry)} to {decision.rival}, ")
+  renames.join("") + plan.findings.map(finding => finding.new_path).join(" ")
+}
+
+test "one wrong reference is edited, since that ties with a rename" {
+  expect outline(["hero"], "Hero") == "hero"
+}
+
+test "a rename brings its knock-on edits" {
+  expect outline(["art/a", "art/b"], "Art/a Art/a Art/b art/b")
+    == "art to Art, Art/a Art/a Art/b Art/b"
+}
+
+test "each name in a path is weighed by itself" {
+  expect outline(["art/a", "art/b"], "Art/A art/A art/b") == "art/a to A, art/A art/A art/b"
+}
+
+test "what's in a folder is renamed before the folder" {
+  expect outline(["art/a"], "ART/A ART/A") == "art/a to A, art to ART, ART/A ART/A"
+}
+
+test "an edit changes only the names, including one that `..` then leaves" {
+  expect outline(["art/a", "sfx/"], "./SFX/..//Art/a /game/assets/art/A art/")
+    == "./sfx/..//art/a /game/assets/art/a art/"
+}
+
+test "ambiguous and missing references aren't edited, and don't count" {
+  expect outline(["art/ab", "art/AB", "art/c"], "Art/Ab Art/Ab Art/gone Art/c")
+    == "Art/Ab Art/Ab Art/gone art/c"
+}
+
+test "a reference that names one twin exactly follows its folder's rename" {
+  expect outline(["art/a", "art/A", "art/c"], "art/A Art/c Art/c Art/c")
+    == "art to Art, Art/A Art/c Art/c Art/c"
+}
+
+test "a folder isn't renamed onto its twin" {
+  expect outline(["art/a", "Art/b"], "Art/a Art/a Art/a") == "art/a art/a art/a"
+}
+
+test "a spelling that two twins want goes to the one that saves more" {
+  expect outline(["art/a", "Art/b"], "ART/a ART/a ART/b ART/b ART/b")
+    == "Art to ART, art/a art/a ART/b ART/b ART/b"
+}
+
+test "a twin's rename never settles an ambiguous reference" {
+  expect outline(["art/a", "Art/a", "Art/b"], "ART/a ART/b ART/b") == "ART/a Art/b Art/b"
+}
+
+test "the rehearsal rejects a lost edit, a lost rename, a guess and a collision" {
+  tree = tree_of(["art/a", "x/ab", "x/AB"])
+  good = plan_for(tree, "art/a Art/a Art/a Art/a x/Ab")
+  expect is_sound(tree, good)
+
+  var no_edit = good, guess = good, collision = good
+  no_edit.findings[0].new_path = "art/a"
+  guess.findings[4].new_path = "x/ab"
+  collision.decisions.push(Decision {
+    ..good.decisions[0],
+    entry: good.findings[4].resolution.meanings[0],
+    rival: "AB",
+  })
+
+  for bad in [no_edit, Plan { ..good, decisions: [] }, guess, collision] {
+    expect not is_sound(tree, bad)
+  }
+}
+
+test "the rehearsal rejects a reference that would reach the other twin" {
+  tree = tree_of(["a", "A"])
+  var plan = plan_for(tree, "a")
+  plan.findings[0].new_path = "A"
+  expect not is_sound(tree, plan)
+}
