@@ -1,0 +1,115 @@
+// Words a plan for the person who'll carry it out. Every path is given as it is today, which is why
+// the edits come before the renames.
+import system
+import ./plan { Decision, Finding, Plan }
+import ./tree { Tree }
+
+pub fn render(tree: Tree, plan: Plan) -> Text {
+  var edits = List<Text>(), mended = List<Text>(), for_person = List<Text>()
+  for finding in plan.findings {
+    if finding.new_path != finding.reference.path {
+      edits.push(edit_line(finding))
+    } else if finding.resolution.outcome is :wrong_case(_) {
+      mended.push(heading(finding))
+    }
+
+    if finding.resolution.needs_person() { for_person.push(problem_line(tree, finding)) }
+  }
+
+  var renames = List<Text>(), kept = List<Text>()
+  for decision in plan.decisions {
+    if decision.is_renamed {
+      renames.push(rename_line(tree, decision))
+    } else {
+      kept.push(kept_line(tree, decision))
+    }
+  }
+
+  section("Edit these references", edits)
+    + section("Then rename, in this order", renames)
+    + section("Keep these names", kept.sorted())
+    + section("Mended with no edit of their own", mended)
+    + section("Left for a person", for_person)
+    + "{census(plan.findings)}\n"
+    + "Plan: {edits.size.with_noun("line", "lines")} to edit, "
+    + "{renames.size.with_noun("rename", "renames")}, {for_person.size} left for a person.\n"
+}
+
+fn section(title: Str, lines: [Text]) -> Text {
+  if lines.is_empty() { return "" }
+  var text = "{title}:\n"
+  for line in lines { text.add("  {line}\n") }
+  text + "\n"
+}
+
+fn census(findings: [Finding]) -> Text {
+  var working = 0, wrong_case = 0, unclear = 0, missing = 0
+  for finding in findings {
+    match finding.resolution.outcome {
+      :works(_) => working += 1
+      :wrong_case(_) => wrong_case += 1
+      :ambiguous => unclear += 1
+      :missing => missing += 1
+    }
+  }
+
+  "{findings.size.with_noun("reference", "references")}: {working} working, "
+    + "{wrong_case} in the wrong case, {unclear} unclear, {missing} missing."
+}
+
+fn heading(finding: Finding) -> Text {
+  match finding.reference.source {
+    :line(list, number) => "{escape(list)}:{number}: {quote(finding.reference.path)}"
+  }
+}
+
+fn edit_line(finding: Finding) -> Text {
+  note = if finding.resolution.outcome is :works(_) { " (knock-on)" } else { "" }
+  "{heading(finding)} -> {quote(finding.new_path)}{note}"
+}
+
+fn problem_line(tree: Tree, finding: Finding) -> Text {
+  meanings = finding.resolution.meanings.map(id => quote(tree.path(id))).sorted().join(" or ")
+  problem = match finding.resolution.outcome {
+    :works(_) => "works here, but with case ignored it could mean {meanings}"
+    :wrong_case(_) | :ambiguous => "could mean {meanings}"
+    :missing => "wasn't found"
+  }
+
+  "{heading(finding)} {problem}"
+}
+
+fn rename_line(tree: Tree, decision: Decision) -> Text {
+  path = tree.path(decision.entry)
+  new_path = "{path.trim_suffix(tree.entries[decision.entry].name)}{decision.rival}"
+  costs = "{edit_count(decision.edits_to_rename)}, against {decision.edits_to_keep} to keep it"
+  "{quote(path)} -> {quote(new_path)} ({costs})"
+}
+
+fn kept_line(tree: Tree, decision: Decision) -> Text {
+  rival = "{decision.edits_to_rename} to rename it {quote(decision.rival)}"
+  is_barred = decision.edits_to_rename < decision.edits_to_keep
+  obstacle = if is_barred { ", which its twin rules out" } else { "" }
+  "{quote(tree.path(decision.entry))} ({edit_count(decision.edits_to_keep)}, against {rival}{obstacle})"
+}
+
+fn edit_count(count: Int) -> Text { count.with_noun("edit", "edits") }
+
+fn quote(text: Str) -> Text { "\"{escape(text)}\"" }
+
+// A name can hold any byte but a slash, so it mustn't be able to end its line, close its quotes or
+// steer the terminal. No two names come out the same.
+fn escape(text: Str) -> Text {
+  var escaped = ""
+  for char in text.chars {
+    if char is '"' | '\\' {
+      escaped.add("\\{char}")
+    } else if char.is_unsafe_to_print() {
+      for byte in system.raw_name_bytes("{char}") { escaped.add("\\x{Int(byte).hex(2)}") }
+    } else {
+      escaped.push_char(char)
+    }
+  }
+
+  escaped
+}

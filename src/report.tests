@@ -1,0 +1,50 @@
+import ./plan { Reference }
+import ./samples { tree_of }
+
+fn report_for(entries: [Str], paths: [Str]) -> Text {
+  tree = tree_of(entries)
+  references =
+    List.filled_by(paths.size, at => Reference { source: :line("cast", at + 1), path: paths[at] })
+  render(tree, plan.make(tree, references))
+}
+
+test "a report with every section" {
+  entries: [Str] = ["art/ann", "art/bo", "sfx/hit", "sfx/HIT"]
+  paths: [Str] = ["Art/ann", "Art/ann", "Art/BO", "art/bo", "sfx/Hit", "sfx/hit", "sfx/miss"]
+  expect report_for(entries, paths) == """
+    Edit these references:
+      cast:3: "Art/BO" -> "Art/bo"
+      cast:4: "art/bo" -> "Art/bo" (knock-on)
+
+    Then rename, in this order:
+      "art" -> "Art" (2 edits, against 3 to keep it)
+
+    Keep these names:
+      "art/bo" (1 edit, against 2 to rename it "BO")
+
+    Mended with no edit of their own:
+      cast:1: "Art/ann"
+      cast:2: "Art/ann"
+
+    Left for a person:
+      cast:5: "sfx/Hit" could mean "sfx/HIT" or "sfx/hit"
+      cast:6: "sfx/hit" works here, but with case ignored it could mean "sfx/HIT" or "sfx/hit"
+      cast:7: "sfx/miss" wasn't found
+
+    7 references: 2 working, 3 in the wrong case, 1 unclear, 1 missing.
+    Plan: 2 lines to edit, 1 rename, 3 left for a person.
+
+    """
+}
+
+test "a cheaper spelling that can't be had is explained" {
+  expect report_for(["art/a", "Art/b"], ["Art/a", "Art/a"])
+    .contains(`"art" (2 edits, against 1 to rename it "Art", which its twin rules out)`)
+}
+
+test quote {
+  "Élodie 2.png"                       => `"Élodie 2.png"`
+  `a"b\c`                              => `"a\"b\\c"`
+  "a\nb\u{1b}"                         => `"a\x0ab\x1b"`
+  system.decode_file_name(['a', 0xe9]) => `"a\xe9"`
+}
