@@ -17,3 +17,15 @@
 4. Each name gets the spelling that needs the fewest edits, and a tie keeps it unchanged.
 5. No rename lands on another file or folder.
 6. The checker changes nothing on disk.
+
+## Other rules
+- Only references that lead to a file count toward a spelling. Missing and unclear ones don't.
+- If two new spellings tie, and both beat the current one, the first one met wins.
+- A name never takes a spelling that its twin has today. If two twins want the same new spelling,
+  the one that saves more edits by a rename gets it.
+- A twin isn't renamed while an unclear reference could go through it.
+- Case is ignored by Unicode's simple folding, so É matches é, but ß doesn't match ss. An accent
+  that's encoded in another way, or a backslash for a slash, makes a reference missing.
+- A reference may name a folder. Spaces around it are part of it.
+- A list that's named twice is read once. A line that's repeated counts each time.
+- If any folder in the tree can't be read, there's no plan.

@@ -29,6 +29,12 @@ pub data Plan {
   decisions: List<Decision>,  // A folder comes after all that's in it.
 }
 
+pub fn Plan.is_all_well(self) -> Bool {
+  @findings.all(
+    finding => finding.resolution.outcome is :works(_) and not finding.resolution.needs_person()
+  )
+}
+
 pub fn make(tree: Tree, take references: List<Reference>) -> Plan {
   claim is_sound(tree, result)
 

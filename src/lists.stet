@@ -1,0 +1,34 @@
+// Reads the lists of references, which have one path on each line.
+import cli
+import io
+import system
+import ./plan { Reference }
+
+// Reads standard input if there are no lists.
+pub fn read_all(lists: [cli.FileOrDash]) -> List<Reference> {
+  if lists.is_empty() { return read_list(none, "-") }
+
+  var references = List<Reference>(), seen = Set<(Int, Int)>()
+  for list in lists {
+    // Reading a list twice would count each of its edits twice.
+    if list.path() is some(path) and io.stat(path) is some(stat) {
+      if seen.has((stat.device, stat.inode)) { continue }
+      seen.add((stat.device, stat.inode))
+    }
+
+    references.append(read_list(list.path(), list.text()))
+  }
+
+  references
+}
+
+fn read_list(path: Path?, name: Str) -> List<Reference> {
+  var references = List<Reference>(), number = 0
+  io.reader_or_stdin(path).each_line(line => {
+    number += 1
+    if line.trim().is_empty() { return }
+    references.push(Reference { source: :line(name, number), path: system.decode_file_name(line) })
+  })
+
+  references
+}
