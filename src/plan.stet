@@ -1,8 +1,8 @@
 // Works out the renames and the edits that make the references work where case matters.
-import ./resolve { Resolution }
+import ./resolve { Resolution, Resolver }
 import ./spelling { Name }
 import ./tree { Id, Tree }
-import ./walk { Route }
+import ./walk { Landings, Route }
 
 // Where a reference is written.
 pub type Source = line(list: Text, number: Int)
@@ -38,9 +38,10 @@ pub fn Plan.is_all_well(self) -> Bool {
 pub fn make(tree: Tree, take references: List<Reference>) -> Plan {
   claim is_sound(tree, result)
 
+  resolver = Resolver(tree)
   var findings = List<Finding>()
   for reference in take references {
-    resolution = resolve.resolve(tree, tree.top, reference.path)
+    resolution = resolver.resolve(tree, reference.path)
     findings.push(Finding { new_path: reference.path, reference, resolution })
   }
 
@@ -130,15 +131,17 @@ fn respell(tree: Tree, path: Str, route: Route) -> Text {
 // Rehearses the plan on a copy of the tree, and follows every reference there as Linux would.
 pub fn is_sound(tree: Tree, plan: Plan) -> Bool {
   after = with_renames(tree, plan.decisions)
+  links = walk.landings(after, :exact)
   plan.decisions.all(decision => has_own_name(after, decision.entry))
-    and plan.findings.all(finding => is_honored(after, finding))
+    and plan.findings.all(finding => is_honored(after, links, finding))
 }
 
 fn has_own_name(tree: Tree, id: Id) -> Bool {
   tree.namesakes(id).count(other => tree.entries[other].name == tree.entries[id].name) == 1
 }
 
-fn is_honored(after: Tree, finding: Finding) -> Bool {
+fn is_honored(after: Tree, links: Landings, finding: Finding) -> Bool {
   route = finding.resolution.route() else return finding.new_path == finding.reference.path
-  walk.follow(after, after.top, finding.new_path, :exact).routes.any(each => each.end == route.end)
+  walk.follow(after, links, after.top, finding.new_path, :exact).routes
+    .any(each => each.end == route.end)
 }

@@ -48,7 +48,7 @@ fn census(findings: [Finding]) -> Text {
     match finding.resolution.outcome {
       :works(_) => working += 1
       :wrong_case(_) => wrong_case += 1
-      :ambiguous => unclear += 1
+      :ambiguous | :blocked => unclear += 1
       :missing => missing += 1
     }
   }
@@ -73,6 +73,7 @@ fn problem_line(tree: Tree, finding: Finding) -> Text {
   problem = match finding.resolution.outcome {
     :works(_) => "works here, but with case ignored it could mean {meanings}"
     :wrong_case(_) | :ambiguous => "could mean {meanings}"
+    :blocked => "means {meanings}, but goes through a link that the plan can't mend"
     :missing => "wasn't found"
   }
 

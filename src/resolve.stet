@@ -1,11 +1,12 @@
 // Decides what a reference means, from where it leads strictly and with case ignored.
 import ./tree { Id, Tree }
-import ./walk { Route, Walk, follow }
+import ./walk { Landing, Landings, Route, Walk, follow, follow_link }
 
 pub type Outcome =
   | works(Route)
   | wrong_case(Route)  // It means one file, which it reaches only if case is ignored.
   | ambiguous
+  | blocked  // It means one file, but only through a link that the plan can't mend.
   | missing
 
 pub data Resolution {
@@ -18,7 +19,7 @@ pub data Resolution {
 pub fn Resolution.route(self) -> read Route? {
   match @outcome {
     :works(route) | :wrong_case(route) => route
-    :ambiguous | :missing => none
+    :ambiguous | :blocked | :missing => none
   }
 }
 
@@ -28,26 +29,71 @@ pub fn Resolution.needs_person(self) -> Bool {
   @route() is none or @meanings.size > 1
 }
 
-pub fn resolve(tree: Tree, start: Id, path: Str) -> Resolution {
-  judge(follow(tree, start, path, :exact), follow(tree, start, path, :any_case))
+// Where a tree's links lead, which is worked out once for all the references.
+pub type Resolver {
+  strict: Landings,
+  loose: Landings,
+  mended: Landings,                 // where they lead once the plan is carried out
+  repairs: Map<Id, Route> = Map(),  // the route of each link that's in the wrong case
 }
 
-fn judge(take strict: Walk, take loose: Walk) -> Resolution {
+pub fn Resolver.new(tree: Tree) -> Resolver {
+  strict = walk.landings(tree, :exact)
+  var resolver = Resolver { mended: strict, strict, loose: walk.landings(tree, :any_case) }
+  while resolver.mend_links(tree) {}
+  resolver
+}
+
+// Finds a route for each broken link that means one file, and returns whether it found any. A route
+// only crosses links that work or were mended earlier, so the plan can't make a loop.
+fn Resolver.mend_links(edit self, tree: Tree) -> Bool {
+  mended_before = @repairs.size
+  for link in tree.links {
+    is_broken = (@mended.get(link) else []).is_empty()
+    if not is_broken or (@loose.get(link) else []).size != 1 { continue }
+    if follow_link(tree, @mended, link, :any_case).routes is [route] {
+      @mended[link] = [Landing { end: route.end, links_followed: route.links_followed }]
+      @repairs[link] = route
+    }
+  }
+
+  @repairs.size > mended_before
+}
+
+// Resolves a path from the asset folder.
+pub fn Resolver.resolve(self, tree: Tree, path: Str) -> Resolution {
+  strict = follow(tree, @strict, tree.top, path, :exact)
+  var repair: Route? = none
+  if strict.routes.is_empty() {
+    repair = follow(tree, @mended, tree.top, path, :any_case).routes.first()
+  }
+
+  judge(strict.routes.first(), follow(tree, @loose, tree.top, path, :any_case), repair)
+}
+
+// Resolves a link's target, which is a reference too.
+pub fn Resolver.resolve_link(self, tree: Tree, link: Id) -> Resolution {
+  strict = follow_link(tree, @strict, link, :exact)
+  judge(strict.routes.first(), follow_link(tree, @loose, link, :any_case), @repairs.get(link))
+}
+
+fn judge(take strict: Route?, take loose: Walk, take repair: Route?) -> Resolution {
   claim result.meanings == (old loose).routes.map(route => route.end)
-  claim (result.outcome is :works(_)) == ((old strict).routes.size > 0)
-  claim if result.outcome is :works(route) { route == (old strict).routes[0] }
+  claim (result.outcome is :works(_)) == (old strict is not none)
+  claim if result.outcome is :works(route) { old strict == route }
 
   // A reference is only repaired toward the one file that it can mean.
   claim if result.outcome is :wrong_case(route) { result.meanings == [route.end] }
-  claim if (old strict).routes.is_empty() and result.meanings.size == 1 {
+  claim if old strict is none and old repair is some(route) and result.meanings == [route.end] {
     result.outcome is :wrong_case(_)
   }
 
   meanings = loose.routes.map(route => route.end)
-  outcome: Outcome = match (strict.routes[..], loose.routes[..]) {
-    ([route, ..], _) => :works(route)
-    ([], []) => :missing
-    ([], [route]) => :wrong_case(route)
+  outcome: Outcome = match (strict, meanings[..], repair) {
+    (some(route), _, _) => :works(route)
+    (_, [], _) => :missing
+    (_, [only], some(route)) if route.end == only => :wrong_case(route)
+    (_, [_], _) => :blocked
     else => :ambiguous
   }
 

@@ -3,12 +3,13 @@ import ./samples { tree_of }
 // Resolves a path from the asset folder, and gives the outcome with all that it could mean.
 fn describe(paths: [Str], path: Str) -> Text {
   tree = tree_of(paths)
-  resolution = resolve(tree, tree.top, path)
+  resolution = Resolver(tree).resolve(tree, path)
   meanings = resolution.meanings.map(id => tree.path(id)).join(" or ")
   match resolution.outcome {
     :works(_) => "works: {meanings}"
     :wrong_case(_) => "wrong case: {meanings}"
     :ambiguous => "ambiguous: {meanings}"
+    :blocked => "blocked: {meanings}"
     :missing => "missing"
   }
 }
@@ -46,10 +47,61 @@ test among_twins {
 
 test "of several routes to one file, the one nearest to what's written is kept" {
   tree = tree_of(["Art/", "art/", "hero"])
-  expect resolve(tree, tree.top, "art/../HERO").route()?.named.map(id => tree.path(id))
+  expect Resolver(tree).resolve(tree, "art/../HERO").route()?.named.map(id => tree.path(id))
     == ["art", "hero"]
 }
 
 test "twins at every step don't multiply the routes" {
   expect describe(["Art/", "art/", "hero"], "ART/../".repeat(200) + "hero") == "wrong case: hero"
+}
+
+fn through_links(path: Str) -> Text {
+  describe(
+    [
+      "art/faces/ann",
+      "Twin/a",
+      "Twin/b",
+      "twin/a",
+      "hero",
+      "faces -> art/faces",
+      "absolute -> /game/assets/art",
+      "second -> First/Ann",
+      "first -> Faces",
+      "unclear -> TWIN",
+      "Hero -> hero",
+      "loop -> LOOP",
+      "dangling -> gone",
+    ],
+    path,
+  )
+}
+
+test through_links {
+  "faces/ann"          => "works: art/faces/ann"
+  "faces/.."           => "works: art"
+  "absolute/faces/ann" => "works: art/faces/ann"
+  "FACES/ann"          => "wrong case: art/faces/ann"
+  "second"             => "wrong case: art/faces/ann"
+  "second/"            => "missing"
+  "unclear/a"          => "ambiguous: Twin/a or twin/a"
+  "unclear/b"          => "blocked: Twin/b"
+  "Hero"               => "works: hero"
+  "HERO"               => "wrong case: hero"  // Two names, but one file.
+  "loop"               => "missing"
+  "dangling"           => "missing"
+}
+
+test "a path may go through 40 links, as on Linux" {
+  chain = List.filled_by(41, n => "l{n + 1} -> l{n}")
+  paths = chain.map(link => link[..]) + ["l0", "here -> ."]
+  expect describe(paths, "l40") == "works: l0"
+  expect describe(paths, "L40") == "wrong case: l0"
+  expect describe(paths, "l41") == "missing"
+  expect describe(paths, "here/l40") == "blocked: l0"
+}
+
+test "a link isn't mended by pointing it at itself" {
+  tree = tree_of(["hero", "Hero -> Hero"])
+  route = Resolver(tree).resolve_link(tree, tree.links[0]).route()
+  expect route?.named.map(id => tree.path(id)) == ["hero"]
 }

@@ -1,15 +1,18 @@
 // Small trees for the tests.
 import ./tree { Kind, Tree }
 
-// Makes the asset folder /game/assets from paths such as "art/hero.png", or "art/" for a folder.
+// Makes the asset folder /game/assets from paths such as "art/hero.png", "art/" for a folder, or
+// "art/latest -> hero.png" for a link.
 pub fn tree_of(paths: [Str]) -> Tree {
   var tree = Tree.new("/game/assets")
-  for path in paths {
+  for description in paths {
+    (path, target) = description.cut_text(" -> ")
+    last: Kind = if target is some(text) { :link(text) } else { :file }
     names = path.split('/').list()
     var folder = tree.top
     for at, name in names {
       if name == "" { continue }
-      kind: Kind = if at == names.size - 1 { :file } else { :folder }
+      kind: Kind = if at == names.size - 1 { last } else { :folder }
       folder = tree.find(folder, name) else tree.add(folder, name, kind)
     }
   }

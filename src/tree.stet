@@ -5,7 +5,7 @@ pub type Id = index of Tree.entries
 
 pub const root = Id(0)  // the folder /, which is its own parent
 
-pub type Kind = file | folder
+pub type Kind = file | folder | link(target: Text)
 
 pub data Entry {
   name: Text,
@@ -18,6 +18,7 @@ pub data Entry {
 // always comes before what's in it.
 pub type Tree {
   pub readonly entries: List<Entry>,
+  pub readonly links: List<Id> = [],
   pub readonly top: Id,  // the asset folder
   by_key: Map<(Id, Text), List<Id>> = Map(),
 }
@@ -45,8 +46,9 @@ pub fn Tree.add(edit self, folder: Id, name: Str, take kind: Kind) -> Id {
 }
 
 fn Tree.insert(edit self, parent: Id, name: Str, take kind: Kind, is_asset: Bool) -> Id {
+  id = Id(@entries.size)
+  if kind is :link(_) { @links.push(id) }
   @entries.push(Entry { name, parent, kind, is_asset })
-  id = Id.at(@entries, @entries.size - 1)
   @by_key.get_or_insert((parent, case_key(name)), []).push(id)
   id
 }
@@ -55,6 +57,11 @@ pub fn Tree.change_case(edit self, id: Id, name: Str) {
   require @entries[id].is_asset and case_key(name) == case_key(@entries[id].name)
 
   @entries[id].name = name
+}
+
+pub fn Tree.target(self, link: Id) -> Str {
+  :link(target) = @entries[link].kind else panic("only a link has a target")
+  target
 }
 
 pub fn Tree.holds_assets(self, folder: Id) -> Bool { folder == @top or @entries[folder].is_asset }
