@@ -28,4 +28,9 @@
   that's encoded in another way, or a backslash for a slash, makes a reference missing.
 - A reference may name a folder. Spaces around it are part of it.
 - A list that's named twice is read once. A line that's repeated counts each time.
+- The target of every link in the tree is a reference too, even if no list goes through it. A
+  dangling link isn't reported, but a reference through one is.
+- Two names that lead to one file, such as a link Hero.png to hero.png, aren't ambiguous. The path
+  that's nearest to what's written is used. Two hard links count as two files.
+- `..` and the limit of 40 links in a path work as they do on Linux.
 - If any folder in the tree can't be read, there's no plan.

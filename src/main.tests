@@ -13,7 +13,7 @@ fn with_game(scene: fn()) {
 
 const all_well = """
   1 reference: 1 working, 0 in the wrong case, 0 unclear, 0 missing.
-  Plan: 0 lines to edit, 0 renames, 0 left for a person.
+  Plan: 0 references to edit, 0 renames, 0 left for a person.
 
   """
 
@@ -41,7 +41,35 @@ test "several lists are weighed together" with scenarios {
           -:2: "Art/bo.png"
 
         4 references: 1 working, 3 in the wrong case, 0 unclear, 0 missing.
-        Plan: 1 line to edit, 1 rename, 0 left for a person.
+        Plan: 1 reference to edit, 1 rename, 0 left for a person.
+
+        """,
+    }
+  })
+}
+
+test "a rename's knock-on edits include the links that it would break" with scenarios {
+  with_game(() => {
+    main_host().run_function(() => {
+      file_details.make_symlink("art/ann.png", "assets/hero.png") catch e { panic("{e}") }
+    })
+
+    expect run_command("assets", input: "Art/bo.png\n".repeat(3) + "hero.png") == CommandResult {
+      exit_code: 1,
+      stdout: """
+        Edit these references:
+          link "hero.png": "art/ann.png" -> "Art/ann.png" (knock-on)
+
+        Then rename, in this order:
+          "art" -> "Art" (2 edits, against 3 to keep it)
+
+        Mended with no edit of their own:
+          -:1: "Art/bo.png"
+          -:2: "Art/bo.png"
+          -:3: "Art/bo.png"
+
+        5 references, counting 1 link: 2 working, 3 in the wrong case, 0 unclear, 0 missing.
+        Plan: 1 reference to edit, 1 rename, 0 left for a person.
 
         """,
     }

@@ -4,8 +4,8 @@ import ./spelling { Name }
 import ./tree { Id, Tree }
 import ./walk { Landings, Route }
 
-// Where a reference is written.
-pub type Source = line(list: Text, number: Int)
+// Where a reference is written. A link's target is one too, since a rename can break it.
+pub type Source = line(list: Text, number: Int) | link(Id)
 
 pub data Reference { source: Source, path: Text }
 
@@ -25,7 +25,7 @@ pub data Decision {
 }
 
 pub data Plan {
-  findings: List<Finding>,    // one for each reference
+  findings: List<Finding>,    // one for each reference, and then each link that leads somewhere
   decisions: List<Decision>,  // A folder comes after all that's in it.
 }
 
@@ -38,13 +38,7 @@ pub fn Plan.is_all_well(self) -> Bool {
 pub fn make(tree: Tree, take references: List<Reference>) -> Plan {
   claim is_sound(tree, result)
 
-  resolver = Resolver(tree)
-  var findings = List<Finding>()
-  for reference in take references {
-    resolution = resolver.resolve(tree, reference.path)
-    findings.push(Finding { new_path: reference.path, reference, resolution })
-  }
-
+  var findings = survey(tree, references)
   decisions = decide(tree, weigh(tree, findings))
   renamed = with_renames(tree, decisions)
   for edit finding in findings {
@@ -56,6 +50,26 @@ pub fn make(tree: Tree, take references: List<Reference>) -> Plan {
   plan = Plan { findings, decisions }
   if not is_sound(tree, plan) { panic("the plan failed its rehearsal, so it wasn't printed") }
   plan
+}
+
+fn survey(tree: Tree, take references: List<Reference>) -> List<Finding> {
+  resolver = Resolver(tree)
+  var findings = List<Finding>()
+  for reference in take references {
+    resolution = resolver.resolve(tree, reference.path)
+    findings.push(Finding { new_path: reference.path, reference, resolution })
+  }
+
+  for link in tree.links {
+    resolution = resolver.resolve_link(tree, link)
+
+    // A dangling link only matters to the references through it, and those are reported.
+    if resolution.outcome is :missing { continue }
+    reference = Reference { source: :link(link), path: tree.target(link) }
+    findings.push(Finding { new_path: reference.path, reference, resolution })
+  }
+
+  findings
 }
 
 // Collects how the references spell each entry's name.
@@ -130,7 +144,11 @@ fn respell(tree: Tree, path: Str, route: Route) -> Text {
 
 // Rehearses the plan on a copy of the tree, and follows every reference there as Linux would.
 pub fn is_sound(tree: Tree, plan: Plan) -> Bool {
-  after = with_renames(tree, plan.decisions)
+  var after = with_renames(tree, plan.decisions)
+  for finding in plan.findings {
+    if finding.reference.source is :link(link) { after.retarget(link, finding.new_path) }
+  }
+
   links = walk.landings(after, :exact)
   plan.decisions.all(decision => has_own_name(after, decision.entry))
     and plan.findings.all(finding => is_honored(after, links, finding))
@@ -142,6 +160,10 @@ fn has_own_name(tree: Tree, id: Id) -> Bool {
 
 fn is_honored(after: Tree, links: Landings, finding: Finding) -> Bool {
   route = finding.resolution.route() else return finding.new_path == finding.reference.path
-  walk.follow(after, links, after.top, finding.new_path, :exact).routes
-    .any(each => each.end == route.end)
+  rehearsal = match finding.reference.source {
+    :line(_, _) => walk.follow(after, links, after.top, finding.new_path, :exact)
+    :link(link) => walk.follow_link(after, links, link, :exact)
+  }
+
+  rehearsal.routes is [reached] and reached.end == route.end
 }

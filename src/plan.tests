@@ -59,6 +59,27 @@ test "a twin's rename never settles an ambiguous reference" {
   expect outline(["art/a", "Art/a", "Art/b"], "ART/a ART/b ART/b") == "ART/a Art/b Art/b"
 }
 
+test "a link counts toward a spelling, and follows a rename, even if no list uses it" {
+  entries: [Str] = ["art/a", "x/up -> ../art/a"]
+  expect outline(entries, "Art/a Art/a") == "art/a art/a ../art/a"
+  expect outline(entries, "Art/a Art/a Art/a") == "art to Art, Art/a Art/a Art/a ../Art/a"
+}
+
+test "a link in the wrong case is mended, and its own name is weighed apart from its target's" {
+  expect outline(["art/a", "pics -> ART"], "Pics/a Pics/a") == "pics to Pics, Pics/a Pics/a art"
+}
+
+test "a dangling link isn't reported, and an ambiguous one is left alone" {
+  expect outline(["ab", "AB", "lock -> gone", "x -> Ab"], "X") == "X Ab"
+}
+
+test "the rehearsal rejects a link that's left behind" {
+  tree = tree_of(["art/a", "pics -> art"])
+  var plan = plan_for(tree, "Art Art Art")
+  plan.findings[3].new_path = "art"
+  expect not is_sound(tree, plan)
+}
+
 test "the rehearsal rejects a lost edit, a lost rename, a guess and a collision" {
   tree = tree_of(["art/a", "x/ab", "x/AB"])
   good = plan_for(tree, "art/a Art/a Art/a Art/a x/Ab")

@@ -8,9 +8,9 @@ pub fn render(tree: Tree, plan: Plan) -> Text {
   var edits = List<Text>(), mended = List<Text>(), for_person = List<Text>()
   for finding in plan.findings {
     if finding.new_path != finding.reference.path {
-      edits.push(edit_line(finding))
+      edits.push(edit_line(tree, finding))
     } else if finding.resolution.outcome is :wrong_case(_) {
-      mended.push(heading(finding))
+      mended.push(heading(tree, finding))
     }
 
     if finding.resolution.needs_person() { for_person.push(problem_line(tree, finding)) }
@@ -31,7 +31,7 @@ pub fn render(tree: Tree, plan: Plan) -> Text {
     + section("Mended with no edit of their own", mended)
     + section("Left for a person", for_person)
     + "{census(plan.findings)}\n"
-    + "Plan: {edits.size.with_noun("line", "lines")} to edit, "
+    + "Plan: {edits.size.with_noun("reference", "references")} to edit, "
     + "{renames.size.with_noun("rename", "renames")}, {for_person.size} left for a person.\n"
 }
 
@@ -53,19 +53,22 @@ fn census(findings: [Finding]) -> Text {
     }
   }
 
-  "{findings.size.with_noun("reference", "references")}: {working} working, "
+  links = findings.count(finding => finding.reference.source is :link(_))
+  among = if links == 0 { "" } else { ", counting {links.with_noun("link", "links")}" }
+  "{findings.size.with_noun("reference", "references")}{among}: {working} working, "
     + "{wrong_case} in the wrong case, {unclear} unclear, {missing} missing."
 }
 
-fn heading(finding: Finding) -> Text {
+fn heading(tree: Tree, finding: Finding) -> Text {
   match finding.reference.source {
     :line(list, number) => "{escape(list)}:{number}: {quote(finding.reference.path)}"
+    :link(link) => "link {quote(tree.path(link))}: {quote(finding.reference.path)}"
   }
 }
 
-fn edit_line(finding: Finding) -> Text {
+fn edit_line(tree: Tree, finding: Finding) -> Text {
   note = if finding.resolution.outcome is :works(_) { " (knock-on)" } else { "" }
-  "{heading(finding)} -> {quote(finding.new_path)}{note}"
+  "{heading(tree, finding)} -> {quote(finding.new_path)}{note}"
 }
 
 fn problem_line(tree: Tree, finding: Finding) -> Text {
@@ -77,7 +80,7 @@ fn problem_line(tree: Tree, finding: Finding) -> Text {
     :missing => "wasn't found"
   }
 
-  "{heading(finding)} {problem}"
+  "{heading(tree, finding)} {problem}"
 }
 
 fn rename_line(tree: Tree, decision: Decision) -> Text {

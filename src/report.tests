@@ -32,7 +32,7 @@ test "a report with every section" {
       cast:7: "sfx/miss" wasn't found
 
     7 references: 2 working, 3 in the wrong case, 1 unclear, 1 missing.
-    Plan: 2 lines to edit, 1 rename, 3 left for a person.
+    Plan: 2 references to edit, 1 rename, 3 left for a person.
 
     """
 }

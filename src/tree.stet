@@ -64,6 +64,12 @@ pub fn Tree.target(self, link: Id) -> Str {
   target
 }
 
+pub fn Tree.retarget(edit self, link: Id, target: Str) {
+  require @entries[link].is_asset and @entries[link].kind is :link(_)
+
+  @entries[link].kind = :link(target)
+}
+
 pub fn Tree.holds_assets(self, folder: Id) -> Bool { folder == @top or @entries[folder].is_asset }
 
 // Returns the entries of `folder` that have this name when case is ignored.
