@@ -33,4 +33,8 @@
 - Two names that lead to one file, such as a link Hero.png to hero.png, aren't ambiguous. The path
   that's nearest to what's written is used. Two hard links count as two files.
 - `..` and the limit of 40 links in a path work as they do on Linux.
+- A path that leaves the asset folder is followed. Out there, names have to match exactly, nothing
+  is renamed or edited, and what this user may not reach is missing.
+- If a reference comes back in through a link outside, the names in that link's target are kept.
+  Outside links that no reference goes through aren't seen, and nor is a second mount of the tree.
 - If any folder in the tree can't be read, there's no plan.

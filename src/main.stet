@@ -21,8 +21,10 @@ Options is cli.Cli { assets as "ASSETS", lists as "LIST" }
 
 // Returns whether all is well.
 fn run(options: Options) -> Bool {
-  tree = disk.read_tree(options.assets.path())
-  repairs = plan.make(tree, lists.read_all(options.lists))
+  var tree = disk.read_tree(options.assets.path())
+  references = lists.read_all(options.lists)
+  disk.read_surroundings(edit tree, references)
+  repairs = plan.make(tree, references)
   io.with_stdout(print => print(report.render(tree, repairs)))
   repairs.is_all_well()
 }

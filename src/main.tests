@@ -11,6 +11,10 @@ fn with_game(scene: fn()) {
   })
 }
 
+fn make_link(at: Path, target: Path) {
+  main_host().run_function(() => file_details.make_symlink(target, at) catch e { panic("{e}") })
+}
+
 const all_well = """
   1 reference: 1 working, 0 in the wrong case, 0 unclear, 0 missing.
   Plan: 0 references to edit, 0 renames, 0 left for a person.
@@ -50,10 +54,7 @@ test "several lists are weighed together" with scenarios {
 
 test "a rename's knock-on edits include the links that it would break" with scenarios {
   with_game(() => {
-    main_host().run_function(() => {
-      file_details.make_symlink("art/ann.png", "assets/hero.png") catch e { panic("{e}") }
-    })
-
+    make_link("assets/hero.png", "art/ann.png")
     expect run_command("assets", input: "Art/bo.png\n".repeat(3) + "hero.png") == CommandResult {
       exit_code: 1,
       stdout: """
@@ -73,6 +74,41 @@ test "a rename's knock-on edits include the links that it would break" with scen
 
         """,
     }
+  })
+}
+
+test "a path that leaves the asset folder is followed, but nothing out there is respelled"
+    with scenarios {
+  with_game(() => {
+    write_file("common/fonts/serif.ttf", "")
+    make_link("assets/shared", "../common")
+    report = run_command("assets", input: "Shared/fonts/serif.ttf\nshared/Fonts/serif.ttf").stdout
+    expect report.contains(`-:1: "Shared/fonts/serif.ttf" -> "shared/fonts/serif.ttf"`)
+    expect report.contains(`-:2: "shared/Fonts/serif.ttf" wasn't found`)
+  })
+}
+
+test "a reference that comes back through a link outside keeps its folder's name" with scenarios {
+  with_game(() => {
+    make_link("pictures", "assets/art")
+    report = run_command("assets", input: "../pictures/ann.png\n" + "Art/bo.png\n".repeat(3)).stdout
+    expect report.contains(`"art" (3 edits, against 1 to rename it "Art", which a link outside`)
+    expect report.contains("Plan: 3 references to edit, 0 renames, 0 left for a person.")
+  })
+}
+
+test "a link outside that's in the wrong case is left for a person" with scenarios {
+  with_game(() => {
+    make_link("pictures", "assets/Art")
+    expect run_command("assets", input: "../pictures/ann.png").stdout
+      .contains(`means "art/ann.png", but goes through a link that the plan can't mend`)
+  })
+}
+
+test "a name that Linux would refuse is missing" with scenarios {
+  with_game(() => {
+    expect run_command("assets", input: "/a\u{0}b\n/{"x".repeat(5000)}\na\u{0}b").stdout
+      .contains("3 references: 0 working, 0 in the wrong case, 0 unclear, 3 missing.")
   })
 }
 

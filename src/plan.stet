@@ -20,6 +20,7 @@ pub data Decision {
   entry: Id,
   rival: Text,  // its new name, or else the one that it came nearest to getting
   is_renamed: Bool,
+  is_linked_from_outside: Bool,
   edits_to_keep: Int,
   edits_to_rename: Int,
 }
@@ -38,8 +39,10 @@ pub fn Plan.is_all_well(self) -> Bool {
 pub fn make(tree: Tree, take references: List<Reference>) -> Plan {
   claim is_sound(tree, result)
 
-  var findings = survey(tree, references)
-  decisions = decide(tree, weigh(tree, findings))
+  resolver = Resolver(tree)
+  var findings = survey(tree, resolver, references)
+  held = linked_from_outside(tree, resolver)
+  decisions = decide(tree, weigh(tree, findings, held), held)
   renamed = with_renames(tree, decisions)
   for edit finding in findings {
     if finding.resolution.route() is some(route) {
@@ -52,8 +55,7 @@ pub fn make(tree: Tree, take references: List<Reference>) -> Plan {
   plan
 }
 
-fn survey(tree: Tree, take references: List<Reference>) -> List<Finding> {
-  resolver = Resolver(tree)
+fn survey(tree: Tree, resolver: Resolver, take references: List<Reference>) -> List<Finding> {
   var findings = List<Finding>()
   for reference in take references {
     resolution = resolver.resolve(tree, reference.path)
@@ -61,6 +63,7 @@ fn survey(tree: Tree, take references: List<Reference>) -> List<Finding> {
   }
 
   for link in tree.links {
+    if not tree.entries[link].is_asset { continue }
     resolution = resolver.resolve_link(tree, link)
 
     // A dangling link only matters to the references through it, and those are reported.
@@ -72,10 +75,24 @@ fn survey(tree: Tree, take references: List<Reference>) -> List<Finding> {
   findings
 }
 
+// The plan can't edit a link outside the asset folder, so the names that one relies on have to
+// stay.
+fn linked_from_outside(tree: Tree, resolver: Resolver) -> Set<Id> {
+  var held = Set<Id>()
+  for link in tree.links {
+    if tree.entries[link].is_asset { continue }
+    resolution = resolver.resolve_link(tree, link)
+    held.extend(if resolution.route() is some(route) { route.named } else { resolution.forks })
+  }
+
+  held
+}
+
 // Collects how the references spell each entry's name.
-fn weigh(tree: Tree, findings: [Finding]) -> SideTable<Id, Name> {
+fn weigh(tree: Tree, findings: [Finding], held: Set<Id>) -> SideTable<Id, Name> {
   var names = SideTable<Id, Name>.filled(tree.entries, Name { current: "", mentions: [] })
   for id: Id, entry in tree.entries { names[id].current = entry.name }
+  for id in held { names[id].is_pinned = true }
   for finding in findings {
     if finding.resolution.route() is some(route) {
       for at, written in walk.names_in(finding.reference.path) {
@@ -90,7 +107,7 @@ fn weigh(tree: Tree, findings: [Finding]) -> SideTable<Id, Name> {
   names
 }
 
-fn decide(tree: Tree, names: SideTable<Id, Name>) -> List<Decision> {
+fn decide(tree: Tree, names: SideTable<Id, Name>, held: Set<Id>) -> List<Decision> {
   var decisions = List<Decision>()
   for id: Id, entry in tree.entries {
     if not entry.is_asset or tree.namesakes(id)[0] != id { continue }
@@ -104,6 +121,7 @@ fn decide(tree: Tree, names: SideTable<Id, Name>) -> List<Decision> {
       decisions.push(Decision {
         entry: twins[at],
         is_renamed,
+        is_linked_from_outside: held.has(twins[at]),
         edits_to_keep: name.edits(name.current),
         edits_to_rename: name.edits(rival),
         rival,

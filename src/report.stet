@@ -92,8 +92,14 @@ fn rename_line(tree: Tree, decision: Decision) -> Text {
 
 fn kept_line(tree: Tree, decision: Decision) -> Text {
   rival = "{decision.edits_to_rename} to rename it {quote(decision.rival)}"
-  is_barred = decision.edits_to_rename < decision.edits_to_keep
-  obstacle = if is_barred { ", which its twin rules out" } else { "" }
+  obstacle = if decision.edits_to_keep <= decision.edits_to_rename {
+    ""
+  } else if decision.is_linked_from_outside {
+    ", which a link outside the asset folder rules out"
+  } else {
+    ", which its twin rules out"
+  }
+
   "{quote(tree.path(decision.entry))} ({edit_count(decision.edits_to_keep)}, against {rival}{obstacle})"
 }
 

@@ -44,13 +44,16 @@ pub fn Resolver.new(tree: Tree) -> Resolver {
   resolver
 }
 
-// Finds a route for each broken link that means one file, and returns whether it found any. A route
-// only crosses links that work or were mended earlier, so the plan can't make a loop.
+// Finds a route for each broken asset link that means one file, and returns whether it found any. A
+// route only crosses links that work or were mended earlier, so the plan can't make a loop.
 fn Resolver.mend_links(edit self, tree: Tree) -> Bool {
   mended_before = @repairs.size
   for link in tree.links {
     is_broken = (@mended.get(link) else []).is_empty()
-    if not is_broken or (@loose.get(link) else []).size != 1 { continue }
+    if not is_broken or not tree.entries[link].is_asset or (@loose.get(link) else []).size != 1 {
+      continue
+    }
+
     if follow_link(tree, @mended, link, :any_case).routes is [route] {
       @mended[link] = [Landing { end: route.end, links_followed: route.links_followed }]
       @repairs[link] = route

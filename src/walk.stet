@@ -21,8 +21,9 @@ pub data Route {
 }
 
 pub data Walk {
-  routes: List<Route> = [],  // the best route to each entry that the path can reach
-  forks: List<Id> = [],      // the twins that a name on the way could stand for
+  routes: List<Route> = [],        // the best route to each entry that the path can reach
+  forks: List<Id> = [],            // the twins that a name on the way could stand for
+  unknown: List<(Id, Text)> = [],  // names outside the asset folder that the tree has no entry for
 }
 
 // The other parts of a path only move about, and have no case.
@@ -51,6 +52,10 @@ pub fn follow(tree: Tree, links: Landings, start: Id, path: Str, matching: Match
 
 // Extends a route by each entry of its folder that `name` can stand for.
 fn Walk.enter(edit self, tree: Tree, links: Landings, route: Route, name: Str, matching: Matching) {
+  if not tree.holds_assets(route.end) and tree.find(route.end, name) is none {
+    return @unknown.push((route.end, name))
+  }
+
   candidates = tree.find_any_case(route.end, name)
   for id in candidates {
     is_exact = tree.entries[id].name == name
