@@ -105,3 +105,80 @@ test "the rehearsal rejects a reference that would reach the other twin" {
   plan.findings[0].new_path = "A"
   expect not is_sound(tree, plan)
 }
+
+// With so few names, generated paths often meet, and often have twins.
+table Word | text: Str {
+  lower    | "ab"
+  title    | "Ab"
+  upper    | "AB"
+  other    | "c"
+  shout    | "C"
+}
+
+fn path_of(words: (Word, Word)) -> Text { "{words.0.text}/{words.1.text}" }
+
+// The model knows a tree only as a list of its files' paths, each a folder and a name.
+fn model_target(files: [Text], path: Str) -> Int? {
+  if files.find_where(file => file == path) is some(exact) { return exact }
+  if files.count(file => file.equals_no_case_ascii(path)) != 1 { return none }
+  files.find_where(file => file.equals_no_case_ascii(path))
+}
+
+fn first_names(path: Str, count: Int) -> Text { path.split('/').list()[..count].join("/") }
+fn name_at(path: Str, depth: Int) -> Str { path.split('/').list()[depth] }
+
+// Carries out the renames in their order, as `mv` would.
+fn model_renames(tree: Tree, plan: Plan, take files: List<Text>) -> List<Text> {
+  for decision in plan.decisions.filter(decision => decision.is_renamed) {
+    from = tree.path(decision.entry)
+    to = if from.has('/') { "{name_at(from, 0)}/{decision.rival}" } else { decision.rival }
+    expect not files.any(file => file == to or file.starts_with("{to}/"))
+    for edit file in files {
+      if file == from or file.starts_with("{from}/") { file = to + file[from.size..] }
+    }
+  }
+
+  files
+}
+
+test "a plan follows the spec's rules" (entries: List<(Word, Word)>, uses: List<(Word, Word)>) {
+  files = Set.of(entries.map(path_of)).keys()
+  paths = uses.map(path_of)
+  tree = tree_of(files.map(file => file[..]))
+  plan = plan_for(tree, paths.join(" "))
+  renamed = model_renames(tree, plan, files)
+
+  for at, path in paths {
+    finding = plan.findings[at]
+    expect finding.new_path == if model_target(files, path) is some(n) { renamed[n] } else { path }
+    expect finding.resolution.needs_person()
+      == (files.count(file => file.equals_no_case_ascii(path)) != 1)
+  }
+
+  for n, file in files {
+    for depth in 0..2 {
+      entry = first_names(file, depth + 1)
+      mentions = paths
+        .filter(
+          path => model_target(files, path) is some(m) and first_names(files[m], depth + 1) == entry
+        )
+        .map(path => "{name_at(path, depth)}")
+      was = name_at(file, depth)
+      now = name_at(renamed[n], depth)
+      expect now == was or model_cost(was, now, mentions) < model_cost(was, was, mentions)
+
+      has_twin = files
+        .map(other => first_names(other, depth + 1))
+        .any(other => other != entry and other.equals_no_case_ascii(entry))
+      if not has_twin {
+        expect Word.all.all(
+          word => model_cost(was, now, mentions) <= model_cost(was, word.text, mentions)
+        )
+      }
+    }
+  }
+}
+
+fn model_cost(was: Str, now: Str, mentions: [Text]) -> Int {
+  (mentions + [was]).count(written => written != now)
+}
