@@ -32,7 +32,7 @@ pub fn render(tree: Tree, plan: Plan) -> Text {
     + section("Left for a person", for_person)
     + "{census(plan.findings)}\n"
     + "Plan: {edits.size.with_noun("reference", "references")} to edit, "
-    + "{renames.size.with_noun("rename", "renames")}, {for_person.size} left for a person.\n"
+    + "{renames.size.with_noun("rename", "renames")}, {for_person.size.with_commas()} left for a person.\n"
 }
 
 fn section(title: Str, lines: [Text]) -> Text {
@@ -55,8 +55,9 @@ fn census(findings: [Finding]) -> Text {
 
   links = findings.count(finding => finding.reference.source is :link(_))
   among = if links == 0 { "" } else { ", counting {links.with_noun("link", "links")}" }
-  "{findings.size.with_noun("reference", "references")}{among}: {working} working, "
-    + "{wrong_case} in the wrong case, {unclear} unclear, {missing} missing."
+  "{findings.size.with_noun("reference", "references")}{among}: {working.with_commas()} working, "
+    + "{wrong_case.with_commas()} in the wrong case, {unclear.with_commas()} unclear, "
+    + "{missing.with_commas()} missing."
 }
 
 fn heading(tree: Tree, finding: Finding) -> Text {
@@ -86,12 +87,12 @@ fn problem_line(tree: Tree, finding: Finding) -> Text {
 fn rename_line(tree: Tree, decision: Decision) -> Text {
   path = tree.path(decision.entry)
   new_path = "{path.trim_suffix(tree.entries[decision.entry].name)}{decision.rival}"
-  costs = "{edit_count(decision.edits_to_rename)}, against {decision.edits_to_keep} to keep it"
+  costs = "{edit_count(decision.edits_to_rename)}, against {decision.edits_to_keep.with_commas()} to keep it"
   "{quote(path)} -> {quote(new_path)} ({costs})"
 }
 
 fn kept_line(tree: Tree, decision: Decision) -> Text {
-  rival = "{decision.edits_to_rename} to rename it {quote(decision.rival)}"
+  rival = "{decision.edits_to_rename.with_commas()} to rename it {quote(decision.rival)}"
   obstacle = if decision.edits_to_keep <= decision.edits_to_rename {
     ""
   } else if decision.is_linked_from_outside {

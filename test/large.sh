@@ -1,0 +1,35 @@
+#!/bin/sh
+# Runs the built program on a large game, and on a tree that's deeper than one path can name.
+set -eu
+
+python3 - <<'PYTHON'
+import os
+
+# 40,000 files and 200 links. Of each file's five references, four capitalize its folder.
+with open("list", "w") as references:
+    for zone in range(200):
+        os.makedirs(f"assets/art/zone{zone}")
+        os.symlink(f"art/zone{zone}", f"assets/shortcut{zone}")
+        for n in range(200):
+            open(f"assets/art/zone{zone}/npc{n}.png", "w").close()
+            references.write(f"art/Zone{zone}/npc{n}.png\n" * 4 + f"art/zone{zone}/npc{n}.png\n")
+
+os.mkdir("deep")
+os.chdir("deep")
+for _ in range(300):
+    os.mkdir("folder-with-a-long-name")
+    os.chdir("folder-with-a-long-name")
+open("file", "w").close()
+PYTHON
+
+code=0
+"$PROGRAM" assets list > out || code=$?
+[ "$code" = 1 ]
+tail -n 2 out > summary
+diff summary - <<'END'
+200,200 references, counting 200 links: 40,200 working, 160,000 in the wrong case, 0 unclear, 0 missing.
+Plan: 40,200 references to edit, 200 renames, 0 left for a person.
+END
+
+echo folder-with-a-long-name | "$PROGRAM" deep > out
+rm -r deep
