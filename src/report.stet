@@ -32,7 +32,8 @@ pub fn render(tree: Tree, plan: Plan) -> Text {
     + section("Left for a person", for_person)
     + "{census(plan.findings)}\n"
     + "Plan: {edits.size.with_noun("reference", "references")} to edit, "
-    + "{renames.size.with_noun("rename", "renames")}, {for_person.size.with_commas()} left for a person.\n"
+    + "{renames.size.with_noun("rename", "renames")}, "
+    + "{for_person.size.with_commas()} left for a person.\n"
 }
 
 fn section(title: Str, lines: [Text]) -> Text {
@@ -87,12 +88,12 @@ fn problem_line(tree: Tree, finding: Finding) -> Text {
 fn rename_line(tree: Tree, decision: Decision) -> Text {
   path = tree.path(decision.entry)
   new_path = "{path.trim_suffix(tree.entries[decision.entry].name)}{decision.rival}"
-  costs = "{edit_count(decision.edits_to_rename)}, against {decision.edits_to_keep.with_commas()} to keep it"
-  "{quote(path)} -> {quote(new_path)} ({costs})"
+  costs = comparison(decision.edits_to_rename, decision.edits_to_keep)
+  "{quote(path)} -> {quote(new_path)} ({costs} to keep it)"
 }
 
 fn kept_line(tree: Tree, decision: Decision) -> Text {
-  rival = "{decision.edits_to_rename.with_commas()} to rename it {quote(decision.rival)}"
+  costs = comparison(decision.edits_to_keep, decision.edits_to_rename)
   obstacle = if decision.edits_to_keep <= decision.edits_to_rename {
     ""
   } else if decision.is_linked_from_outside {
@@ -101,10 +102,12 @@ fn kept_line(tree: Tree, decision: Decision) -> Text {
     ", which its twin rules out"
   }
 
-  "{quote(tree.path(decision.entry))} ({edit_count(decision.edits_to_keep)}, against {rival}{obstacle})"
+  "{quote(tree.path(decision.entry))} ({costs} to rename it {quote(decision.rival)}{obstacle})"
 }
 
-fn edit_count(count: Int) -> Text { count.with_noun("edit", "edits") }
+fn comparison(chosen: Int, other: Int) -> Text {
+  "{chosen.with_noun("edit", "edits")}, against {other.with_commas()}"
+}
 
 fn quote(text: Str) -> Text { "\"{escape(text)}\"" }
 

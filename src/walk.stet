@@ -101,18 +101,14 @@ pub fn follow_link(tree: Tree, links: Landings, link: Id, matching: Matching) ->
 pub fn landings(tree: Tree, matching: Matching) -> Landings {
   var known = Landings()
   for _ in 0..max_links {
-    next = Map.of(tree.links, link => {
-      routes = follow_link(tree, known, link, matching).routes
-
-      // With case ignored, a link can name itself by its twin, and a count would never settle.
-      (
-        link,
-        routes.map(route => Landing {
-          end: route.end,
-          links_followed: if matching is :exact { route.links_followed } else { 0 },
-        }),
-      )
-    })
+    var next = Landings()
+    for link in tree.links {
+      next[link] = follow_link(tree, known, link, matching).routes.map(route => Landing {
+        end: route.end,
+        // With case ignored, a link can name itself by its twin, and a count would never settle.
+        links_followed: if matching is :exact { route.links_followed } else { 0 },
+      })
+    }
 
     if next == known { break }
     known = next

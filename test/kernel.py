@@ -82,7 +82,8 @@ def meanings(start, path, links_left=40):
 
 
 def inode(path):
-    return os.stat(os.path.join(ASSETS, path)).st_ino if os.path.exists(os.path.join(ASSETS, path)) else None
+    path = os.path.join(ASSETS, path)
+    return os.stat(path).st_ino if os.path.exists(path) else None
 
 
 def run(references):
@@ -149,9 +150,11 @@ def check(seed, seen):
         elif len(files) == 1 and not left:
             assert {inode(path)} == files, (label, "wasn't mended")
         else:
-            assert not any(line.startswith(label) for line in report["Edit these references"]), label
-            kind = ["wasn't found", "a link that the plan can't mend", "could mean"][min(len(files), 2)]
-            assert kind in left[0] if files or label.startswith("-") else not left, (label, left)
+            edits = report["Edit these references"]
+            assert not any(line.startswith(label) for line in edits), label
+            kind = ["wasn't found", "the plan can't mend", "could mean"][min(len(files), 2)]
+            is_dangling_link = label.startswith("link") and not files
+            assert (not left) if is_dangling_link else (kind in left[0]), (label, left)
             seen[kind] += 1
 
     # With nothing left for a person, the plan is the whole job.
