@@ -8,7 +8,9 @@
 - **What about a reference that spells one of two twin files exactly?** (Twins are names in one
   folder that differ only in case.) It works, so it keeps reaching that file, and follows the rename
   of a folder above it. But the writers' computers can hold only one of the twins, so it's also
-  listed for a person.
+  listed for a person, until one twin is gone.
+- **May an unclear reference hold up the rename of a folder above its twins?** Here it doesn't. If
+  that folder was its only wrong name, it then loads the twin that it spells, and is still listed.
 
 ## Rules that must always hold
 1. A reference that worked before the plan reaches the same file after it.

@@ -46,6 +46,13 @@ test "a reference that names one twin exactly follows its folder's rename" {
     == "art to Art, Art/A Art/c Art/c Art/c"
 }
 
+test "an ambiguous reference still needs a person when its folder's rename makes it exact" {
+  expect outline(["art/a", "art/A", "art/c"], "Art/a Art/c Art/c")
+    == "art to Art, Art/a Art/c Art/c"
+  expect plan_for(tree_of(["art/a", "art/A"]), "Art/a").findings[0].resolution.needs_person()
+  expect plan_for(tree_of(["Art/a", "Art/A"]), "Art/a").findings[0].resolution.needs_person()
+}
+
 test "a folder isn't renamed onto its twin" {
   expect outline(["art/a", "Art/b"], "Art/a Art/a Art/a") == "art/a art/a art/a"
 }
