@@ -52,9 +52,9 @@ NOTES.md has the finer rules, and the questions that the spec leaves open.
 **Proved**
 - It changes no file, and starts no program.
 - Given how the references spell a name, the spelling that's chosen needs the fewest edits, and a
-  tie keeps the name. That's among the spellings that no twin has, for a name that's free to change.
-  (Twins are names in one folder that differ only in case.) No spelling that's chosen is a twin's.
-  Collecting the spellings and the twins, and deciding which names are free, is only tested.
+  tie keeps the name. That's among the spellings that no twin has or gets, for a name that's free
+  to change. (Twins are names in one folder that differ only in case.) A new spelling is never a
+  twin's. Collecting the spellings and the twins, and deciding which names are free, is only tested.
 - A broken reference is only marked for repair if one file was found for it, and one for which two
   were found is marked for a person. Finding the files is only tested.
 

@@ -93,6 +93,8 @@ pub fn choose(twins: [Name]) -> List<Text> {
   var taken = twins.map(twin => twin.current), chosen = List<Text>()
   for done, name in twins {
     invariant chosen.size == done and taken == twins.map(twin => twin.current) + chosen
+
+    // A later choice never spoils an earlier one.
     invariant every at in 0..done { is_best(twins, at, chosen[..at], chosen[at]) }
 
     spelling = if name.is_pinned { name.current } else { name.cheapest(taken) }
