@@ -65,5 +65,5 @@ unless all of these hold there:
 - No unclear or missing reference is edited, and no two entries end up with one name.
 
 **Only tested:** reading the tree and the lists, following paths and links as Linux does, and the
-printed text. test/kernel.py carries out the printed plan on hundreds of random real trees, and asks
+printed text. test/kernel.py carries out the printed plan on 2,000 random real trees, and asks
 Linux which file each reference reaches before and after.

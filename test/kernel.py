@@ -2,6 +2,7 @@
 """Carries out the printed plan on random real trees, and asks Linux where each path leads.
 
 The trees have twins, links, loops of links, and paths that leave the asset folder and come back.
+Each name's spelling and each printed count is then worked out again, from what Linux said.
 An argument sets how many trees to try.
 """
 import collections
@@ -17,7 +18,8 @@ WORLD = os.path.realpath("world")
 ASSETS = WORLD + "/assets"
 NAMES = ["ab", "Ab", "AB", "cd", "CD", "é", "É", "x"]
 EDIT = re.compile(r'(?:-:(\d+)|link "(.*?)"): "(.*?)" -> "(.*?)"( \(knock-on\))?')
-RENAME = re.compile(r'"(.*?)" -> "(.*?)" \(.*\)')
+RENAME = re.compile(r'"(.*?)" -> "(.*?)" \((\d+) edits?, against (\d+) to keep it\)')
+KEEP = re.compile(r'"(.*?)" \((\d+) edits?, against (\d+) to rename it "(.*?)"(.*)\)')
 
 
 def random_path(rng, entries, start):
@@ -33,7 +35,7 @@ def random_path(rng, entries, start):
 
 
 def make_world(rng):
-    """Returns some references, and the links in the asset folder."""
+    """Returns some references, the links in the asset folder, and all that's in that folder."""
     shutil.rmtree(WORLD, ignore_errors=True)
     folders = [ASSETS, WORLD + "/outside"]
     for folder in folders:
@@ -56,7 +58,8 @@ def make_world(rng):
         os.symlink(random_path(rng, entries, os.path.dirname(link)), link)
     references = [random_path(rng, entries, ASSETS) for _ in range(rng.randint(1, 15))]
     references += rng.choices(references, k=15)
-    return references, [link for link in links if link.startswith(ASSETS)]
+    assets = [entry for entry in entries if entry.startswith(ASSETS + "/")]
+    return references, [link for link in links if link in assets], assets
 
 
 @functools.cache
@@ -81,13 +84,59 @@ def meanings(start, path, links_left=40):
     return places
 
 
+def names_in(path):
+    """Each name in path, with the path to the folder that it's looked for in."""
+    parts = path.split("/")
+    return [("/".join(parts[:at] + ["."]), part)
+            for at, part in enumerate(parts) if part not in ("", ".", "..")]
+
+
+def named(start, path):
+    """The entry that Linux finds for each name in a path that works."""
+    return [os.path.join(os.path.realpath(os.path.join(start, folder)), name)
+            for folder, name in names_in(path)]
+
+
+def could_name(start, path, assets):
+    """The entries that any name in path could stand for."""
+    spelled = {os.path.join(place, name)
+               for folder, name in names_in(path) for place in meanings(start, folder)}
+    return set(filter(os.path.lexists, spelled)).union(*(twins(path, assets) for path in spelled))
+
+
+def twins(entry, assets):
+    """The other assets in entry's folder that have its name in another case."""
+    return [other for other in assets if other != entry and other.lower() == entry.lower()
+            and os.path.dirname(other) == os.path.dirname(entry)]
+
+
+def forks(start, path, assets):
+    return {entry for entry in could_name(start, path, assets) if twins(entry, assets)}
+
+
+def target(link):
+    return os.path.dirname(link), os.readlink(link)
+
+
+def linked_from_outside(written, assets):
+    """The entries that are relied on by the outside links that these paths could go through."""
+    held, unread, met = set(), list(written), set(assets)
+    while unread:
+        for link in filter(os.path.islink, could_name(*unread.pop(), assets) - met):
+            met.add(link)
+            unread.append(target(link))
+            works = os.path.exists(link)
+            held.update(named(*target(link)) if works else forks(*target(link), assets))
+    return held
+
+
 def inode(path):
     path = os.path.join(ASSETS, path)
     return os.stat(path).st_ino if os.path.exists(path) else None
 
 
 def run(references):
-    """Returns the lines of each section of the report."""
+    """Returns the lines of each section of the report, and the numbers in its last two lines."""
     result = subprocess.run([os.environ["PROGRAM"], ASSETS], input="\n".join(references),
                             capture_output=True, encoding="utf-8")
     assert result.returncode in (0, 1) and not result.stderr, result
@@ -96,7 +145,7 @@ def run(references):
         title, *lines = block.split("\n  ")
         sections[title.rstrip(":")] = lines
     assert (result.returncode == 0) == (not sections), result
-    return sections
+    return sections, [int(n) for n in re.findall(r"\d+", result.stdout.split("\n\n")[-1])]
 
 
 def carry_out(report, references, seen):
@@ -114,7 +163,7 @@ def carry_out(report, references, seen):
             edited[int(number) - 1] = new
         seen[("link" if link else "line") + (knock_on or "")] += 1
     for line in report["Then rename, in this order"]:
-        old, new = (f"{ASSETS}/{path}" for path in RENAME.fullmatch(line).groups())
+        old, new = (f"{ASSETS}/{path}" for path in RENAME.fullmatch(line).groups()[:2])
         assert not os.path.lexists(new), line
         os.rename(old, new)
         moves.append((old, new))
@@ -128,27 +177,75 @@ def moved(path, moves):
     return path
 
 
+def check_spellings(report, assets, moves, mentions, held, unclear, seen):
+    """Checks the spelling that each entry ended up with, and the costs that were printed for it."""
+    was = {entry: os.path.basename(entry) for entry in assets}
+    now = {entry: os.path.basename(moved(entry, moves)) for entry in assets}
+    printed = {}
+    for line in report["Then rename, in this order"]:
+        path, new, to_rename, to_keep = RENAME.fullmatch(line).groups()
+        printed[f"{ASSETS}/{path}"] = os.path.basename(new), int(to_keep), int(to_rename), ""
+    for line in report["Keep these names"]:
+        path, to_keep, to_rename, rival, obstacle = KEEP.fullmatch(line).groups()
+        assert f"{ASSETS}/{path}" not in printed, line
+        printed[f"{ASSETS}/{path}"] = rival, int(to_keep), int(to_rename), obstacle
+
+    def cost(entry, spelling):
+        return sum(written != spelling for written in mentions[entry] + [was[entry]])
+
+    def best_saving(entry):
+        return max(cost(entry, was[entry]) - cost(entry, other) for other in NAMES)
+
+    for entry in assets:
+        to_keep, spent = cost(entry, was[entry]), cost(entry, now[entry])
+        assert now[entry] == was[entry] or spent < to_keep, (entry, "was renamed for nothing")
+        is_pinned = entry in held or entry in unclear
+        assert now[entry] == was[entry] or not is_pinned, (entry, "had to keep its name")
+        for cheaper in (other for other in NAMES if cost(entry, other) < spent):
+            owners = [twin for twin in twins(entry, assets) if cheaper == was[twin]
+                      or (cheaper == now[twin] and best_saving(twin) >= best_saving(entry))]
+            assert is_pinned or owners, (entry, "would be cheaper as", cheaper)
+            seen["twin's" if owners else "held" if entry in held else "unclear"] += 1
+
+        rivals = set(mentions[entry]) - {was[entry]}
+        assert (entry in printed) == bool(rivals), entry
+        if rivals:
+            rival, *costs, obstacle = printed[entry]
+            assert costs == [to_keep, cost(entry, rival)], (entry, "has the wrong costs")
+            if now[entry] == was[entry]:
+                assert costs[1] == min(cost(entry, other) for other in rivals), entry
+                reason = "a link outside the asset folder" if entry in held else "its twin"
+                assert obstacle == (f", which {reason} rules out" if costs[1] < to_keep else "")
+
+
 def check(seed, seen):
-    references, links = make_world(random.Random(seed))
+    references, links, assets = make_world(random.Random(seed))
     meanings.cache_clear()
     paths = references + links
     worked = [inode(path) for path in paths]
-    could_mean = [{inode(place) for place in meanings(ASSETS, path)} for path in references]
-    could_mean += [{inode(place) for place in meanings(os.path.dirname(link), os.readlink(link))}
-                   for link in links]
+    written = [(ASSETS, path) for path in references] + [target(link) for link in links]
+    could_mean = [{inode(place) for place in meanings(*each)} for each in written]
+    could_fork = [forks(*each, assets) for each in written]
+    held = linked_from_outside(written, assets)
     labels = [f"-:{n + 1}: " for n in range(len(references))]
     labels += [f'link "{os.path.relpath(link, ASSETS)}": ' for link in links]
 
-    report = run(references)
+    report, totals = run(references)
     edited, moves = carry_out(report, references, seen)
     edited += [moved(link, moves) for link in links]
-    for label, path, before, files in zip(labels, edited, worked, could_mean):
+    rewritten = [(ASSETS, path) for path in edited[:len(references)]]
+    rewritten += [target(link) for link in edited[len(references):]]
+    origin = {moved(entry, moves): entry for entry in assets}
+    mentions, unclear, census = collections.defaultdict(list), set(), collections.Counter()
+    for at, (label, path, before, files) in enumerate(zip(labels, edited, worked, could_mean)):
         left = [line for line in report["Left for a person"] if line.startswith(label)]
         if before is not None:
             assert inode(path) == before, (label, "no longer reaches its file")
             assert bool(left) == (len(files) > 1), label
+            census["working"] += 1
         elif len(files) == 1 and not left:
             assert {inode(path)} == files, (label, "wasn't mended")
+            census["wrong case"] += 1
         else:
             edits = report["Edit these references"]
             assert not any(line.startswith(label) for line in edits), label
@@ -156,23 +253,40 @@ def check(seed, seen):
             is_dangling_link = label.startswith("link") and not files
             assert (not left) if is_dangling_link else (kind in left[0]), (label, left)
             seen[kind] += 1
+            census["unclear" if files else "dangling" if is_dangling_link else "missing"] += 1
+            unclear.update(could_fork[at] if files else [])
+            continue
+
+        for entry, (_, name) in zip(named(*rewritten[at]), names_in(written[at][1]), strict=True):
+            mentions[origin.get(entry)].append(name)
+
+    check_spellings(report, assets, moves, mentions, held, unclear, seen)
+    listed_links = len(links) - census["dangling"]
+    assert totals == [
+        len(references) + listed_links,
+        *([listed_links] if listed_links else []),
+        *(census[kind] for kind in ["working", "wrong case", "unclear", "missing"]),
+        sum(old[1] != new[1] for old, new in zip(written, rewritten)),
+        len(moves),
+        len(report["Left for a person"]),
+    ], totals
 
     # With nothing left for a person, the plan is the whole job.
     if not report["Left for a person"]:
-        assert not any(run(edited[:len(references)]).values())
+        assert not any(run(edited[:len(references)])[0].values())
         seen["finished"] += 1
 
 
 def main():
     seen = collections.Counter()
-    for seed in range(int(sys.argv[1]) if len(sys.argv) > 1 else 600):
+    for seed in range(int(sys.argv[1]) if len(sys.argv) > 1 else 2000):
         try:
             check(seed, seen)
         except Exception:
             print("failed with seed", seed)
             raise
     print(dict(seen))
-    assert len(seen) == 8, "some kind of case never came up"
+    assert len(seen) == 11, "some kind of case never came up"
 
 
 main()
