@@ -80,6 +80,14 @@ test "a dangling link isn't reported, and an ambiguous one is left alone" {
   expect outline(["ab", "AB", "lock -> gone", "x -> Ab"], "X") == "X Ab"
 }
 
+test "a link whose second meaning is 40 links away is left alone, and so is a reference through it" {
+  chain = List.filled_by(37, n => "l{n + 2} -> l{n + 1}")
+  others: [Str] = ["l0", "here -> .", "l1 -> here/here/l0", "ab", "Ab -> l38", "door -> AB"]
+  plan = plan_for(tree_of(chain.map(link => link[..]) + others), "door")
+  expect plan.findings[0].resolution.outcome is :blocked
+  expect plan.findings.all(finding => finding.new_path == finding.reference.path)
+}
+
 test "the rehearsal rejects a link that's left behind" {
   tree = tree_of(["art/a", "pics -> art"])
   var plan = plan_for(tree, "Art Art Art")

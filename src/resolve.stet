@@ -54,7 +54,9 @@ fn Resolver.mend_links(edit self, tree: Tree) -> Bool {
       continue
     }
 
-    if follow_link(tree, @mended, link, :any_case).routes is [route] {
+    // Other routes may only count on this one if the plan will edit the link.
+    if follow_link(tree, @mended, link, :any_case).routes is [route]
+        and @judge_link(tree, link, route).outcome is :wrong_case(_) {
       @mended[link] = [Landing { end: route.end, links_followed: route.links_followed }]
       @repairs[link] = route
     }
@@ -76,8 +78,12 @@ pub fn Resolver.resolve(self, tree: Tree, path: Str) -> Resolution {
 
 // Resolves a link's target, which is a reference too.
 pub fn Resolver.resolve_link(self, tree: Tree, link: Id) -> Resolution {
+  @judge_link(tree, link, @repairs.get(link))
+}
+
+fn Resolver.judge_link(self, tree: Tree, link: Id, take repair: Route?) -> Resolution {
   strict = follow_link(tree, @strict, link, :exact)
-  judge(strict.routes.first(), follow_link(tree, @loose, link, :any_case), @repairs.get(link))
+  judge(strict.routes.first(), follow_link(tree, @loose, link, :any_case), repair)
 }
 
 fn judge(take strict: Route?, take loose: Walk, take repair: Route?) -> Resolution {
