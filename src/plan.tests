@@ -88,6 +88,12 @@ test "a link whose second meaning is 40 links away is left alone, and so is a re
   expect plan.findings.all(finding => finding.new_path == finding.reference.path)
 }
 
+test "a second meaning isn't lost after a route that has used up its links" {
+  path = "a/../".repeat(40) + "XY"
+  finding = plan_for(tree_of(["A/", "a -> A", "xy", "z", "Xy -> z"]), path).findings[0]
+  expect finding.resolution.outcome is :ambiguous and finding.new_path == path
+}
+
 test "the rehearsal rejects a link that's left behind" {
   tree = tree_of(["art/a", "pics -> art"])
   var plan = plan_for(tree, "Art Art Art")

@@ -57,7 +57,7 @@ fn Resolver.mend_links(edit self, tree: Tree) -> Bool {
     // Other routes may only count on this one if the plan will edit the link.
     if follow_link(tree, @mended, link, :any_case).routes is [route]
         and @judge_link(tree, link, route).outcome is :wrong_case(_) {
-      @mended[link] = [Landing { end: route.end, links_followed: route.links_followed }]
+      @mended[link] = [Landing { end: route.end, links_followed: route.links_followed + 1 }]
       @repairs[link] = route
     }
   }

@@ -98,6 +98,8 @@ test "a path may go through 40 links, as on Linux" {
   expect describe(paths, "L40") == "wrong case: l0"
   expect describe(paths, "l41") == "missing"
   expect describe(paths, "here/l40") == "blocked: l0"
+  expect describe(paths, "here/".repeat(40) + "l0") == "works: l0"
+  expect describe(paths, "here/".repeat(41) + "l0") == "blocked: l0"
 }
 
 test "a link isn't mended by pointing it at itself" {

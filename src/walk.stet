@@ -6,7 +6,7 @@ pub const max_links = 40
 
 pub type Matching = exact | any_case
 
-// Where a link leads, and how many more links its target goes through.
+// Where a link leads, and how many links are followed to get there, counting itself.
 pub data Landing { end: Id, links_followed: Int }
 
 // A walk crosses a link by looking it up here, so it never recurses, even in a loop of links.
@@ -78,7 +78,7 @@ fn Walk.enter(edit self, tree: Tree, links: Landings, route: Route, name: Str, m
 
 fn Walk.cross(edit self, route: Route, landings: [Landing]) {
   for landing in landings {
-    links_followed = route.links_followed + 1 + landing.links_followed
+    links_followed = route.links_followed + landing.links_followed
     if links_followed <= max_links {
       @keep_best(Route { ..route, end: landing.end, links_followed })
     }
@@ -105,8 +105,9 @@ pub fn landings(tree: Tree, matching: Matching) -> Landings {
     for link in tree.links {
       next[link] = follow_link(tree, known, link, matching).routes.map(route => Landing {
         end: route.end,
-        // With case ignored, a link can name itself by its twin, and a count would never settle.
-        links_followed: if matching is :exact { route.links_followed } else { 0 },
+        // With case ignored, links aren't counted. A link can name itself by its twin, so a count
+        // would never settle, and the one route that's kept could run out where another wouldn't.
+        links_followed: if matching is :exact { route.links_followed + 1 } else { 0 },
       })
     }
 
