@@ -43,10 +43,10 @@ pub fn make(tree: Tree, take references: List<Reference>) -> Plan {
   var findings = survey(tree, resolver, references)
   held = linked_from_outside(tree, resolver)
   decisions = decide(tree, weigh(tree, findings, held), held)
-  renamed = with_renames(tree, decisions)
+  names = new_names(tree, decisions)
   for edit finding in findings {
     if finding.resolution.route() is some(route) {
-      finding.new_path = respell(renamed, finding.reference.path, route)
+      finding.new_path = respell(names, finding.reference.path, route)
     }
   }
 
@@ -138,21 +138,21 @@ fn best_saving(name: Name) -> Int {
   name.edits(name.current) - name.edits(rival)
 }
 
-fn with_renames(take tree: Tree, decisions: [Decision]) -> Tree {
+fn new_names(tree: Tree, decisions: [Decision]) -> SideTable<Id, Text> {
+  var names = SideTable<Id, Text>.filled_by(tree.entries, entry => entry.name)
   for decision in decisions {
-    // allow(slow-guard): It compares one name, once for each rename.
-    if decision.is_renamed { tree.change_case(decision.entry, decision.rival) }
+    if decision.is_renamed { names[decision.entry] = decision.rival }
   }
 
-  tree
+  names
 }
 
 // Gives each name in `path` its entry's spelling, and leaves the slashes and dots as they are.
-fn respell(tree: Tree, path: Str, route: Route) -> Text {
+fn respell(names: SideTable<Id, Text>, path: Str, route: Route) -> Text {
   var parts = path.split('/').list(), next = 0
   for edit part in parts {
     if walk.is_name(part) {
-      part = tree.entries[route.named[next]].name
+      part = names[route.named[next]]
       next += 1
     }
   }
@@ -162,18 +162,20 @@ fn respell(tree: Tree, path: Str, route: Route) -> Text {
 
 // Rehearses the plan on a copy of the tree, and follows every reference there as Linux would.
 pub fn is_sound(tree: Tree, plan: Plan) -> Bool {
-  var after = with_renames(tree, plan.decisions)
+  var after = tree
+  for decision in plan.decisions {
+    // allow(slow-guard): It compares one name, once for each rename.
+    if decision.is_renamed and not after.change_case(decision.entry, decision.rival) {
+      return false
+    }
+  }
+
   for finding in plan.findings {
     if finding.reference.source is :link(link) { after.retarget(link, finding.new_path) }
   }
 
   links = walk.landings(after, :exact)
-  plan.decisions.all(decision => has_own_name(after, decision.entry))
-    and plan.findings.all(finding => is_honored(after, links, finding))
-}
-
-fn has_own_name(tree: Tree, id: Id) -> Bool {
-  tree.namesakes(id).count(other => tree.entries[other].name == tree.entries[id].name) == 1
+  plan.findings.all(finding => is_honored(after, links, finding))
 }
 
 fn is_honored(after: Tree, links: Landings, finding: Finding) -> Bool {

@@ -22,9 +22,66 @@ pub type Tree {
   pub readonly top: Id,  // the asset folder
   by_key: Map<(Id, Text), List<Id>> = Map(),
 }
+  claim is_tree(@entries) and Int(@top) < @entries.size
+  claim every entry in @entries {
+    if entry.is_asset { entry.parent == @top or @entries[entry.parent].is_asset }
+  }
+  // `links` has each link once.
+  claim is_rising(@links) and every link in @links { is_link(@entries, Int(link)) }
+  claim every id: Id, entry in @entries {
+    if entry.kind is :link(_) { @links.has(id) }
+  }
+  // `by_key` has each entry once, under its folder and its key.
+  claim every (folder, key), ids in @by_key {
+    is_rising(ids) and every id in ids { has_key(@entries, Int(id), Int(folder), key) }
+  }
+  claim every id: Id, _ in @entries {
+    id == root or any _, ids in @by_key { ids.has(id) }
+  }
+
+// What a folder can call one of its entries.
+pub spec fn is_entry_name(name: [u8]) -> Bool {
+  name != "" and name != "." and name != ".." and not name.has('/')
+}
+
+// Each entry but / has a proper name, which no other entry of its folder has.
+pub spec fn is_tree(entries: [Entry]) -> Bool {
+  0 < entries.size <= 1 << 32
+    and entries[0].name == ""
+    and not entries[0].is_asset
+    and (every entry in entries { Int(entry.parent) < entries.size })
+    and (every id in 1..entries.size { is_entry_name(entries[id].name) })
+    and every a, one in entries {
+      every b, other in entries {
+        if one.parent == other.parent and one.name == other.name { a == b }
+      }
+    }
+}
+
+pub spec fn is_link(entries: [Entry], id: Int) -> Bool {
+  0 <= id < entries.size and entries[id].kind is :link(_)
+}
+
+pub spec fn is_rising(ids: [Id]) -> Bool {
+  every later in 0..ids.size {
+    every earlier in 0..later { ids[earlier] < ids[later] }
+  }
+}
 
 // Two names have the same key if they differ only in case.
+pub spec fn key_of(name: [u8]) -> [u8] {
+  opaque
+
+  if name.is_ascii() { name.lower_ascii() } else { unicode.folded(name) }
+}
+
+pub spec fn has_key(entries: [Entry], id: Int, folder: Int, key: [u8]) -> Bool {
+  0 < id < entries.size and Int(entries[id].parent) == folder and key_of(entries[id].name) == key
+}
+
 pub fn case_key(name: Str) -> Text {
+  claim result == key_of(name)
+
   if name.is_ascii() { name.lower_ascii() } else { unicode.fold_simple(name) }
 }
 
@@ -33,6 +90,8 @@ pub fn Tree.new(location: Str) -> Tree {
   root_entry = Entry { name: "", parent: root, kind: :folder, is_asset: false }
   var tree = Tree { entries: [root_entry], top: root }
   for name in location.split('/') {
+    invariant every entry in tree.entries { not entry.is_asset }
+
     if name != "" {
       tree.top = tree.insert(tree.top, name, :folder, is_asset: false)
     }
@@ -41,11 +100,19 @@ pub fn Tree.new(location: Str) -> Tree {
   tree
 }
 
+// If the folder has this name already, as when it changes while it's listed, that entry stays.
 pub fn Tree.add(edit self, folder: Id, name: Str, take kind: Kind) -> Id {
   @insert(folder, name, kind, @holds_assets(folder))
 }
 
 fn Tree.insert(edit self, parent: Id, name: Str, take kind: Kind, is_asset: Bool) -> Id {
+  require Int(parent) < @entries.size and can_name_entry(name)
+  proved require if is_asset { @holds_assets(parent) }
+  claim Int(result) < @entries.size
+  claim @entries == old @entries
+    or @entries == old @entries + [Entry { name, parent, kind, is_asset }]
+
+  if @find(parent, name) is some(known) { return known }
   id = Id(@entries.size)
   if kind is :link(_) { @links.push(id) }
   @entries.push(Entry { name, parent, kind, is_asset })
@@ -53,10 +120,19 @@ fn Tree.insert(edit self, parent: Id, name: Str, take kind: Kind, is_asset: Bool
   id
 }
 
-pub fn Tree.change_case(edit self, id: Id, name: Str) {
-  require @entries[id].is_asset and case_key(name) == case_key(@entries[id].name)
+fn can_name_entry(name: Str) -> Bool {
+  name != "" and name != "." and name != ".." and not name.has('/')
+}
 
+// Returns false, and changes nothing, if the folder has that name already.
+pub fn Tree.change_case(edit self, id: Id, name: Str) -> Bool {
+  require @entries[id].is_asset
+    and can_name_entry(name)
+    and case_key(name) == case_key(@entries[id].name)
+
+  if @find(@entries[id].parent, name) is not none { return false }
   @entries[id].name = name
+  true
 }
 
 pub fn Tree.target(self, link: Id) -> Str {
@@ -74,10 +150,22 @@ pub fn Tree.holds_assets(self, folder: Id) -> Bool { folder == @top or @entries[
 
 // Returns the entries of `folder` that have this name when case is ignored.
 pub fn Tree.find_any_case(self, folder: Id, name: Str) -> [Id] {
+  claim is_rising(result)
+  claim every id in result { has_key(@entries, Int(id), Int(folder), key_of(name)) }
+  claim every id: Id, _ in @entries {
+    if has_key(@entries, Int(id), Int(folder), key_of(name)) { result.has(id) }
+  }
+
   @by_key.get((folder, case_key(name))) else []
 }
 
 pub fn Tree.find(self, folder: Id, name: Str) -> Id? {
+  claim match result {
+    some(id) =>
+      0 < Int(id) < @entries.size and @entries[id].parent == folder and @entries[id].name == name
+    none => every entry in @entries { name == "" or entry.parent != folder or entry.name != name }
+  }
+
   @find_any_case(folder, name).first_where(id => @entries[id].name == name)
 }
 

@@ -16,6 +16,20 @@ test "a name is found exactly, or with all of its twins" {
     == ["Hero.png", "hero.png"]
 }
 
+test "a folder never has one name twice" {
+  var tree = tree_of(["hero", "Hero"])
+  hero = tree.find(tree.top, "hero") else panic("it was just added")
+  expect tree.add(tree.top, "hero", :folder) == hero and tree.entries[hero].kind is :file
+  expect not tree.change_case(hero, "Hero") and tree.path(hero) == "hero"
+  expect tree.change_case(hero, "HERO") and tree.path(hero) == "HERO"
+}
+
+// The tree takes a quicker way for a name that's all ASCII, and the two ways have to agree.
+test "an ASCII name's key is its simple folding" {
+  name = "{Char(u8(each(0..128)))}"
+  expect case_key(name) == unicode.fold_simple(name)
+}
+
 test "only what's below the asset folder is an asset, with a relative path" {
   tree = tree_of(["art/hero.png"])
   expect tree.entries.map(entry => entry.is_asset) == [false, false, false, true, true]
