@@ -27,13 +27,13 @@ pub type Tree {
     if entry.is_asset { entry.parent == @top or @entries[entry.parent].is_asset }
   }
   // `links` has each link once.
-  claim is_rising(@links) and every link in @links { is_link(@entries, Int(link)) }
+  claim is_rising(@links) and every link in @links { is_link(@entries, link) }
   claim every id: Id, entry in @entries {
     if entry.kind is :link(_) { @links.has(id) }
   }
   // `by_key` has each entry once, under its folder and its key.
   claim every (folder, key), ids in @by_key {
-    is_rising(ids) and every id in ids { has_key(@entries, Int(id), Int(folder), key) }
+    is_rising(ids) and every id in ids { has_key(@entries, id, folder, key) }
   }
   claim every id: Id, _ in @entries {
     id == root or any _, ids in @by_key { ids.has(id) }
@@ -58,8 +58,8 @@ pub spec fn is_tree(entries: [Entry]) -> Bool {
     }
 }
 
-pub spec fn is_link(entries: [Entry], id: Int) -> Bool {
-  0 <= id < entries.size and entries[id].kind is :link(_)
+pub spec fn is_link(entries: [Entry], id: Id) -> Bool {
+  Int(id) < entries.size and entries[Int(id)].kind is :link(_)
 }
 
 pub spec fn is_rising(ids: [Id]) -> Bool {
@@ -75,8 +75,10 @@ pub spec fn key_of(name: [u8]) -> [u8] {
   if name.is_ascii() { name.lower_ascii() } else { unicode.folded(name) }
 }
 
-pub spec fn has_key(entries: [Entry], id: Int, folder: Int, key: [u8]) -> Bool {
-  0 < id < entries.size and Int(entries[id].parent) == folder and key_of(entries[id].name) == key
+pub spec fn has_key(entries: [Entry], id: Id, folder: Id, key: [u8]) -> Bool {
+  0 < Int(id) < entries.size
+    and entries[Int(id)].parent == folder
+    and key_of(entries[Int(id)].name) == key
 }
 
 pub fn case_key(name: Str) -> Text {
@@ -151,9 +153,9 @@ pub fn Tree.holds_assets(self, folder: Id) -> Bool { folder == @top or @entries[
 // Returns the entries of `folder` that have this name when case is ignored.
 pub fn Tree.find_any_case(self, folder: Id, name: Str) -> [Id] {
   claim is_rising(result)
-  claim every id in result { has_key(@entries, Int(id), Int(folder), key_of(name)) }
+  claim every id in result { has_key(@entries, id, folder, key_of(name)) }
   claim every id: Id, _ in @entries {
-    if has_key(@entries, Int(id), Int(folder), key_of(name)) { result.has(id) }
+    if has_key(@entries, id, folder, key_of(name)) { result.has(id) }
   }
 
   @by_key.get((folder, case_key(name))) else []

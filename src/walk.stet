@@ -1,5 +1,8 @@
 // Follows a path through a tree, one name at a time, as Linux does or with case ignored.
-import ./tree { Id, Tree, root }
+import ./model { Place, arrive, child, is_folder, moved, parent_of, start_of, target_of, through }
+import ./tree { Entry, Id, Tree, has_key, is_link, is_tree, key_of, root }
+
+part proofs/walk
 
 // Linux gives up on a path after following this many links.
 pub const max_links = 40
@@ -31,33 +34,137 @@ pub fn is_name(part: Str) -> Bool { part != "" and part != "." and part != ".." 
 
 pub fn names_in(path: Str) -> List<Str> { path.split('/').filter(is_name) }
 
+pub spec fn landings_of(links: Landings, link: Id) -> [Landing] { links.get(link) else [] }
+
+pub spec fn place_of(route: Route) -> Place {
+  Place { at: Id(route.end), links: route.links_followed }
+}
+
+// Whether these routes end just where the model says that the parts lead.
+pub spec fn are_routes(
+  entries: [Entry],
+  matching: Matching,
+  start: Id,
+  parts: [[u8]],
+  depth: Int,
+  routes: [Route],
+) -> Bool {
+  match matching {
+    :exact => (every route in routes { arrive(entries, start, parts, depth) == place_of(route) })
+      and (arrive(entries, start, parts, depth) is none or routes.size > 0)
+    :any_case => true
+  }
+}
+
+// The same for a link's landings.
+pub spec fn are_landings(
+  entries: [Entry],
+  matching: Matching,
+  link: Id,
+  depth: Int,
+  found: [Landing],
+) -> Bool {
+  match matching {
+    :exact => (every landing in found {
+      through(entries, link, depth) == Place { at: Id(landing.end), links: landing.links_followed }
+    }) and (through(entries, link, depth) is none or found.size > 0)
+    :any_case => true
+  }
+}
+
+// Whether the table is right about every link, as far as `depth` links deep.
+pub spec fn is_table(entries: [Entry], links: Landings, matching: Matching, depth: Int) -> Bool {
+  every link: Id {
+    if is_link(entries, link) {
+      are_landings(entries, matching, link, depth, landings_of(links, link))
+    }
+  }
+}
+
 pub fn follow(tree: Tree, links: Landings, start: Id, path: Str, matching: Matching) -> Walk {
+  spec first = start_of(start, path)
+  spec parts = path.parts('/')
+  claim every depth in 0..=40 {
+    if is_table(tree.entries, links, matching, depth) {
+      are_routes(tree.entries, matching, first, parts, depth, result.routes)
+    }
+  }
+
   var walk = Walk { routes: [Route { end: if path.starts_with("/") { root } else { start } }] }
+  spec var done = 0
   for part in path.split('/') {
-    for route in replace(edit walk.routes, []) {
-      // Even a slash at the end needs a folder before it.
-      if tree.entries[route.end].kind is not :folder { continue }
-      if is_name(part) {
-        walk.enter(tree, links, route, part, matching)
-      } else if part == ".." {
-        walk.keep_best(Route { ..route, end: tree.entries[route.end].parent })
-      } else {
-        walk.keep_best(route)
+    invariant 0 <= done <= parts.size and _rest.remaining() == parts[done..]
+    invariant every depth in 0..=40 {
+      if is_table(tree.entries, links, matching, depth) {
+        are_routes(tree.entries, matching, first, parts[..done], depth, walk.routes)
+      }
+    }
+
+    spec before = walk.routes
+    walk.step(tree, links, part, matching)
+    spec done += 1
+    prove part == parts[done - 1] and parts[..done][..done - 1] == parts[..done - 1]
+    prove every depth in 0..=40 {
+      if is_table(tree.entries, links, matching, depth) {
+        are_routes(tree.entries, matching, first, parts[..done], depth, walk.routes)
+      }
+    } by {
+      if matching is :exact and is_table(tree.entries, links, matching, depth) {
+        step_is_as_linux(tree.entries, links, first, parts[..done], depth, before, walk.routes)
       }
     }
   }
 
+  prove parts[..done] == parts
   walk
+}
+
+// Takes every route one part further.
+fn Walk.step(edit self, tree: Tree, links: Landings, part: Str, matching: Matching) {
+  claim is_step(tree.entries, links, matching, old @routes, part, @routes)
+
+  spec before = @routes
+  for at, route in replace(edit @routes, []) {
+    invariant is_step(tree.entries, links, matching, before[..at], part, @routes)
+
+    // Even a slash at the end needs a folder before it.
+    if tree.entries[route.end].kind is not :folder { continue }
+    if is_name(part) {
+      @enter(tree, links, route, part, matching)
+    } else if part == ".." {
+      @keep_best(Route { ..route, end: tree.entries[route.end].parent })
+    } else {
+      @keep_best(route)
+    }
+  }
 }
 
 // Extends a route by each entry of its folder that `name` can stand for.
 fn Walk.enter(edit self, tree: Tree, links: Landings, route: Route, name: Str, matching: Matching) {
+  proved require is_folder(tree.entries, route.end) and model.is_name(name)
+  claim keeps_ends(old @routes, @routes)
+    and covers(tree.entries, links, matching, route, name, @routes)
+  claim every next in @routes {
+    (old @routes).has(next) or extends(tree.entries, links, matching, route, name, next)
+  }
+
   if not tree.holds_assets(route.end) and tree.find(route.end, name) is none {
     return @unknown.push((route.end, name))
   }
 
   candidates = tree.find_any_case(route.end, name)
-  for id in candidates {
+  for at, id in candidates {
+    invariant keeps_ends(old @routes, @routes)
+    invariant every next in @routes {
+      (old @routes).has(next) or extends(tree.entries, links, matching, route, name, next)
+    }
+
+    invariant every seen in candidates[..at] {
+      if matches(tree.entries, matching, seen, route.end, name) {
+        covers_entry(tree.entries, links, route, seen, @routes)
+      }
+    }
+
     is_exact = tree.entries[id].name == name
     if not is_exact and (matching is :exact or not tree.entries[id].is_asset) { continue }
     if candidates.size > 1 { @forks.push(id) }
@@ -77,6 +184,19 @@ fn Walk.enter(edit self, tree: Tree, links: Landings, route: Route, name: Str, m
 }
 
 fn Walk.cross(edit self, route: Route, landings: [Landing]) {
+  claim keeps_ends(old @routes, @routes)
+  claim every landing in landings {
+    if route.links_followed + landing.links_followed <= 40 { reaches(@routes, landing.end) }
+  }
+
+  claim every next in @routes {
+    (old @routes).has(next)
+      or (next.named == route.named and next.links_followed <= 40 and any landing in landings {
+        landing.end == next.end
+          and next.links_followed == route.links_followed + landing.links_followed
+      })
+  }
+
   for landing in landings {
     links_followed = route.links_followed + landing.links_followed
     if links_followed <= max_links {
@@ -87,6 +207,9 @@ fn Walk.cross(edit self, route: Route, landings: [Landing]) {
 
 // Keeping one route to each entry stops their number from doubling at every pair of twins.
 fn Walk.keep_best(edit self, take route: Route) {
+  claim keeps_ends(old @routes, @routes) and reaches(@routes, route.end)
+  claim every kept in @routes { kept == route or (old @routes).has(kept) }
+
   at = @routes.find_where(other => other.end == route.end) else return @routes.push(route)
   if route.distance() < @routes[at].distance() { @routes[at] = route }
 }
@@ -99,21 +222,62 @@ pub fn follow_link(tree: Tree, links: Landings, link: Id, matching: Matching) ->
 
 // Works out where every link leads. Each round sees through one more link than the one before.
 pub fn landings(tree: Tree, matching: Matching) -> Landings {
+  claim is_table(tree.entries, result, matching, 40)
+
   var known = Landings()
-  for _ in 0..max_links {
-    var next = Landings()
-    for link in tree.links {
-      next[link] = follow_link(tree, known, link, matching).routes.map(route => Landing {
-        end: route.end,
-        // With case ignored, links aren't counted. A link can name itself by its twin, so a count
-        // would never settle, and the one route that's kept could run out where another wouldn't.
-        links_followed: if matching is :exact { route.links_followed + 1 } else { 0 },
-      })
+  for round in 0..max_links {
+    invariant is_table(tree.entries, known, matching, round)
+
+    next = one_deeper(tree, known, matching)
+    if next == known {
+      prove every link: Id, _ in tree.entries {
+        landings_of(next, link) == landings_of(known, link)
+      }
+
+      proof table_is_final(tree.entries, known, matching, round)
+      break
     }
 
-    if next == known { break }
     known = next
   }
 
   known
+}
+
+fn one_deeper(tree: Tree, known: Landings, matching: Matching) -> Landings {
+  claim every depth in 0..40 {
+    if is_table(tree.entries, known, matching, depth) {
+      is_table(tree.entries, result, matching, depth + 1)
+    }
+  }
+
+  var next = Landings()
+  for at, link in tree.links {
+    invariant every depth in 0..40 {
+      if is_table(tree.entries, known, matching, depth) {
+        every done in tree.links[..at] {
+          are_landings(tree.entries, matching, done, depth + 1, landings_of(next, done))
+        }
+      }
+    }
+
+    next[link] = land(tree, known, link, matching)
+  }
+
+  next
+}
+
+fn land(tree: Tree, known: Landings, link: Id, matching: Matching) -> List<Landing> {
+  claim every depth in 0..40 {
+    if is_table(tree.entries, known, matching, depth) {
+      are_landings(tree.entries, matching, link, depth + 1, result)
+    }
+  }
+
+  follow_link(tree, known, link, matching).routes.map(route => Landing {
+    end: route.end,
+    // With case ignored, links aren't counted. A link can name itself by its twin, so a count
+    // would never settle, and the one route that's kept could run out where another wouldn't.
+    links_followed: if matching is :exact { route.links_followed + 1 } else { 0 },
+  })
 }
