@@ -1,6 +1,6 @@
 // What a path means. The claims about plans rest on these definitions, so they share no code with
 // the program: they have no index, no table of links, and no choice among routes.
-import ./tree { Entry, Id, is_link, root }
+import ./tree { Entry, Id, has_key, is_link, key_of, root }
 
 // An entry that a path has led to, and how many links were followed on the way.
 pub spec data Place { at: Id, links: Int }
@@ -40,6 +40,44 @@ pub spec fn through(entries: [Entry], link: Id, depth: Int) -> Place? {
   path = target_of(entries, link)
   there = try arrive(entries, start_of(parent_of(entries, link), path), path.parts('/'), depth - 1)
   Place { at: there.at, links: there.links + 1 }
+}
+
+// Whether `path` can lead to the entry `to` when the case of the assets' names is ignored.
+pub spec fn could_mean(entries: [Entry], from: Id, path: [u8], to: Id) -> Bool {
+  may_reach(entries, start_of(from, path), path.parts('/'), 40, to)
+}
+
+// Tries every entry that each name could stand for. Links may nest `depth` deep.
+pub spec fn may_reach(entries: [Entry], start: Id, parts: [[u8]], depth: Int, to: Id) -> Bool {
+  decreases (max(depth, 0), parts.size)
+
+  part = parts.last() else return to == start
+  any folder: Id {
+    may_reach(entries, start, parts[..parts.size - 1], depth, folder)
+      and is_folder(entries, folder)
+      and if is_name(part) {
+        any id: Id {
+          could_stand_for(entries, folder, part, id)
+            and if is_link(entries, id) { may_land(entries, id, depth, to) } else { to == id }
+        }
+      } else {
+        to == moved(entries, folder, part)
+      }
+  }
+}
+
+pub spec fn may_land(entries: [Entry], link: Id, depth: Int, to: Id) -> Bool {
+  decreases (max(depth, 0), 0)
+
+  path = target_of(entries, link)
+  depth > 0
+    and may_reach(entries, start_of(parent_of(entries, link), path), path.parts('/'), depth - 1, to)
+}
+
+// Outside the asset folder, a name has to match exactly.
+pub spec fn could_stand_for(entries: [Entry], folder: Id, name: [u8], id: Id) -> Bool {
+  has_key(entries, id, folder, key_of(name))
+    and (entries[Int(id)].is_asset or entries[Int(id)].name == name)
 }
 
 pub spec fn child(entries: [Entry], folder: Id, name: [u8]) -> Id? {

@@ -1,6 +1,9 @@
 // Follows a path through a tree, one name at a time, as Linux does or with case ignored.
-import ./model { Place, arrive, child, is_folder, moved, parent_of, start_of, target_of, through }
-import ./tree { Entry, Id, Tree, has_key, is_link, is_tree, key_of, root }
+import ./model {
+  Place, arrive, child, could_stand_for, is_folder, may_land, may_reach, moved, parent_of, start_of,
+  target_of, through,
+}
+import ./tree { Entry, Id, Tree, is_link, is_tree, root }
 
 part proofs/walk
 
@@ -40,6 +43,16 @@ pub spec fn place_of(route: Route) -> Place {
   Place { at: Id(route.end), links: route.links_followed }
 }
 
+pub spec fn reaches(routes: [Route], to: Id) -> Bool {
+  any route in routes { route.end == to }
+}
+
+pub spec fn have_own_ends(routes: [Route]) -> Bool {
+  every later in 0..routes.size {
+    every earlier in 0..later { routes[earlier].end != routes[later].end }
+  }
+}
+
 // Whether these routes end just where the model says that the parts lead.
 pub spec fn are_routes(
   entries: [Entry],
@@ -52,7 +65,9 @@ pub spec fn are_routes(
   match matching {
     :exact => (every route in routes { arrive(entries, start, parts, depth) == place_of(route) })
       and (arrive(entries, start, parts, depth) is none or routes.size > 0)
-    :any_case => true
+    :any_case => (every route in routes { route.links_followed == 0 }) and every to: Id {
+      reaches(routes, to) == may_reach(entries, start, parts, depth, to)
+    }
   }
 }
 
@@ -68,7 +83,14 @@ pub spec fn are_landings(
     :exact => (every landing in found {
       through(entries, link, depth) == Place { at: Id(landing.end), links: landing.links_followed }
     }) and (through(entries, link, depth) is none or found.size > 0)
-    :any_case => true
+    :any_case => (every landing in found {
+      landing.links_followed == 0 and may_land(entries, link, depth, landing.end)
+    })
+      and every to: Id {
+        if may_land(entries, link, depth, to) {
+          any landing in found { landing.end == to }
+        }
+      }
   }
 }
 
@@ -90,10 +112,13 @@ pub fn follow(tree: Tree, links: Landings, start: Id, path: Str, matching: Match
     }
   }
 
+  claim have_own_ends(result.routes)
+
   var walk = Walk { routes: [Route { end: if path.starts_with("/") { root } else { start } }] }
   spec var done = 0
   for part in path.split('/') {
     invariant 0 <= done <= parts.size and _rest.remaining() == parts[done..]
+    invariant have_own_ends(walk.routes)
     invariant every depth in 0..=40 {
       if is_table(tree.entries, links, matching, depth) {
         are_routes(tree.entries, matching, first, parts[..done], depth, walk.routes)
@@ -109,8 +134,20 @@ pub fn follow(tree: Tree, links: Landings, start: Id, path: Str, matching: Match
         are_routes(tree.entries, matching, first, parts[..done], depth, walk.routes)
       }
     } by {
-      if matching is :exact and is_table(tree.entries, links, matching, depth) {
-        step_is_as_linux(tree.entries, links, first, parts[..done], depth, before, walk.routes)
+      if is_table(tree.entries, links, matching, depth) {
+        if matching is :exact {
+          step_is_as_linux(tree.entries, links, first, parts[..done], depth, before, walk.routes)
+        } else {
+          step_finds_every_meaning(
+            tree.entries,
+            links,
+            first,
+            parts[..done],
+            depth,
+            before,
+            walk.routes,
+          )
+        }
       }
     }
   }
@@ -122,10 +159,12 @@ pub fn follow(tree: Tree, links: Landings, start: Id, path: Str, matching: Match
 // Takes every route one part further.
 fn Walk.step(edit self, tree: Tree, links: Landings, part: Str, matching: Matching) {
   claim is_step(tree.entries, links, matching, old @routes, part, @routes)
+  claim have_own_ends(@routes)
 
   spec before = @routes
   for at, route in replace(edit @routes, []) {
     invariant is_step(tree.entries, links, matching, before[..at], part, @routes)
+      and have_own_ends(@routes)
 
     // Even a slash at the end needs a folder before it.
     if tree.entries[route.end].kind is not :folder { continue }
@@ -142,8 +181,7 @@ fn Walk.step(edit self, tree: Tree, links: Landings, part: Str, matching: Matchi
 // Extends a route by each entry of its folder that `name` can stand for.
 fn Walk.enter(edit self, tree: Tree, links: Landings, route: Route, name: Str, matching: Matching) {
   proved require is_folder(tree.entries, route.end) and model.is_name(name)
-  claim keeps_ends(old @routes, @routes)
-    and covers(tree.entries, links, matching, route, name, @routes)
+  claim grows(old @routes, @routes) and covers(tree.entries, links, matching, route, name, @routes)
   claim every next in @routes {
     (old @routes).has(next) or extends(tree.entries, links, matching, route, name, next)
   }
@@ -154,7 +192,7 @@ fn Walk.enter(edit self, tree: Tree, links: Landings, route: Route, name: Str, m
 
   candidates = tree.find_any_case(route.end, name)
   for at, id in candidates {
-    invariant keeps_ends(old @routes, @routes)
+    invariant grows(old @routes, @routes)
     invariant every next in @routes {
       (old @routes).has(next) or extends(tree.entries, links, matching, route, name, next)
     }
@@ -184,7 +222,7 @@ fn Walk.enter(edit self, tree: Tree, links: Landings, route: Route, name: Str, m
 }
 
 fn Walk.cross(edit self, route: Route, landings: [Landing]) {
-  claim keeps_ends(old @routes, @routes)
+  claim grows(old @routes, @routes)
   claim every landing in landings {
     if route.links_followed + landing.links_followed <= 40 { reaches(@routes, landing.end) }
   }
@@ -207,7 +245,7 @@ fn Walk.cross(edit self, route: Route, landings: [Landing]) {
 
 // Keeping one route to each entry stops their number from doubling at every pair of twins.
 fn Walk.keep_best(edit self, take route: Route) {
-  claim keeps_ends(old @routes, @routes) and reaches(@routes, route.end)
+  claim grows(old @routes, @routes) and reaches(@routes, route.end)
   claim every kept in @routes { kept == route or (old @routes).has(kept) }
 
   at = @routes.find_where(other => other.end == route.end) else return @routes.push(route)

@@ -3,14 +3,8 @@
 part of walk
 
 spec fn matches(entries: [Entry], matching: Matching, id: Id, folder: Id, name: [u8]) -> Bool {
-  Int(id) < entries.size and entries[Int(id)].parent == folder and entries[Int(id)].name == name
-    or (matching is :any_case
-      and has_key(entries, id, folder, key_of(name))
-      and entries[Int(id)].is_asset)
-}
-
-spec fn reaches(routes: [Route], to: Id) -> Bool {
-  any route in routes { route.end == to }
+  could_stand_for(entries, folder, name, id)
+    and (matching is :any_case or entries[Int(id)].name == name)
 }
 
 // Whether `route` can get to the entry `to` by way of `id`, which is that entry or a link to it.
@@ -75,8 +69,11 @@ spec fn covers(
   }
 }
 
-spec fn keeps_ends(before: [Route], after: [Route]) -> Bool {
-  before.size <= after.size and every at in 0..before.size { after[at].end == before[at].end }
+// No end is lost, and none is added twice.
+spec fn grows(before: [Route], after: [Route]) -> Bool {
+  before.size <= after.size
+    and (every at in 0..before.size { after[at].end == before[at].end })
+    and (not have_own_ends(before) or have_own_ends(after))
 }
 
 // Whether `after` is all that the routes in `before` lead to with one more part.
@@ -123,6 +120,33 @@ proof fn step_is_as_linux(
       prove covers_entry(entries, links, before[0], id, after)
       if is_link(entries, id) { prove reaches(after, landings_of(links, id)[0].end) }
     }
+  }
+}
+
+proof fn step_finds_every_meaning(
+  entries: [Entry],
+  links: Landings,
+  start: Id,
+  parts: [[u8]],
+  depth: Int,
+  before: [Route],
+  after: [Route],
+) {
+  require is_tree(entries), parts.size > 0, is_table(entries, links, :any_case, depth)
+  require is_step(entries, links, :any_case, before, parts[parts.size - 1], after)
+  require are_routes(entries, :any_case, start, parts[..parts.size - 1], depth, before)
+  claim are_routes(entries, :any_case, start, parts, depth, after)
+
+  prove every route in before {
+    may_reach(entries, start, parts[..parts.size - 1], depth, route.end)
+  } by {
+    prove reaches(before, route.end)
+  }
+
+  prove every next in after { next.links_followed == 0 }
+  prove every next in after { may_reach(entries, start, parts, depth, next.end) }
+  prove every to: Id {
+    if may_reach(entries, start, parts, depth, to) { reaches(after, to) }
   }
 }
 
