@@ -2,13 +2,21 @@
 // the program: they have no index, no table of links, and no choice among routes.
 import ./tree { Entry, Id, has_key, is_link, key_of, root }
 
-// An entry that a path has led to, and how many links were followed on the way.
-pub spec data Place { at: Id, links: Int }
+// Where a path has led.
+pub spec data Place {
+  at: Id,
+  named: List<Id>,  // the entry that each of the path's names stood for
+  links: Int,       // how many links were followed on the way
+}
 
 // The entry that Linux opens for `path`, starting in the folder `from`. This leaves out
 // permissions, and the limits on a name's and a path's length.
 pub spec fn opens(entries: [Entry], from: Id, path: [u8]) -> Id? {
-  arrive(entries, start_of(from, path), path.parts('/'), 40)?.at
+  look_up(entries, from, path)?.at
+}
+
+pub spec fn look_up(entries: [Entry], from: Id, path: [u8]) -> Place? {
+  arrive(entries, start_of(from, path), path.parts('/'), 40)
 }
 
 // Follows a path's parts as Linux does. `depth` limits how deeply links nest, which ends the
@@ -17,18 +25,16 @@ pub spec fn arrive(entries: [Entry], start: Id, parts: [[u8]], depth: Int) -> Pl
   decreases (max(depth, 0), parts.size)
   claim if result is some(place) { 0 <= place.links <= 40 }
 
-  part = parts.last() else return Place { at: start, links: 0 }
+  part = parts.last() else return Place { at: start, named: [], links: 0 }
   here = try arrive(entries, start, parts[..parts.size - 1], depth)
   if not is_folder(entries, here.at) { return none }
-  if not is_name(part) {
-    return Place { at: moved(entries, here.at, part), links: here.links }
-  }
+  if not is_name(part) { return Place { ..here, at: moved(entries, here.at, part) } }
 
   id = try child(entries, here.at, part)
-  if not is_link(entries, id) { return Place { at: id, links: here.links } }
+  if not is_link(entries, id) { return Place { ..here, at: id, named: here.named + [id] } }
   there = try through(entries, id, depth)
   if here.links + there.links > 40 { return none }
-  Place { at: there.at, links: here.links + there.links }
+  Place { at: there.at, named: here.named + [id], links: here.links + there.links }
 }
 
 // Where Linux follows a link to.
@@ -39,7 +45,7 @@ pub spec fn through(entries: [Entry], link: Id, depth: Int) -> Place? {
   if depth <= 0 { return none }
   path = target_of(entries, link)
   there = try arrive(entries, start_of(parent_of(entries, link), path), path.parts('/'), depth - 1)
-  Place { at: there.at, links: there.links + 1 }
+  Place { at: there.at, named: [link], links: there.links + 1 }
 }
 
 // Whether `path` can lead to the entry `to` when the case of the assets' names is ignored.
@@ -78,6 +84,33 @@ pub spec fn may_land(entries: [Entry], link: Id, depth: Int, to: Id) -> Bool {
 pub spec fn could_stand_for(entries: [Entry], folder: Id, name: [u8], id: Id) -> Bool {
   has_key(entries, id, folder, key_of(name))
     and (entries[Int(id)].is_asset or entries[Int(id)].name == name)
+}
+
+// Whether `path` could go through `id` on its way, and `id` has a twin.
+pub spec fn could_fork(entries: [Entry], from: Id, path: [u8], id: Id) -> Bool {
+  may_fork(entries, start_of(from, path), path.parts('/'), 40, id)
+}
+
+pub spec fn may_fork(entries: [Entry], start: Id, parts: [[u8]], depth: Int, id: Id) -> Bool {
+  part = parts.last() else return false
+  folder = parent_of(entries, id)
+  may_fork(entries, start, parts[..parts.size - 1], depth, id)
+    or (may_reach(entries, start, parts[..parts.size - 1], depth, folder)
+      and is_folder(entries, folder)
+      and is_name(part)
+      and could_stand_for(entries, folder, part, id)
+      and has_twin(entries, id))
+}
+
+pub spec fn has_twin(entries: [Entry], id: Id) -> Bool {
+  any twin: Id { are_twins(entries, id, twin) }
+}
+
+// Twins are entries of one folder whose names differ only in case.
+pub spec fn are_twins(entries: [Entry], id: Id, twin: Id) -> Bool {
+  twin != id
+    and Int(id) < entries.size
+    and has_key(entries, twin, parent_of(entries, id), key_of(entries[Int(id)].name))
 }
 
 pub spec fn child(entries: [Entry], folder: Id, name: [u8]) -> Id? {

@@ -56,6 +56,8 @@ pub fn make(tree: Tree, take references: List<Reference>) -> Plan {
 }
 
 fn survey(tree: Tree, resolver: Resolver, take references: List<Reference>) -> List<Finding> {
+  proved require resolver.is_for(tree.entries)
+
   var findings = List<Finding>()
   for reference in take references {
     resolution = resolver.resolve(tree, reference.path)
@@ -78,6 +80,8 @@ fn survey(tree: Tree, resolver: Resolver, take references: List<Reference>) -> L
 // The plan can't edit a link outside the asset folder, so the names that one relies on have to
 // stay.
 fn linked_from_outside(tree: Tree, resolver: Resolver) -> Set<Id> {
+  proved require resolver.is_for(tree.entries)
+
   var held = Set<Id>()
   for link in tree.links {
     if tree.entries[link].is_asset { continue }

@@ -1,6 +1,7 @@
 // Decides what a reference means, from where it leads strictly and with case ignored.
-import ./tree { Id, Tree }
-import ./walk { Landing, Landings, Route, Walk, follow, follow_link }
+import ./model { could_fork, could_mean, look_up, parent_of, target_of }
+import ./tree { Entry, Id, Tree, is_link }
+import ./walk { Landing, Landings, Route, Walk, follow, follow_link, is_table, place_of }
 
 pub type Outcome =
   | works(Route)
@@ -13,6 +14,21 @@ pub data Resolution {
   outcome: Outcome,
   meanings: List<Id>,  // all that it reaches when case is ignored
   forks: List<Id>,
+}
+
+// Whether this is the truth about `path`, by the model.
+pub spec fn Resolution.is_about(self, entries: [Entry], from: Id, path: [u8]) -> Bool {
+  found = look_up(entries, from, path)
+  (every file: Id { @meanings.has(file) == could_mean(entries, from, path, file) })
+    and @meanings.all_distinct(file => file)
+    and (every id: Id { @forks.has(id) == could_fork(entries, from, path, id) })
+    and match @outcome {
+      :works(route) => found == place_of(route)
+      :wrong_case(route) => found is none and @meanings == [route.end]
+      :ambiguous => found is none and @meanings.size > 1
+      :blocked => found is none and @meanings.size == 1
+      :missing => found is none and @meanings.size == 0
+    }
 }
 
 // Returns the route that the plan has to leave working, if there is one.
@@ -37,18 +53,32 @@ pub type Resolver {
   repairs: Map<Id, Route> = Map(),  // the route of each link that's in the wrong case
 }
 
+pub spec fn Resolver.is_for(self, entries: [Entry]) -> Bool {
+  is_table(entries, @strict, :exact, 40) and is_table(entries, @loose, :any_case, 40)
+}
+
 pub fn Resolver.new(tree: Tree) -> Resolver {
+  claim result.is_for(tree.entries)
+
   strict = walk.landings(tree, :exact)
   var resolver = Resolver { mended: strict, strict, loose: walk.landings(tree, :any_case) }
-  while resolver.mend_links(tree) {}
+  while resolver.mend_links(tree) {
+    invariant resolver.is_for(tree.entries)
+  }
+
   resolver
 }
 
 // Finds a route for each broken asset link that means one file, and returns whether it found any. A
 // route only crosses links that work or were mended earlier, so the plan can't make a loop.
 fn Resolver.mend_links(edit self, tree: Tree) -> Bool {
+  proved require @is_for(tree.entries)
+  claim @is_for(tree.entries)
+
   mended_before = @repairs.size
   for link in tree.links {
+    invariant @is_for(tree.entries)
+
     is_broken = (@mended.get(link) else []).is_empty()
     if not is_broken or not tree.entries[link].is_asset or (@loose.get(link) else []).size != 1 {
       continue
@@ -67,6 +97,9 @@ fn Resolver.mend_links(edit self, tree: Tree) -> Bool {
 
 // Resolves a path from the asset folder.
 pub fn Resolver.resolve(self, tree: Tree, path: Str) -> Resolution {
+  proved require @is_for(tree.entries)
+  claim result.is_about(tree.entries, tree.top, path)
+
   strict = follow(tree, @strict, tree.top, path, :exact)
   var repair: Route? = none
   if strict.routes.is_empty() {
@@ -78,10 +111,20 @@ pub fn Resolver.resolve(self, tree: Tree, path: Str) -> Resolution {
 
 // Resolves a link's target, which is a reference too.
 pub fn Resolver.resolve_link(self, tree: Tree, link: Id) -> Resolution {
+  proved require @is_for(tree.entries)
+  claim result.is_about(tree.entries, parent_of(tree.entries, link), target_of(tree.entries, link))
+
   @judge_link(tree, link, @repairs.get(link))
 }
 
 fn Resolver.judge_link(self, tree: Tree, link: Id, take repair: Route?) -> Resolution {
+  proved require @is_for(tree.entries)
+  claim result.is_about(tree.entries, parent_of(tree.entries, link), target_of(tree.entries, link))
+  claim if result.outcome is :wrong_case(route) { old repair == route }
+  claim if result.outcome is :blocked and old repair is some(route) {
+    result.meanings != [route.end]
+  }
+
   strict = follow_link(tree, @strict, link, :exact)
   judge(strict.routes.first(), follow_link(tree, @loose, link, :any_case), repair)
 }

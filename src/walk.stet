@@ -1,9 +1,9 @@
 // Follows a path through a tree, one name at a time, as Linux does or with case ignored.
 import ./model {
-  Place, arrive, child, could_stand_for, is_folder, may_land, may_reach, moved, parent_of, start_of,
-  target_of, through,
+  Place, arrive, child, could_stand_for, is_folder, has_twin, may_fork, may_land, may_reach, moved,
+  parent_of, start_of, target_of, through,
 }
-import ./tree { Entry, Id, Tree, is_link, is_tree, root }
+import ./tree { Entry, Id, Tree, has_key, is_link, is_tree, key_of, root }
 
 part proofs/walk
 
@@ -40,7 +40,7 @@ pub fn names_in(path: Str) -> List<Str> { path.split('/').filter(is_name) }
 pub spec fn landings_of(links: Landings, link: Id) -> [Landing] { links.get(link) else [] }
 
 pub spec fn place_of(route: Route) -> Place {
-  Place { at: Id(route.end), links: route.links_followed }
+  Place { at: route.end, named: route.named, links: route.links_followed }
 }
 
 pub spec fn reaches(routes: [Route], to: Id) -> Bool {
@@ -81,8 +81,11 @@ pub spec fn are_landings(
 ) -> Bool {
   match matching {
     :exact => (every landing in found {
-      through(entries, link, depth) == Place { at: Id(landing.end), links: landing.links_followed }
-    }) and (through(entries, link, depth) is none or found.size > 0)
+      through(entries, link, depth)
+        == Place { at: landing.end, named: [link], links: landing.links_followed }
+    })
+      and (through(entries, link, depth) is none or found.size > 0)
+      and found.size <= 1
     :any_case => (every landing in found {
       landing.links_followed == 0 and may_land(entries, link, depth, landing.end)
     })
@@ -113,12 +116,23 @@ pub fn follow(tree: Tree, links: Landings, start: Id, path: Str, matching: Match
   }
 
   claim have_own_ends(result.routes)
+  claim if matching is :any_case and is_table(tree.entries, links, matching, 40) {
+    every id: Id {
+      result.forks.has(id) == may_fork(tree.entries, first, parts, 40, id)
+    }
+  }
 
   var walk = Walk { routes: [Route { end: if path.starts_with("/") { root } else { start } }] }
   spec var done = 0
   for part in path.split('/') {
     invariant 0 <= done <= parts.size and _rest.remaining() == parts[done..]
     invariant have_own_ends(walk.routes)
+    invariant if matching is :any_case and is_table(tree.entries, links, matching, 40) {
+      every id: Id {
+        walk.forks.has(id) == may_fork(tree.entries, first, parts[..done], 40, id)
+      }
+    }
+
     invariant every depth in 0..=40 {
       if is_table(tree.entries, links, matching, depth) {
         are_routes(tree.entries, matching, first, parts[..done], depth, walk.routes)
@@ -160,11 +174,19 @@ pub fn follow(tree: Tree, links: Landings, start: Id, path: Str, matching: Match
 fn Walk.step(edit self, tree: Tree, links: Landings, part: Str, matching: Matching) {
   claim is_step(tree.entries, links, matching, old @routes, part, @routes)
   claim have_own_ends(@routes)
+  claim every id: Id {
+    @forks.has(id)
+      == ((old @forks).has(id) or forks_at(tree.entries, matching, old @routes, part, id))
+  }
 
   spec before = @routes
   for at, route in replace(edit @routes, []) {
     invariant is_step(tree.entries, links, matching, before[..at], part, @routes)
       and have_own_ends(@routes)
+    invariant every id: Id {
+      @forks.has(id)
+        == ((old @forks).has(id) or forks_at(tree.entries, matching, before[..at], part, id))
+    }
 
     // Even a slash at the end needs a folder before it.
     if tree.entries[route.end].kind is not :folder { continue }
@@ -186,12 +208,33 @@ fn Walk.enter(edit self, tree: Tree, links: Landings, route: Route, name: Str, m
     (old @routes).has(next) or extends(tree.entries, links, matching, route, name, next)
   }
 
+  claim every id: Id {
+    @forks.has(id)
+      == ((old @forks).has(id)
+        or (matches(tree.entries, matching, id, route.end, name) and has_twin(tree.entries, id)))
+  }
+
   if not tree.holds_assets(route.end) and tree.find(route.end, name) is none {
     return @unknown.push((route.end, name))
   }
 
   candidates = tree.find_any_case(route.end, name)
+  prove every id in candidates { has_twin(tree.entries, id) == (candidates.size > 1) } by {
+    prove if candidates.size > 1 {
+      model.are_twins(tree.entries, id, candidates[0])
+        or model.are_twins(tree.entries, id, candidates[1])
+    }
+  }
+
   for at, id in candidates {
+    invariant every fork: Id {
+      @forks.has(fork)
+        == ((old @forks).has(fork)
+          or (candidates[..at].has(fork)
+            and matches(tree.entries, matching, fork, route.end, name)
+            and has_twin(tree.entries, fork)))
+    }
+
     invariant grows(old @routes, @routes)
     invariant every next in @routes {
       (old @routes).has(next) or extends(tree.entries, links, matching, route, name, next)

@@ -90,6 +90,22 @@ spec fn is_step(
   }) and every route in before { covers(entries, links, matching, route, part, after) }
 }
 
+// Whether one of these routes can go on to `id`, which has a twin.
+spec fn forks_at(
+  entries: [Entry],
+  matching: Matching,
+  routes: [Route],
+  part: [u8],
+  id: Id,
+) -> Bool {
+  folder = parent_of(entries, id)
+  reaches(routes, folder)
+    and is_folder(entries, folder)
+    and model.is_name(part)
+    and matches(entries, matching, id, folder, part)
+    and has_twin(entries, id)
+}
+
 proof fn child_is_found(entries: [Entry], id: Id) {
   require is_tree(entries), Int(id) < entries.size
   claim child(entries, entries[Int(id)].parent, entries[Int(id)].name) == id
