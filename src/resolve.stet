@@ -1,7 +1,14 @@
 // Decides what a reference means, from where it leads strictly and with case ignored.
-import ./model { could_fork, could_mean, look_up, parent_of, target_of }
-import ./tree { Entry, Id, Tree, is_link }
-import ./walk { Landing, Landings, Route, Walk, follow, follow_link, is_table, place_of }
+import ./model {
+  Place, arrive, could_fork, could_mean, look_up, parent_of, start_of, target_of, through,
+}
+import ./tree { Entry, Id, Tree, is_link, is_tree }
+import ./walk {
+  Landing, Landings, Route, Walk, can_retrace, follow, follow_link, is_table, landings_of, place_of,
+  retrace,
+}
+
+part proofs/resolve
 
 pub type Outcome =
   | works(Route)
@@ -49,12 +56,35 @@ pub fn Resolution.needs_person(self) -> Bool {
 pub type Resolver {
   strict: Landings,
   loose: Landings,
-  mended: Landings,                 // where they lead once the plan is carried out
+  pub readonly mended: Landings,    // where they lead once the plan is carried out
   repairs: Map<Id, Route> = Map(),  // the route of each link that's in the wrong case
 }
 
 pub spec fn Resolver.is_for(self, entries: [Entry]) -> Bool {
-  is_table(entries, @strict, :exact, 40) and is_table(entries, @loose, :any_case, 40)
+  is_table(entries, @strict, :exact, 40)
+    and is_table(entries, @loose, :any_case, 40)
+    and walk.has_single_landings(entries, @mended)
+    and is_within(entries, @strict, @mended)
+    and (every link, route in @repairs { is_repair(entries, @mended, link, route) })
+    and every link: Id {
+      if is_link(entries, link) and not @repairs.has(link) {
+        landings_of(@mended, link) == landings_of(@strict, link)
+      }
+    }
+}
+
+// Whether the route that the plan has to leave working only crosses links that it leaves working.
+pub spec fn Resolver.backs(
+  self,
+  entries: [Entry],
+  from: Id,
+  path: [u8],
+  resolution: Resolution,
+) -> Bool {
+  match resolution.outcome {
+    :works(route) | :wrong_case(route) => can_retrace(entries, @mended, from, path, place_of(route))
+    :ambiguous | :blocked | :missing => true
+  }
 }
 
 pub fn Resolver.new(tree: Tree) -> Resolver {
@@ -87,8 +117,21 @@ fn Resolver.mend_links(edit self, tree: Tree) -> Bool {
     // Other routes may only count on this one if the plan will edit the link.
     if follow_link(tree, @mended, link, :any_case).routes is [route]
         and @judge_link(tree, link, route).outcome is :wrong_case(_) {
+      spec before = @mended
       @mended[link] = [Landing { end: route.end, links_followed: route.links_followed + 1 }]
       @repairs[link] = route
+      prove is_within(tree.entries, before, @mended)
+      prove every other, repair in @repairs { is_repair(tree.entries, @mended, other, repair) } by {
+        spec path = target_of(tree.entries, other)
+        more_links_keep_a_route(
+          tree.entries,
+          before,
+          @mended,
+          start_of(parent_of(tree.entries, other), path),
+          path.parts('/'),
+          repair.named,
+        )
+      }
     }
   }
 
@@ -99,6 +142,7 @@ fn Resolver.mend_links(edit self, tree: Tree) -> Bool {
 pub fn Resolver.resolve(self, tree: Tree, path: Str) -> Resolution {
   proved require @is_for(tree.entries)
   claim result.is_about(tree.entries, tree.top, path)
+  claim @backs(tree.entries, tree.top, path, result)
 
   strict = follow(tree, @strict, tree.top, path, :exact)
   var repair: Route? = none
@@ -106,6 +150,13 @@ pub fn Resolver.resolve(self, tree: Tree, path: Str) -> Resolution {
     repair = follow(tree, @mended, tree.top, path, :any_case).routes.first()
   }
 
+  proof working_path_can_be_retraced(
+    tree.entries,
+    @strict,
+    @mended,
+    start_of(tree.top, path),
+    path.parts('/'),
+  )
   judge(strict.routes.first(), follow(tree, @loose, tree.top, path, :any_case), repair)
 }
 
@@ -113,8 +164,40 @@ pub fn Resolver.resolve(self, tree: Tree, path: Str) -> Resolution {
 pub fn Resolver.resolve_link(self, tree: Tree, link: Id) -> Resolution {
   proved require @is_for(tree.entries)
   claim result.is_about(tree.entries, parent_of(tree.entries, link), target_of(tree.entries, link))
+  claim @backs(tree.entries, parent_of(tree.entries, link), target_of(tree.entries, link), result)
+  claim tree.entries[link].is_asset or result.outcome is not :wrong_case(_)
 
-  @judge_link(tree, link, @repairs.get(link))
+  // If other routes may cross this link, it has a route of its own that lands there.
+  claim every landing in landings_of(@mended, link) {
+    result.outcome is :works(route) | :wrong_case(route) and lands_as(landing, route)
+  }
+
+  spec path = target_of(tree.entries, link)
+  spec start = start_of(parent_of(tree.entries, link), path)
+  proof working_path_can_be_retraced(tree.entries, @strict, @mended, start, path.parts('/'))
+  proof deeper_is_the_same(tree.entries, start, path.parts('/'), 39, 40)
+  resolution = @judge_link(tree, link, @repairs.get(link))
+  prove is_link(tree.entries, link)
+  proof if @repairs.get(link) is some(route) {
+    prove is_repair(tree.entries, @mended, link, route)
+    prove resolution.meanings.has(route.end)
+    prove every at in 0..resolution.meanings.size { resolution.meanings[at] == route.end } by {
+      prove resolution.meanings.has(resolution.meanings[at])
+    }
+
+    prove resolution.meanings.size == 1 by {
+      prove if resolution.meanings.size > 1 { resolution.meanings[0] != resolution.meanings[1] }
+    }
+
+    prove resolution.outcome == :wrong_case(route)
+  } else {
+    prove landings_of(@mended, link) == landings_of(@strict, link)
+    prove every landing in landings_of(@strict, link) {
+      through(tree.entries, link, 40) is some(place) and place.at == landing.end
+    }
+  }
+
+  resolution
 }
 
 fn Resolver.judge_link(self, tree: Tree, link: Id, take repair: Route?) -> Resolution {
@@ -136,6 +219,7 @@ fn judge(take strict: Route?, take loose: Walk, take repair: Route?) -> Resoluti
 
   // A reference is only repaired toward the one file that it can mean.
   claim if result.outcome is :wrong_case(route) { result.meanings == [route.end] }
+  claim if result.outcome is :wrong_case(route) { old repair == route }
   claim if old strict is none and old repair is some(route) and result.meanings == [route.end] {
     result.outcome is :wrong_case(_)
   }

@@ -106,6 +106,58 @@ pub spec fn is_table(entries: [Entry], links: Landings, matching: Matching, dept
   }
 }
 
+pub spec fn has_single_landings(entries: [Entry], links: Landings) -> Bool {
+  every link: Id {
+    if is_link(entries, link) { landings_of(links, link).size <= 1 }
+  }
+}
+
+// Where the parts lead if their names stand for the entries `named`, and links land as in the
+// table.
+pub spec fn retrace(
+  entries: [Entry],
+  links: Landings,
+  start: Id,
+  parts: [[u8]],
+  named: [Id],
+) -> Place? {
+  decreases parts.size
+  claim if result is some(place) { place.named == named }
+
+  if parts.size == 0 {
+    return if named.size == 0 { Place { at: start, named, links: 0 } } else { none }
+  }
+
+  part = parts[parts.size - 1]
+  if not model.is_name(part) {
+    here = try retrace(entries, links, start, parts[..parts.size - 1], named)
+    if not is_folder(entries, here.at) { return none }
+    return Place { ..here, at: moved(entries, here.at, part) }
+  }
+
+  id = try named.last()
+  here = try retrace(entries, links, start, parts[..parts.size - 1], named[..named.size - 1])
+  if not is_folder(entries, here.at) or not could_stand_for(entries, here.at, part, id) {
+    return none
+  }
+
+  if not is_link(entries, id) { return Place { at: id, named, links: here.links } }
+  landing = try landings_of(links, id).first()
+  if here.links + landing.links_followed > 40 { return none }
+  Place { at: landing.end, named, links: here.links + landing.links_followed }
+}
+
+// Whether `path` would lead to `place` if its names and its links' were spelled right.
+pub spec fn can_retrace(
+  entries: [Entry],
+  links: Landings,
+  from: Id,
+  path: [u8],
+  place: Place,
+) -> Bool {
+  retrace(entries, links, start_of(from, path), path.parts('/'), place.named) == place
+}
+
 pub fn follow(tree: Tree, links: Landings, start: Id, path: Str, matching: Matching) -> Walk {
   spec first = start_of(start, path)
   spec parts = path.parts('/')
@@ -116,6 +168,12 @@ pub fn follow(tree: Tree, links: Landings, start: Id, path: Str, matching: Match
   }
 
   claim have_own_ends(result.routes)
+  claim if has_single_landings(tree.entries, links) {
+    every route in result.routes {
+      can_retrace(tree.entries, links, start, path, place_of(route))
+    }
+  }
+
   claim if matching is :any_case and is_table(tree.entries, links, matching, 40) {
     every id: Id {
       result.forks.has(id) == may_fork(tree.entries, first, parts, 40, id)
@@ -127,6 +185,12 @@ pub fn follow(tree: Tree, links: Landings, start: Id, path: Str, matching: Match
   for part in path.split('/') {
     invariant 0 <= done <= parts.size and _rest.remaining() == parts[done..]
     invariant have_own_ends(walk.routes)
+    invariant if has_single_landings(tree.entries, links) {
+      every route in walk.routes {
+        retrace(tree.entries, links, first, parts[..done], route.named) == place_of(route)
+      }
+    }
+
     invariant if matching is :any_case and is_table(tree.entries, links, matching, 40) {
       every id: Id {
         walk.forks.has(id) == may_fork(tree.entries, first, parts[..done], 40, id)
@@ -143,6 +207,10 @@ pub fn follow(tree: Tree, links: Landings, start: Id, path: Str, matching: Match
     walk.step(tree, links, part, matching)
     spec done += 1
     prove part == parts[done - 1] and parts[..done][..done - 1] == parts[..done - 1]
+    proof if has_single_landings(tree.entries, links) {
+      step_can_be_retraced(tree.entries, links, matching, first, parts[..done], before, walk.routes)
+    }
+
     prove every depth in 0..=40 {
       if is_table(tree.entries, links, matching, depth) {
         are_routes(tree.entries, matching, first, parts[..done], depth, walk.routes)

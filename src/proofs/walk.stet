@@ -166,6 +166,26 @@ proof fn step_finds_every_meaning(
   }
 }
 
+proof fn step_can_be_retraced(
+  entries: [Entry],
+  links: Landings,
+  matching: Matching,
+  start: Id,
+  parts: [[u8]],
+  before: [Route],
+  after: [Route],
+) {
+  require parts.size > 0, has_single_landings(entries, links)
+  require is_step(entries, links, matching, before, parts[parts.size - 1], after)
+  require every route in before {
+    retrace(entries, links, start, parts[..parts.size - 1], route.named) == place_of(route)
+  }
+
+  claim every route in after {
+    retrace(entries, links, start, parts, route.named) == place_of(route)
+  }
+}
+
 // If another round changes nothing, no later one would.
 proof fn table_is_final(entries: [Entry], links: Landings, matching: Matching, from: Int) {
   require 0 <= from <= 40, is_table(entries, links, matching, from)
