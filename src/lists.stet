@@ -2,10 +2,12 @@
 import cli
 import io
 import system
-import ./plan { Reference }
+import ./plan { Reference, are_lines }
 
 // Reads standard input if there are no lists.
 pub fn read_all(lists: [cli.FileOrDash]) -> List<Reference> {
+  claim if succeeds { are_lines(result) }
+
   if lists.is_empty() { return read_list(none, "-") }
 
   var references = List<Reference>(), seen = Set<(Int, Int)>()
@@ -23,8 +25,12 @@ pub fn read_all(lists: [cli.FileOrDash]) -> List<Reference> {
 }
 
 fn read_list(path: Path?, name: Str) -> List<Reference> {
+  claim if succeeds { are_lines(result) }
+
   var references = List<Reference>(), number = 0
   io.reader_or_stdin(path).each_line(line => {
+    invariant are_lines(references)
+
     number += 1
     if line.trim().is_empty() { return }
     references.push(Reference { source: :line(name, number), path: system.decode_file_name(line) })

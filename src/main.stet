@@ -4,11 +4,17 @@ import io
 import ./disk
 import ./lists
 import ./plan
+import ./promises
 import ./report
 
 // The checker changes nothing on disk, and starts no program that could.
 claim never uses files except [files.read]
 claim never uses programs
+
+// Any plan that's printed keeps its promises, for the references that were read.
+claim before report.render(tree, repairs) {
+  last lists.read_all returned references and promises.are_kept(tree, references, repairs)
+}
 
 // Finds asset references that only work where letter case is ignored, and prints a repair plan.
 // Exits with 0 if all is well, 1 if there's something to do, and 2 if it couldn't tell.
@@ -21,6 +27,11 @@ Options is cli.Cli { assets as "ASSETS", lists as "LIST" }
 
 // Returns whether all is well.
 fn run(options: Options) -> Bool {
+  // It prints that plan, and nothing else.
+  claim if succeeds {
+    report.render.calls.size == 1 and any report.render returned text { io.printed() == text }
+  }
+
   var tree = disk.read_tree(options.assets.path())
   references = lists.read_all(options.lists)
   disk.read_surroundings(edit tree, references)

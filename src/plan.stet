@@ -1,4 +1,6 @@
 // Works out the renames and the edits that make the references work where case matters.
+import ./model
+import ./promises { base_of, covers_all, has_true_verdicts, never_guesses }
 import ./resolve { Resolution, Resolver }
 import ./spelling { Name }
 import ./tree { Id, Tree }
@@ -36,35 +38,71 @@ pub fn Plan.is_all_well(self) -> Bool {
   )
 }
 
+pub spec fn are_lines(references: [Reference]) -> Bool {
+  every reference in references { reference.source is :line(_, _) }
+}
+
 pub fn make(tree: Tree, take references: List<Reference>) -> Plan {
+  proved require are_lines(references)
+  claim promises.are_kept(tree, references, result)
   claim is_sound(tree, result)
+
+  plan = draft(tree, references)
+  if not is_sound(tree, plan) { panic("the plan failed its rehearsal, so it wasn't printed") }
+  plan
+}
+
+// The promises are proved here, where they can't lean on the rehearsal.
+fn draft(tree: Tree, take references: List<Reference>) -> Plan {
+  proved require are_lines(references)
+  claim promises.are_kept(tree, references, result)
 
   resolver = Resolver(tree)
   var findings = survey(tree, resolver, references)
   held = linked_from_outside(tree, resolver)
   decisions = decide(tree, weigh(tree, findings, held), held)
-  names = new_names(tree, decisions)
-  for edit finding in findings {
-    if finding.resolution.route() is some(route) {
-      finding.new_path = respell(names, finding.reference.path, route)
-    }
-  }
-
-  plan = Plan { findings, decisions }
-  if not is_sound(tree, plan) { panic("the plan failed its rehearsal, so it wasn't printed") }
-  plan
+  respell_all(edit findings, new_names(tree, decisions))
+  Plan { findings, decisions }
 }
 
 fn survey(tree: Tree, resolver: Resolver, take references: List<Reference>) -> List<Finding> {
-  proved require resolver.is_for(tree.entries)
+  proved require resolver.is_for(tree.entries) and are_lines(references)
+  claim covers_all(tree, references, result) and has_true_verdicts(tree, result)
+  claim every finding in result { finding.new_path == finding.reference.path }
 
   var findings = List<Finding>()
-  for reference in take references {
+  for at, reference in take references {
+    invariant findings.size == at
+      and every done, finding in findings { finding.reference == (old references)[done] }
+    invariant has_true_verdicts(tree, findings)
+    invariant every finding in findings { finding.new_path == finding.reference.path }
+
     resolution = resolver.resolve(tree, reference.path)
     findings.push(Finding { new_path: reference.path, reference, resolution })
   }
 
-  for link in tree.links {
+  for at, link in tree.links {
+    invariant findings.size >= (old references).size
+    invariant every done, finding in findings {
+      match finding.reference.source {
+        :line(_, _) => (old references).get(done) == finding.reference
+        :link(id) => done >= (old references).size
+          and tree.links[..at].has(id)
+          and promises.is_asset(tree.entries, id)
+          and finding.reference.path == model.target_of(tree.entries, id)
+          and every earlier in 0..done { findings[earlier].reference.source != :link(id) }
+      }
+    }
+
+    invariant every id in tree.links[..at] {
+      if promises.is_asset(tree.entries, id) and not promises.is_dangling(tree.entries, id) {
+        any finding in findings { finding.reference.source == :link(id) }
+      }
+    }
+
+    invariant has_true_verdicts(tree, findings)
+    invariant every finding in findings { finding.new_path == finding.reference.path }
+
     if not tree.entries[link].is_asset { continue }
     resolution = resolver.resolve_link(tree, link)
 
@@ -149,6 +187,21 @@ fn new_names(tree: Tree, decisions: [Decision]) -> SideTable<Id, Text> {
   }
 
   names
+}
+
+fn respell_all(edit findings: [Finding], names: SideTable<Id, Text>) {
+  claim every at, finding in findings {
+    was = (old findings)[at]
+    finding.reference == was.reference
+      and finding.resolution == was.resolution
+      and (was.resolution.outcome is :works(_) | :wrong_case(_) or finding.new_path == was.new_path)
+  }
+
+  for edit finding in findings {
+    if finding.resolution.route() is some(route) {
+      finding.new_path = respell(names, finding.reference.path, route)
+    }
+  }
 }
 
 // Gives each name in `path` its entry's spelling, and leaves the slashes and dots as they are.
