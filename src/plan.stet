@@ -1,10 +1,12 @@
 // Works out the renames and the edits that make the references work where case matters.
-import ./model
-import ./promises { base_of, covers_all, has_true_verdicts, never_guesses }
+import ./model { are_twins }
+import ./promises { base_of, covers_all, has_true_verdicts, is_asset }
 import ./resolve { Resolution, Resolver }
-import ./spelling { Name }
-import ./tree { Id, Tree }
+import ./spelling { Name, cost }
+import ./tree { Entry, Id, Tree, is_tree }
 import ./walk { Landings, Route }
+
+part proofs/choosing
 
 // Where a reference is written. A link's target is one too, since a rename can break it.
 pub type Source = line(list: Text, number: Int) | link(Id)
@@ -60,9 +62,10 @@ fn draft(tree: Tree, take references: List<Reference>) -> Plan {
   resolver = Resolver(tree)
   var findings = survey(tree, resolver, references)
   held = linked_from_outside(tree, resolver)
-  decisions = decide(tree, weigh(tree, findings, held), held)
-  respell_all(edit findings, new_names(tree, decisions))
-  Plan { findings, decisions }
+  names = weigh(tree, findings, held)
+  chosen = choose_spellings(tree, names)
+  respell_all(edit findings, chosen)
+  Plan { findings, decisions: decide(tree, names, chosen, held) }
 }
 
 fn survey(tree: Tree, resolver: Resolver, take references: List<Reference>) -> List<Finding> {
@@ -88,14 +91,14 @@ fn survey(tree: Tree, resolver: Resolver, take references: List<Reference>) -> L
         :line(_, _) => (old references).get(done) == finding.reference
         :link(id) => done >= (old references).size
           and tree.links[..at].has(id)
-          and promises.is_asset(tree.entries, id)
+          and is_asset(tree.entries, id)
           and finding.reference.path == model.target_of(tree.entries, id)
           and every earlier in 0..done { findings[earlier].reference.source != :link(id) }
       }
     }
 
     invariant every id in tree.links[..at] {
-      if promises.is_asset(tree.entries, id) and not promises.is_dangling(tree.entries, id) {
+      if is_asset(tree.entries, id) and not promises.is_dangling(tree.entries, id) {
         any finding in findings { finding.reference.source == :link(id) }
       }
     }
@@ -132,8 +135,10 @@ fn linked_from_outside(tree: Tree, resolver: Resolver) -> Set<Id> {
 
 // Collects how the references spell each entry's name.
 fn weigh(tree: Tree, findings: [Finding], held: Set<Id>) -> SideTable<Id, Name> {
-  var names = SideTable<Id, Name>.filled(tree.entries, Name { current: "", mentions: [] })
-  for id: Id, entry in tree.entries { names[id].current = entry.name }
+  claim are_names_of(tree.entries, result.items)
+
+  var names =
+    SideTable<Id, Name>.filled_by(tree.entries, entry => Name { current: entry.name, mentions: [] })
   for id in held { names[id].is_pinned = true }
   for finding in findings {
     if finding.resolution.route() is some(route) {
@@ -149,30 +154,77 @@ fn weigh(tree: Tree, findings: [Finding], held: Set<Id>) -> SideTable<Id, Name> 
   names
 }
 
-fn decide(tree: Tree, names: SideTable<Id, Name>, held: Set<Id>) -> List<Decision> {
-  var decisions = List<Decision>()
-  for id: Id, entry in tree.entries {
-    if not entry.is_asset or tree.namesakes(id)[0] != id { continue }
-
-    // A spelling that two twins want goes to the one that saves more edits by a rename.
-    twins = tree.namesakes(id).sorted_by(twin => -best_saving(names[twin]))
-    for at, chosen in spelling.choose(twins.map(twin => names[twin])) {
-      name = names[twins[at]]
-      is_renamed = chosen != name.current
-      rival = if is_renamed { chosen } else { name.rival() else continue }
-      decisions.push(Decision {
-        entry: twins[at],
-        is_renamed,
-        is_linked_from_outside: held.has(twins[at]),
-        edits_to_keep: name.edits(name.current),
-        edits_to_rename: name.edits(rival),
-        rival,
-      })
+// Returns the name that each entry will have.
+fn choose_spellings(tree: Tree, names: SideTable<Id, Name>) -> SideTable<Id, Text> {
+  proved require are_names_of(tree.entries, names.items)
+  claim result.items.size == tree.entries.size
+  claim every id: Id, entry in tree.entries {
+    if entry.is_asset {
+      is_well_chosen(tree.entries, names.items, result.items, id)
+    } else {
+      result[id] == entry.name
     }
   }
 
-  decisions.sort_by_int(decision => -Int(decision.entry))
-  decisions
+  var chosen = SideTable<Id, Text>.filled_by(tree.entries, entry => entry.name)
+  for at, entry in tree.entries {
+    invariant chosen.items.size == tree.entries.size
+    invariant every id: Id, each_entry in tree.entries {
+      each_entry.is_asset or chosen[id] == each_entry.name
+    }
+
+    invariant every id: Id, each_entry in tree.entries {
+      if each_entry.is_asset and has_namesake_before(tree.entries, id, at) {
+        is_well_chosen(tree.entries, names.items, chosen.items, id)
+      }
+    }
+
+    id = Id(at)
+    if entry.is_asset and tree.namesakes(id)[0] == id {
+      choose_for_twins(tree, names, id, edit chosen)
+    }
+  }
+
+  chosen
+}
+
+fn choose_for_twins(
+  tree: Tree,
+  names: SideTable<Id, Name>,
+  first: Id,
+  edit chosen: SideTable<Id, Text>,
+) {
+  proved require are_names_of(tree.entries, names.items) and chosen.items.size == tree.entries.size
+  proved require is_asset(tree.entries, first)
+  claim chosen.items.size == tree.entries.size
+  claim every id: Id, _ in tree.entries {
+    if id == first or are_twins(tree.entries, first, id) {
+      is_well_chosen(tree.entries, names.items, chosen.items, id)
+    } else {
+      chosen[id] == (old chosen)[id]
+    }
+  }
+
+  // A spelling that two twins want goes to the one that saves more edits by a rename.
+  twins = tree.namesakes(first).sorted_by(twin => -best_saving(names[twin]))
+  prove are_namesakes(tree.entries, first, twins)
+  weighed = twins.map(twin => names[twin])
+  spellings = spelling.choose(weighed)
+  for at, twin in twins {
+    invariant chosen.items.size == tree.entries.size
+    invariant every done in 0..at { chosen[twins[done]] == spellings[done] }
+    invariant every id: Id, _ in tree.entries { twins.has(id) or chosen[id] == (old chosen)[id] }
+
+    chosen[twin] = spellings[at]
+  }
+
+  prove every at in 0..twins.size {
+    is_well_chosen(tree.entries, names.items, chosen.items, twins[at])
+  } by {
+    twin_is_well_chosen(
+      tree.entries, names.items, chosen.items, first, twins, weighed, spellings, at,
+    )
+  }
 }
 
 fn best_saving(name: Name) -> Int {
@@ -180,13 +232,36 @@ fn best_saving(name: Name) -> Int {
   name.edits(name.current) - name.edits(rival)
 }
 
-fn new_names(tree: Tree, decisions: [Decision]) -> SideTable<Id, Text> {
-  var names = SideTable<Id, Text>.filled_by(tree.entries, entry => entry.name)
-  for decision in decisions {
-    if decision.is_renamed { names[decision.entry] = decision.rival }
+// Records what becomes of each name that some reference spells in another way.
+fn decide(
+  tree: Tree,
+  names: SideTable<Id, Name>,
+  chosen: SideTable<Id, Text>,
+  held: Set<Id>,
+) -> List<Decision> {
+  proved require are_names_of(tree.entries, names.items) and chosen.items.size == tree.entries.size
+  claim are_decisions(tree.entries, names.items, chosen.items, held, 0, result)
+
+  var decisions = List<Decision>()
+  for at, entry in reverse tree.entries {
+    invariant are_decisions(tree.entries, names.items, chosen.items, held, at, decisions)
+
+    if not entry.is_asset { continue }
+    id = Id(at)
+    name = names[id]
+    is_renamed = chosen[id] != name.current
+    rival = if is_renamed { chosen[id] } else { name.rival() else continue }
+    decisions.push(Decision {
+      entry: id,
+      is_renamed,
+      is_linked_from_outside: held.has(id),
+      edits_to_keep: name.edits(name.current),
+      edits_to_rename: name.edits(rival),
+      rival,
+    })
   }
 
-  names
+  decisions
 }
 
 fn respell_all(edit findings: [Finding], names: SideTable<Id, Text>) {

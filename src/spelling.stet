@@ -8,7 +8,7 @@ pub data Name {
 }
 
 // Each mention that's spelled another way takes an edit, and so does a rename.
-spec fn cost(name: Name, spelling: Str) -> Int {
+pub spec fn cost(name: Name, spelling: Str) -> Int {
   renames = if spelling == name.current { 0 } else { 1 }
   name.mentions.size - name.mentions.count(mention => mention == spelling) + renames
 }
@@ -23,6 +23,8 @@ fn tally(mentions: [Text]) -> Map<Text, Int> {
   claim every spelling: Text {
     (result.get(spelling) else 0) == mentions.count(mention => mention == spelling)
   }
+
+  claim every _, count in result { count > 0 }
 
   var counts = Map<Text, Int>()
   for mention in mentions { counts.increment(mention) }
@@ -56,12 +58,24 @@ pub fn Name.cheapest(self, taken: [Text]) -> Text {
 
 // Returns the commonest spelling other than the current one, if there's any.
 pub fn Name.rival(self) -> Text? {
+  claim match result {
+    some(rival) => rival != @current
+      and @mentions.has(rival)
+      and every other: Text { other == @current or cost(self, rival) <= cost(self, other) }
+    none => cost(self, @current) == 0
+  }
+
   others = tally(@mentions).entry_list().filter(entry => entry.key != @current)
+  prove every mention in @mentions { mention == @current or others.size > 0 } by {
+    prove @mentions.count(each_mention => each_mention == mention) > 0
+    prove (tally(@mentions).get(mention) else 0) > 0
+  }
+
   others.min_by(entry => -entry.value)?.key
 }
 
 // Whether twin number `at` has the spelling that it should, given those chosen before it.
-spec fn is_best(twins: [Name], at: Int, earlier: [Text], spelling: Str) -> Bool {
+pub spec fn is_best(twins: [Name], at: Int, earlier: [Text], spelling: Str) -> Bool {
   if not 0 <= at < twins.size { return false }
   name = twins[at]
   if name.is_pinned { return spelling == name.current }

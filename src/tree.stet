@@ -23,8 +23,10 @@ pub type Tree {
   by_key: Map<(Id, Text), List<Id>> = Map(),
 }
   claim is_tree(@entries) and Int(@top) < @entries.size
-  claim every entry in @entries {
-    if entry.is_asset { entry.parent == @top or @entries[entry.parent].is_asset }
+  claim every id: Id, entry in @entries {
+    id == root
+      or (entry.parent < id
+        and entry.is_asset == (entry.parent == @top or @entries[entry.parent].is_asset))
   }
   // `links` has each link once.
   claim is_rising(@links) and every link in @links { is_link(@entries, link) }
@@ -92,10 +94,13 @@ pub fn Tree.new(location: Str) -> Tree {
   root_entry = Entry { name: "", parent: root, kind: :folder, is_asset: false }
   var tree = Tree { entries: [root_entry], top: root }
   for name in location.split('/') {
+    invariant Int(tree.top) == tree.entries.size - 1
     invariant every entry in tree.entries { not entry.is_asset }
 
     if name != "" {
-      tree.top = tree.insert(tree.top, name, :folder, is_asset: false)
+      // The asset folder moves down to the new entry, so that's no asset itself.
+      tree.top = tree.add(tree.top, name, :folder)
+      tree.entries[tree.top].is_asset = false
     }
   }
 
@@ -103,19 +108,12 @@ pub fn Tree.new(location: Str) -> Tree {
 }
 
 // If the folder has this name already, as when it changes while it's listed, that entry stays.
-pub fn Tree.add(edit self, folder: Id, name: Str, take kind: Kind) -> Id {
-  @insert(folder, name, kind, @holds_assets(folder))
-}
-
-fn Tree.insert(edit self, parent: Id, name: Str, take kind: Kind, is_asset: Bool) -> Id {
+pub fn Tree.add(edit self, parent: Id, name: Str, take kind: Kind) -> Id {
   require Int(parent) < @entries.size and can_name_entry(name)
-  proved require if is_asset { @holds_assets(parent) }
-  claim Int(result) < @entries.size
-  claim @entries == old @entries
-    or @entries == old @entries + [Entry { name, parent, kind, is_asset }]
 
   if @find(parent, name) is some(known) { return known }
   id = Id(@entries.size)
+  is_asset = @holds_assets(parent)
   if kind is :link(_) { @links.push(id) }
   @entries.push(Entry { name, parent, kind, is_asset })
   @by_key.get_or_insert((parent, case_key(name)), []).push(id)
