@@ -1,9 +1,12 @@
 // Works out the renames and the edits that make the references work where case matters.
 import ./model { are_twins }
-import ./promises { base_of, covers_all, has_true_verdicts, is_asset }
+import ./promises {
+  base_of, covers_all, has_true_verdicts, is_asset, is_in_doubt, is_linked_from_outside,
+  misspellings, new_name, reference_edits,
+}
 import ./resolve { Resolution, Resolver }
 import ./spelling { Name, cost }
-import ./tree { Entry, Id, Tree, is_tree }
+import ./tree { Entry, Id, Tree, is_link, is_tree }
 import ./walk { Landings, Route }
 
 part proofs/choosing
@@ -54,6 +57,27 @@ pub fn make(tree: Tree, take references: List<Reference>) -> Plan {
   plan
 }
 
+proof fn verdicts_rule_out_guesses(tree: Tree, findings: [Finding]) {
+  require has_true_verdicts(tree, findings)
+  require every finding in findings {
+    finding.resolution.outcome is :works(_) | :wrong_case(_)
+      or finding.new_path == finding.reference.path
+  }
+
+  claim promises.never_guesses(tree, findings)
+
+  prove every finding in findings {
+    if finding.resolution.outcome is :wrong_case(route) {
+      model.could_mean(
+        tree.entries,
+        base_of(tree, finding.reference),
+        finding.reference.path,
+        route.end,
+      )
+    }
+  }
+}
+
 // The promises are proved here, where they can't lean on the rehearsal.
 fn draft(tree: Tree, take references: List<Reference>) -> Plan {
   proved require are_lines(references)
@@ -64,8 +88,13 @@ fn draft(tree: Tree, take references: List<Reference>) -> Plan {
   held = linked_from_outside(tree, resolver)
   names = weigh(tree, findings, held)
   chosen = choose_spellings(tree, names)
+  spec surveyed = findings
   respell_all(edit findings, chosen)
-  Plan { findings, decisions: decide(tree, names, chosen, held) }
+  plan = Plan { findings, decisions: decide(tree, names, chosen, held) }
+  proof verdicts_rule_out_guesses(tree, plan.findings)
+  proof new_paths_have_no_say(surveyed, plan.findings)
+  proof choice_is_as_promised(tree.entries, names.items, chosen.items, held, plan)
+  plan
 }
 
 fn survey(tree: Tree, resolver: Resolver, take references: List<Reference>) -> List<Finding> {
@@ -123,8 +152,16 @@ fn survey(tree: Tree, resolver: Resolver, take references: List<Reference>) -> L
 fn linked_from_outside(tree: Tree, resolver: Resolver) -> Set<Id> {
   proved require resolver.is_for(tree.entries)
 
+  claim every id: Id { result.has(id) == is_linked_from_outside(tree.entries, id) }
+
   var held = Set<Id>()
-  for link in tree.links {
+  for at, link in tree.links {
+    invariant every id: Id {
+      held.has(id) == any done in tree.links[..at] {
+        not is_asset(tree.entries, done) and promises.relies_on(tree.entries, done, id)
+      }
+    }
+
     if tree.entries[link].is_asset { continue }
     resolution = resolver.resolve_link(tree, link)
     held.extend(if resolution.route() is some(route) { route.named } else { resolution.forks })
@@ -135,36 +172,58 @@ fn linked_from_outside(tree: Tree, resolver: Resolver) -> Set<Id> {
 
 // Collects how the references spell each entry's name.
 fn weigh(tree: Tree, findings: [Finding], held: Set<Id>) -> SideTable<Id, Name> {
-  claim are_names_of(tree.entries, result.items)
+  claim are_names_of(tree.entries, result.items) and has_every_mention(findings, result.items)
+  claim every id: Id, _ in tree.entries {
+    result[id].is_pinned == (held.has(id) or is_in_doubt(findings, id))
+  }
 
   var names =
     SideTable<Id, Name>.filled_by(tree.entries, entry => Name { current: entry.name, mentions: [] })
-  for id in held { names[id].is_pinned = true }
-  for finding in findings {
+  pin(edit names, held.keys())
+  for at, finding in findings {
+    invariant are_names_of(tree.entries, names.items)
+      and has_every_mention(findings[..at], names.items)
+    invariant every id: Id, _ in tree.entries {
+      names[id].is_pinned == (held.has(id) or is_in_doubt(findings[..at], id))
+    }
+
     if finding.resolution.route() is some(route) {
-      for at, written in walk.names_in(finding.reference.path) {
-        names[route.named[at]].mentions.push(written)
-      }
+      add_mentions(edit names, finding.reference.path, route.named)
     } else if finding.resolution.outcome is not :missing {
       // Renaming one of these twins could make the choice that's left for a person.
-      for id in finding.resolution.forks { names[id].is_pinned = true }
+      pin(edit names, finding.resolution.forks)
     }
   }
 
   names
 }
 
+fn pin(edit names: SideTable<Id, Name>, ids: [Id]) {
+  claim names.items.size == (old names).items.size
+  claim every id: Id {
+    if (old names).items.get(Int(id)) is some(was) {
+      names[id] == Name { ..was, is_pinned: was.is_pinned or ids.has(id) }
+    }
+  }
+
+  for id in ids { names[id].is_pinned = true }
+}
+
+fn add_mentions(edit names: SideTable<Id, Name>, path: Str, named: [Id]) {
+  claim adds_mentions((old names).items, path.parts('/').filter(model.is_name), named, names.items)
+
+  written = walk.names_in(path)
+  for at, name in written {
+    invariant adds_mentions((old names).items, written[..at], named, names.items)
+
+    names[named[at]].mentions.push(name)
+  }
+}
+
 // Returns the name that each entry will have.
 fn choose_spellings(tree: Tree, names: SideTable<Id, Name>) -> SideTable<Id, Text> {
   proved require are_names_of(tree.entries, names.items)
-  claim result.items.size == tree.entries.size
-  claim every id: Id, entry in tree.entries {
-    if entry.is_asset {
-      is_well_chosen(tree.entries, names.items, result.items, id)
-    } else {
-      result[id] == entry.name
-    }
-  }
+  claim are_well_chosen(tree.entries, names.items, result.items)
 
   var chosen = SideTable<Id, Text>.filled_by(tree.entries, entry => entry.name)
   for at, entry in tree.entries {

@@ -35,7 +35,11 @@ pub data Walk {
 // The other parts of a path only move about, and have no case.
 pub fn is_name(part: Str) -> Bool { part != "" and part != "." and part != ".." }
 
-pub fn names_in(path: Str) -> List<Str> { path.split('/').filter(is_name) }
+pub fn names_in(path: Str) -> List<Str> {
+  claim result == path.parts('/').filter(model.is_name)
+
+  path.split('/').filter(is_name)
+}
 
 pub spec fn landings_of(links: Landings, link: Id) -> [Landing] { links.get(link) else [] }
 

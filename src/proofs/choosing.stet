@@ -5,6 +5,33 @@ spec fn are_names_of(entries: [Entry], names: [Name]) -> Bool {
   names.size == entries.size and every at, name in names { name.current == entries[at].name }
 }
 
+spec fn other_mentions(name: Name, spelling: [u8]) -> Int {
+  name.mentions.count(mention => mention != spelling)
+}
+
+spec fn has_every_mention(findings: [Finding], names: [Name]) -> Bool {
+  every id: Id {
+    if names.get(Int(id)) is some(name) {
+      every spelling: Text {
+        other_mentions(name, spelling) == reference_edits(findings, id, spelling)
+      }
+    }
+  }
+}
+
+// Whether `after` is `before` with the mentions in one more reference.
+spec fn adds_mentions(before: [Name], written: [[u8]], named: [Id], after: [Name]) -> Bool {
+  after.size == before.size and every id: Id {
+    if before.get(Int(id)) is some(was) {
+      now = after[Int(id)]
+      now.current == was.current and now.is_pinned == was.is_pinned and every spelling: Text {
+        other_mentions(now, spelling)
+          == other_mentions(was, spelling) + misspellings(written, named, id, spelling)
+      }
+    }
+  }
+}
+
 // Whether a twin of `id` has this spelling today, or gets it.
 spec fn is_taken(entries: [Entry], chosen: [Text], id: Id, spelling: [u8]) -> Bool {
   any twin: Id {
@@ -131,4 +158,75 @@ spec fn are_decisions(
         any decision in decisions { decision.entry == id }
       }
     }
+}
+
+proof fn new_paths_have_no_say(before: [Finding], after: [Finding]) {
+  require before.size == after.size
+  require every at, finding in after {
+    finding.reference == before[at].reference and finding.resolution == before[at].resolution
+  }
+
+  claim every id: Id { is_in_doubt(after, id) == is_in_doubt(before, id) }
+  claim every id: Id {
+    every spelling: Text {
+      reference_edits(after, id, spelling) == reference_edits(before, id, spelling)
+    }
+  }
+}
+
+// Whether every entry has the name that it should.
+spec fn are_well_chosen(entries: [Entry], names: [Name], chosen: [Text]) -> Bool {
+  chosen.size == entries.size and every id: Id {
+    if entries.get(Int(id)) is some(entry) {
+      if entry.is_asset {
+        is_well_chosen(entries, names, chosen, id)
+      } else {
+        chosen[Int(id)] == entry.name
+      }
+    }
+  }
+}
+
+proof fn renames_give_the_chosen_names(
+  entries: [Entry],
+  names: [Name],
+  chosen: [Text],
+  held: Set<Id>,
+  decisions: [Decision],
+) {
+  require are_names_of(entries, names), are_well_chosen(entries, names, chosen)
+  require are_decisions(entries, names, chosen, held, 0, decisions)
+  claim every id: Id {
+    new_name(entries, decisions, id) == (chosen.get(Int(id)) else "")
+  }
+}
+
+proof fn choice_is_as_promised(
+  entries: [Entry],
+  names: [Name],
+  chosen: [Text],
+  held: Set<Id>,
+  plan: Plan,
+) {
+  require are_names_of(entries, names), has_every_mention(plan.findings, names)
+  require every id: Id { held.has(id) == is_linked_from_outside(entries, id) }
+  require every id: Id {
+    if names.get(Int(id)) is some(name) {
+      name.is_pinned == (held.has(id) or is_in_doubt(plan.findings, id))
+    }
+  }
+
+  require are_well_chosen(entries, names, chosen),
+    are_decisions(entries, names, chosen, held, 0, plan.decisions)
+  claim promises.needs_fewest_edits(entries, plan)
+  claim promises.reports_true_costs(entries, plan)
+
+  renames_give_the_chosen_names(entries, names, chosen, held, plan.decisions)
+  prove every id: Id {
+    if names.get(Int(id)) is some(name) {
+      every spelling: Text {
+        cost(name, spelling) == promises.edits(entries, plan.findings, id, spelling)
+      }
+    }
+  }
 }
