@@ -1,15 +1,15 @@
 // Works out the renames and the edits that make the references work where case matters.
-import ./model { are_twins }
+import ./model { Place, are_twins, arrive, look_up, parent_of, start_of, target_of, through }
 import ./promises {
   base_of, covers_all, has_true_verdicts, is_asset, is_in_doubt, is_linked_from_outside,
-  misspellings, new_name, reference_edits,
+  misspellings, new_name, reference_edits, respelled, carried_out, entries_named,
 }
 import ./resolve { Resolution, Resolver }
 import ./spelling { Name, cost }
-import ./tree { Entry, Id, Tree, is_link, is_tree }
-import ./walk { Landings, Route }
+import ./tree { Entry, Id, Tree, has_key, is_entry_name, is_link, is_tree, key_of }
+import ./walk { Landings, Route, can_retrace, landings_of, place_of, retrace }
 
-part proofs/choosing
+part proofs/choosing, proofs/renaming
 
 // Where a reference is written. A link's target is one too, since a rename can break it.
 pub type Source = line(list: Text, number: Int) | link(Id)
@@ -89,24 +89,29 @@ fn draft(tree: Tree, take references: List<Reference>) -> Plan {
   names = weigh(tree, findings, held)
   chosen = choose_spellings(tree, names)
   spec surveyed = findings
+  proof chosen_names_fit(tree, resolver, findings, names.items, chosen.items)
   respell_all(edit findings, chosen)
   plan = Plan { findings, decisions: decide(tree, names, chosen, held) }
   proof verdicts_rule_out_guesses(tree, plan.findings)
   proof new_paths_have_no_say(surveyed, plan.findings)
   proof choice_is_as_promised(tree.entries, names.items, chosen.items, held, plan)
+  proof renames_give_the_chosen_names(tree.entries, names.items, chosen.items, held, plan.decisions)
+  proof carrying_out_renames(tree, old references, chosen.items, plan)
+  proof carrying_out_keeps_routes(tree, old references, resolver, chosen.items, plan)
   plan
 }
 
 fn survey(tree: Tree, resolver: Resolver, take references: List<Reference>) -> List<Finding> {
   proved require resolver.is_for(tree.entries) and are_lines(references)
   claim covers_all(tree, references, result) and has_true_verdicts(tree, result)
+  claim are_backed(tree, resolver, result)
   claim every finding in result { finding.new_path == finding.reference.path }
 
   var findings = List<Finding>()
   for at, reference in take references {
     invariant findings.size == at
       and every done, finding in findings { finding.reference == (old references)[done] }
-    invariant has_true_verdicts(tree, findings)
+    invariant has_true_verdicts(tree, findings) and are_backed(tree, resolver, findings)
     invariant every finding in findings { finding.new_path == finding.reference.path }
 
     resolution = resolver.resolve(tree, reference.path)
@@ -121,7 +126,7 @@ fn survey(tree: Tree, resolver: Resolver, take references: List<Reference>) -> L
         :link(id) => done >= (old references).size
           and tree.links[..at].has(id)
           and is_asset(tree.entries, id)
-          and finding.reference.path == model.target_of(tree.entries, id)
+          and finding.reference.path == target_of(tree.entries, id)
           and every earlier in 0..done { findings[earlier].reference.source != :link(id) }
       }
     }
@@ -132,7 +137,7 @@ fn survey(tree: Tree, resolver: Resolver, take references: List<Reference>) -> L
       }
     }
 
-    invariant has_true_verdicts(tree, findings)
+    invariant has_true_verdicts(tree, findings) and are_backed(tree, resolver, findings)
     invariant every finding in findings { finding.new_path == finding.reference.path }
 
     if not tree.entries[link].is_asset { continue }
@@ -324,6 +329,8 @@ fn decide(
 }
 
 fn respell_all(edit findings: [Finding], names: SideTable<Id, Text>) {
+  proved require every finding in findings { can_respell(names.items, finding) }
+  claim every finding in findings { is_respelled(names.items, finding) }
   claim every at, finding in findings {
     was = (old findings)[at]
     finding.reference == was.reference
@@ -340,14 +347,25 @@ fn respell_all(edit findings: [Finding], names: SideTable<Id, Text>) {
 
 // Gives each name in `path` its entry's spelling, and leaves the slashes and dots as they are.
 fn respell(names: SideTable<Id, Text>, path: Str, route: Route) -> Text {
+  spec written = path.parts('/')
+  proved require route.named.size == written.count(model.is_name) and have_no_slash(names.items)
+  claim result.parts('/') == respelled(names.items, written, route.named)
+
   var parts = path.split('/').list(), next = 0
-  for edit part in parts {
+  for at, edit part in parts {
+    invariant parts.size == written.size and parts[at..] == written[at..]
+    invariant next == written[..at].count(model.is_name) and next <= route.named.size
+    invariant parts[..at] == respelled(names.items, written[..at], route.named[..next])
+    invariant every each_part in parts { not each_part.has('/') }
+
     if walk.is_name(part) {
       part = names[route.named[next]]
       next += 1
     }
   }
 
+  prove route.named[..next] == route.named and written[..parts.size] == written
+  proof joined_parts_split_again(respelled(names.items, written, route.named))
   parts.join("/")
 }
 

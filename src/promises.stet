@@ -1,11 +1,18 @@
 // What a plan promises, in the terms of model.stet. `plan.make` is proved to keep each of these.
-import ./model { are_twins, could_fork, could_mean, is_name, look_up, opens, parent_of, target_of }
+import ./model {
+  are_twins, could_fork, could_mean, is_name, look_up, opens, parent_of, target_of, through,
+}
 import ./plan { Decision, Finding, Plan, Reference }
-import ./tree { Entry, Id, Tree, is_link }
+import ./tree { Entry, Id, Tree, is_link, is_tree }
+import ./walk { place_of }
 
 pub spec fn are_kept(tree: Tree, references: [Reference], plan: Plan) -> Bool {
   covers_all(tree, references, plan.findings)
     and has_true_verdicts(tree, plan.findings)
+    and keeps_what_works(tree, plan)
+    and mends_the_rest(tree, plan)
+    and only_respells(tree, plan)
+    and is_tree(carried_out(tree.entries, plan))  // No folder ends up with one name twice.
     and never_guesses(tree, plan.findings)
     and needs_fewest_edits(tree.entries, plan)
     and reports_true_costs(tree.entries, plan)
@@ -61,6 +68,78 @@ pub spec fn has_true_verdicts(tree: Tree, findings: [Finding]) -> Bool {
       finding.reference.path,
     )
   }
+}
+
+// The tree once the entries are renamed, and the links' targets are edited.
+pub spec fn carried_out(entries: [Entry], plan: Plan) -> [Entry] {
+  range_list(0, min(entries.size, 1 << 32)).map(at => entry_after(entries, plan, Id(at)))
+}
+
+pub spec fn entry_after(entries: [Entry], plan: Plan, id: Id) -> Entry {
+  require Int(id) < entries.size
+
+  renamed = Entry { ..entries[Int(id)], name: new_name(entries, plan.decisions, id) }
+  edited =
+    plan.findings.first_where(finding => finding.reference.source == :link(id)) else return renamed
+  Entry { ..renamed, kind: :link(edited.new_path) }
+}
+
+// A reference that worked reaches the same file afterward. So does a link, even one outside.
+pub spec fn keeps_what_works(tree: Tree, plan: Plan) -> Bool {
+  after = carried_out(tree.entries, plan)
+  (every finding in plan.findings {
+    from = base_of(tree, finding.reference)
+    if opens(tree.entries, from, finding.reference.path) is some(file) {
+      opens(after, from, finding.new_path) == file
+    }
+  })
+    and every link: Id {
+      if is_link(tree.entries, link)
+          and through(tree.entries, link, 40) is some(place)
+          and place.links <= 40 {
+        through(after, link, 40) == place
+      }
+    }
+}
+
+// A broken reference that isn't left for a person reaches the file that it meant, in exact case.
+pub spec fn mends_the_rest(tree: Tree, plan: Plan) -> Bool {
+  every finding in plan.findings {
+    from = base_of(tree, finding.reference)
+    path = finding.reference.path
+    if opens(tree.entries, from, path) is none and not finding.resolution.needs_person() {
+      opens(carried_out(tree.entries, plan), from, finding.new_path) is some(file)
+        and could_mean(tree.entries, from, path, file)
+    }
+  }
+}
+
+// An edit only gives each name its entry's new spelling, so the edits that are weighed are the ones
+// that are made. They're the entries that Linux goes through afterward.
+pub spec fn only_respells(tree: Tree, plan: Plan) -> Bool {
+  after = carried_out(tree.entries, plan)
+  every finding in plan.findings {
+    if finding.resolution.outcome is :works(route) | :wrong_case(route) {
+      finding.new_path.parts('/') == respelled(
+        after.map(entry => entry.name),
+        finding.reference.path.parts('/'),
+        route.named,
+      ) and look_up(after, base_of(tree, finding.reference), finding.new_path) == place_of(route)
+    }
+  }
+}
+
+// A path's parts, with each name replaced by that of the entry which it stands for.
+pub spec fn respelled(names: [Text], parts: [[u8]], named: [Id]) -> [[u8]] {
+  decreases parts.size
+  claim result.size == parts.size
+
+  part = parts.last() else return []
+  if is_name(part) and named.last() is some(id) and names.get(Int(id)) is some(name) {
+    return respelled(names, parts[..parts.size - 1], named[..named.size - 1]) + [name.bytes]
+  }
+
+  respelled(names, parts[..parts.size - 1], named) + [part]
 }
 
 // A reference that could mean two files is left for a person. If it doesn't work today it isn't

@@ -87,6 +87,13 @@ pub spec fn Resolver.backs(
   }
 }
 
+// If other routes may cross this link, it has a route of its own that lands there.
+pub spec fn Resolver.lands_by(self, link: Id, resolution: Resolution) -> Bool {
+  every landing in landings_of(@mended, link) {
+    resolution.outcome is :works(route) | :wrong_case(route) and lands_as(landing, route)
+  }
+}
+
 pub fn Resolver.new(tree: Tree) -> Resolver {
   claim result.is_for(tree.entries)
 
@@ -167,10 +174,7 @@ pub fn Resolver.resolve_link(self, tree: Tree, link: Id) -> Resolution {
   claim @backs(tree.entries, parent_of(tree.entries, link), target_of(tree.entries, link), result)
   claim tree.entries[link].is_asset or result.outcome is not :wrong_case(_)
 
-  // If other routes may cross this link, it has a route of its own that lands there.
-  claim every landing in landings_of(@mended, link) {
-    result.outcome is :works(route) | :wrong_case(route) and lands_as(landing, route)
-  }
+  claim @lands_by(link, result)
 
   spec path = target_of(tree.entries, link)
   spec start = start_of(parent_of(tree.entries, link), path)

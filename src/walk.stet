@@ -13,7 +13,7 @@ pub const max_links = 40
 pub type Matching = exact | any_case
 
 // Where a link leads, and how many links are followed to get there, counting itself.
-pub data Landing { end: Id, links_followed: Int }
+pub data Landing { end: Id, links_followed: Size }
 
 // A walk crosses a link by looking it up here, so it never recurses, even in a loop of links.
 pub type Landings = Map<Id, List<Landing>>
@@ -23,7 +23,7 @@ pub data Route {
   end: Id,
   named: List<Id> = [],  // the entry that each of the path's names stands for
   misspelled: Int = 0,   // how many of those names are in another case than their entry's
-  links_followed: Int = 0,
+  links_followed: Size = 0,
 }
 
 pub data Walk {
@@ -126,7 +126,7 @@ pub spec fn retrace(
   named: [Id],
 ) -> Place? {
   decreases parts.size
-  claim if result is some(place) { place.named == named }
+  claim if result is some(place) { place.named == named and place.links <= 40 }
 
   if parts.size == 0 {
     return if named.size == 0 { Place { at: start, named, links: 0 } } else { none }
@@ -427,10 +427,23 @@ fn land(tree: Tree, known: Landings, link: Id, matching: Matching) -> List<Landi
     }
   }
 
-  follow_link(tree, known, link, matching).routes.map(route => Landing {
+  routes = follow_link(tree, known, link, matching).routes
+  found = routes.map(route => Landing {
     end: route.end,
     // With case ignored, links aren't counted. A link can name itself by its twin, so a count
     // would never settle, and the one route that's kept could run out where another wouldn't.
     links_followed: if matching is :exact { route.links_followed + 1 } else { 0 },
   })
+
+  prove every depth in 0..40 {
+    if is_table(tree.entries, known, matching, depth) {
+      are_landings(tree.entries, matching, link, depth + 1, found)
+    }
+  } by {
+    if is_table(tree.entries, known, matching, depth) {
+      routes_give_landings(tree.entries, matching, link, depth, routes, found)
+    }
+  }
+
+  found
 }

@@ -91,3 +91,37 @@ pub proof fn deeper_is_the_same(
     }
   }
 }
+
+// Routes may cross every link that works, and no others but some of the assets' that aren't
+// dangling.
+pub proof fn which_links_are_crossed(resolver: Resolver, entries: [Entry], link: Id) {
+  require is_tree(entries), resolver.is_for(entries), is_link(entries, link)
+
+  spec from = parent_of(entries, link)
+  spec path = target_of(entries, link)
+  claim if through(entries, link, 40) is some(place) {
+    landings_of(resolver.mended, link) is [landing]
+      and landing.end == place.at
+      and landing.links_followed == place.links
+  }
+
+  claim every landing in landings_of(resolver.mended, link) {
+    match look_up(entries, from, path) {
+      some(place) => can_retrace(entries, resolver.mended, from, path, place)
+        and landing.end == place.at
+        and landing.links_followed == place.links + 1
+      none => entries[Int(link)].is_asset
+        and landing.links_followed >= 1
+        and could_mean(entries, from, path, landing.end)
+    }
+  }
+
+  working_path_can_be_retraced(
+    entries,
+    resolver.strict,
+    resolver.mended,
+    start_of(from, path),
+    path.parts('/'),
+  )
+  deeper_is_the_same(entries, start_of(from, path), path.parts('/'), 39, 40)
+}

@@ -106,7 +106,7 @@ spec fn forks_at(
     and has_twin(entries, id)
 }
 
-proof fn child_is_found(entries: [Entry], id: Id) {
+pub proof fn child_is_found(entries: [Entry], id: Id) {
   require is_tree(entries), Int(id) < entries.size
   claim child(entries, entries[Int(id)].parent, entries[Int(id)].name) == id
 }
@@ -184,6 +184,36 @@ proof fn step_can_be_retraced(
   claim every route in after {
     retrace(entries, links, start, parts, route.named) == place_of(route)
   }
+}
+
+proof fn routes_give_landings(
+  entries: [Entry],
+  matching: Matching,
+  link: Id,
+  depth: Int,
+  routes: [Route],
+  found: [Landing],
+) {
+  spec path = target_of(entries, link)
+
+  require depth >= 0, have_own_ends(routes), found.size == routes.size
+  require are_routes(
+    entries,
+    matching,
+    start_of(parent_of(entries, link), path),
+    path.parts('/'),
+    depth,
+    routes,
+  )
+  require every at, route in routes {
+    found[at].end == route.end
+      and found[at].links_followed == if matching is :exact { route.links_followed + 1 } else { 0 }
+  }
+
+  claim are_landings(entries, matching, link, depth + 1, found)
+
+  prove if routes.size > 1 { routes[0].end != routes[1].end }
+  prove every landing in found { reaches(routes, landing.end) }
 }
 
 // If another round changes nothing, no later one would.
