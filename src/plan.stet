@@ -104,7 +104,7 @@ fn draft(tree: Tree, take references: List<Reference>) -> Plan {
 fn survey(tree: Tree, resolver: Resolver, take references: List<Reference>) -> List<Finding> {
   proved require resolver.is_for(tree.entries) and are_lines(references)
   claim covers_all(tree, references, result) and has_true_verdicts(tree, result)
-  claim are_backed(tree, resolver, result)
+  claim are_backed(tree, resolver, result) and promises.asks_only_when_needed(tree.entries, result)
   claim every finding in result { finding.new_path == finding.reference.path }
 
   var findings = List<Finding>()
@@ -112,6 +112,7 @@ fn survey(tree: Tree, resolver: Resolver, take references: List<Reference>) -> L
     invariant findings.size == at
       and every done, finding in findings { finding.reference == (old references)[done] }
     invariant has_true_verdicts(tree, findings) and are_backed(tree, resolver, findings)
+    invariant promises.asks_only_when_needed(tree.entries, findings)
     invariant every finding in findings { finding.new_path == finding.reference.path }
 
     resolution = resolver.resolve(tree, reference.path)
@@ -138,6 +139,7 @@ fn survey(tree: Tree, resolver: Resolver, take references: List<Reference>) -> L
     }
 
     invariant has_true_verdicts(tree, findings) and are_backed(tree, resolver, findings)
+    invariant promises.asks_only_when_needed(tree.entries, findings)
     invariant every finding in findings { finding.new_path == finding.reference.path }
 
     if not tree.entries[link].is_asset { continue }

@@ -14,6 +14,7 @@ pub spec fn are_kept(tree: Tree, references: [Reference], plan: Plan) -> Bool {
     and only_respells(tree, plan)
     and is_tree(carried_out(tree.entries, plan))  // No folder ends up with one name twice.
     and never_guesses(tree, plan.findings)
+    and asks_only_when_needed(tree.entries, plan.findings)
     and needs_fewest_edits(tree.entries, plan)
     and reports_true_costs(tree.entries, plan)
 }
@@ -159,6 +160,17 @@ pub spec fn never_guesses(tree: Tree, findings: [Finding]) -> Bool {
           }
         }
       }
+  }
+}
+
+// A person gets just the references that are missing, that could mean two files, or that are
+// blocked by a link. Which links can be mended is only tested.
+pub spec fn asks_only_when_needed(entries: [Entry], findings: [Finding]) -> Bool {
+  every finding in findings {
+    resolution = finding.resolution
+    resolution.needs_person()
+        == (resolution.outcome is :missing | :blocked or resolution.meanings.size > 1)
+      and (resolution.outcome is not :blocked or any link: Id { is_link(entries, link) })
   }
 }
 

@@ -150,11 +150,18 @@ pub fn Resolver.resolve(self, tree: Tree, path: Str) -> Resolution {
   proved require @is_for(tree.entries)
   claim result.is_about(tree.entries, tree.top, path)
   claim @backs(tree.entries, tree.top, path, result)
+  claim if result.outcome is :blocked {
+    any link: Id { is_link(tree.entries, link) }
+  }
 
+  prove (any link: Id { is_link(tree.entries, link) })
+    or is_table(tree.entries, @mended, :any_case, 40)
   strict = follow(tree, @strict, tree.top, path, :exact)
   var repair: Route? = none
   if strict.routes.is_empty() {
-    repair = follow(tree, @mended, tree.top, path, :any_case).routes.first()
+    routes = follow(tree, @mended, tree.top, path, :any_case).routes
+    repair = routes.first()
+    prove routes.size == 0 or walk.reaches(routes, routes[0].end)
   }
 
   proof working_path_can_be_retraced(
@@ -164,7 +171,19 @@ pub fn Resolver.resolve(self, tree: Tree, path: Str) -> Resolution {
     start_of(tree.top, path),
     path.parts('/'),
   )
-  judge(strict.routes.first(), follow(tree, @loose, tree.top, path, :any_case), repair)
+  spec offered = repair
+  resolution = judge(strict.routes.first(), follow(tree, @loose, tree.top, path, :any_case), repair)
+  proof if is_table(tree.entries, @mended, :any_case, 40)
+      and strict.routes.size == 0
+      and resolution.meanings is [only] {
+    prove resolution.is_about(tree.entries, tree.top, path)
+    prove resolution.meanings.has(only) and could_mean(tree.entries, tree.top, path, only)
+    prove offered is some(route) and could_mean(tree.entries, tree.top, path, route.end)
+    prove offered is some(route) and resolution.meanings.has(route.end)
+    prove resolution.outcome is :wrong_case(_)
+  }
+
+  resolution
 }
 
 // Resolves a link's target, which is a reference too.
