@@ -4,36 +4,61 @@ import system
 import ./plan { Decision, Finding, Plan }
 import ./tree { Tree }
 
+data Lines {
+  edits: List<Text> = [],
+  renames: List<Text> = [],
+  kept: List<Text> = [],
+  mended: List<Text> = [],
+  for_person: List<Text> = [],
+}
+
 pub fn render(tree: Tree, plan: Plan) -> Text {
-  var edits = List<Text>(), mended = List<Text>(), for_person = List<Text>()
+  lines = lines_of(tree, plan)
+  section("Edit these references", lines.edits)
+    + section("Then rename, in this order", lines.renames)
+    + section("Keep these names", lines.kept.sorted())
+    + section("Mended with no edit of their own", lines.mended)
+    + section("Left for a person", lines.for_person)
+    + "{census(plan.findings)}\n"
+    + "Plan: {lines.edits.size.with_noun("reference", "references")} to edit, "
+    + "{lines.renames.size.with_noun("rename", "renames")}, "
+    + "{lines.for_person.size.with_commas()} left for a person.\n"
+}
+
+// Each of the plan's edits, renames and problems gets one line, in order, and nothing else does.
+// What a line says is only tested.
+fn lines_of(tree: Tree, plan: Plan) -> Lines {
+  claim result.edits
+    == plan.findings
+      .filter(finding => finding.new_path != finding.reference.path)
+      .map(finding => edit_line(tree, finding))
+  claim result.renames == plan.decisions
+    .filter(decision => decision.is_renamed)
+    .map(decision => rename_line(tree, decision))
+  claim result.for_person == plan.findings
+    .filter(finding => finding.resolution.needs_person())
+    .map(finding => problem_line(tree, finding))
+
+  var lines = Lines {}
   for finding in plan.findings {
     if finding.new_path != finding.reference.path {
-      edits.push(edit_line(tree, finding))
+      lines.edits.push(edit_line(tree, finding))
     } else if finding.resolution.outcome is :wrong_case(_) {
-      mended.push(heading(tree, finding))
+      lines.mended.push(heading(tree, finding))
     }
 
-    if finding.resolution.needs_person() { for_person.push(problem_line(tree, finding)) }
+    if finding.resolution.needs_person() { lines.for_person.push(problem_line(tree, finding)) }
   }
 
-  var renames = List<Text>(), kept = List<Text>()
   for decision in plan.decisions {
     if decision.is_renamed {
-      renames.push(rename_line(tree, decision))
+      lines.renames.push(rename_line(tree, decision))
     } else {
-      kept.push(kept_line(tree, decision))
+      lines.kept.push(kept_line(tree, decision))
     }
   }
 
-  section("Edit these references", edits)
-    + section("Then rename, in this order", renames)
-    + section("Keep these names", kept.sorted())
-    + section("Mended with no edit of their own", mended)
-    + section("Left for a person", for_person)
-    + "{census(plan.findings)}\n"
-    + "Plan: {edits.size.with_noun("reference", "references")} to edit, "
-    + "{renames.size.with_noun("rename", "renames")}, "
-    + "{for_person.size.with_commas()} left for a person.\n"
+  lines
 }
 
 fn section(title: Str, lines: [Text]) -> Text {
