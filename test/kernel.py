@@ -226,6 +226,10 @@ def check(seed, seen):
     written = [(ASSETS, path) for path in references] + [target(link) for link in links]
     could_mean = [{inode(place) for place in meanings(*each)} for each in written]
     could_fork = [forks(*each, assets) for each in written]
+    # A link is in a reference's way if it's broken, or if it works but has a second meaning.
+    obstacles = [{link for link in filter(os.path.islink, could_name(*each, assets))
+                  if not os.path.exists(link) or len(meanings(*target(link))) > 1}
+                 for each in written]
     held = linked_from_outside(written, assets)
     labels = [f"-:{n + 1}: " for n in range(len(references))]
     labels += [f'link "{os.path.relpath(link, ASSETS)}": ' for link in links]
@@ -236,6 +240,9 @@ def check(seed, seen):
     rewritten = [(ASSETS, path) for path in edited[:len(references)]]
     rewritten += [target(link) for link in edited[len(references):]]
     origin = {moved(entry, moves): entry for entry in assets}
+    mended_links = {link for link, label in zip(links, labels[len(references):])
+                    if os.path.exists(moved(link, moves))
+                    and not any(line.startswith(label) for line in report["Left for a person"])}
     mentions, unclear, census = collections.defaultdict(list), set(), collections.Counter()
     for at, (label, path, before, files) in enumerate(zip(labels, edited, worked, could_mean)):
         left = [line for line in report["Left for a person"] if line.startswith(label)]
@@ -252,6 +259,7 @@ def check(seed, seen):
             kind = ["wasn't found", "the plan can't mend", "could mean"][min(len(files), 2)]
             is_dangling_link = label.startswith("link") and not files
             assert (not left) if is_dangling_link else (kind in left[0]), (label, left)
+            assert len(files) != 1 or obstacles[at] - mended_links, (label, "could be mended")
             seen[kind] += 1
             census["unclear" if files else "dangling" if is_dangling_link else "missing"] += 1
             unclear.update(could_fork[at] if files else [])
