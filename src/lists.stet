@@ -29,8 +29,6 @@ fn read_list(path: Path?, name: Str) -> List<Reference> {
 
   var references = List<Reference>(), number = 0
   io.reader_or_stdin(path).each_line(line => {
-    invariant are_lines(references)
-
     number += 1
     if line.trim().is_empty() { return }
     references.push(Reference { source: :line(name, number), path: system.decode_file_name(line) })

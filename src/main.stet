@@ -27,7 +27,7 @@ Options is cli.Cli { assets as "ASSETS", lists as "LIST" }
 
 // Returns whether all is well.
 fn run(options: Options) -> Bool {
-  // It prints that plan, and nothing else.
+  // It prints the report on one plan, and nothing else.
   claim if succeeds {
     report.render.calls.size == 1 and any report.render returned text { io.printed() == text }
   }

@@ -88,14 +88,11 @@ fn draft(tree: Tree, take references: List<Reference>) -> Plan {
   held = linked_from_outside(tree, resolver)
   names = weigh(tree, findings, held)
   chosen = choose_spellings(tree, names)
-  spec surveyed = findings
   proof chosen_names_fit(tree, resolver, findings, names.items, chosen.items)
   respell_all(edit findings, chosen)
   plan = Plan { findings, decisions: decide(tree, names, chosen, held) }
   proof verdicts_rule_out_guesses(tree, plan.findings)
-  proof new_paths_have_no_say(surveyed, plan.findings)
   proof choice_is_as_promised(tree.entries, names.items, chosen.items, held, plan)
-  proof renames_give_the_chosen_names(tree.entries, names.items, chosen.items, held, plan.decisions)
   proof carrying_out_renames(tree, old references, chosen.items, plan)
   proof carrying_out_keeps_routes(tree, old references, resolver, chosen.items, plan)
   plan
@@ -111,16 +108,12 @@ fn survey(tree: Tree, resolver: Resolver, take references: List<Reference>) -> L
   for at, reference in take references {
     invariant findings.size == at
       and every done, finding in findings { finding.reference == (old references)[done] }
-    invariant has_true_verdicts(tree, findings) and are_backed(tree, resolver, findings)
-    invariant promises.asks_only_when_needed(tree.entries, findings)
-    invariant every finding in findings { finding.new_path == finding.reference.path }
 
     resolution = resolver.resolve(tree, reference.path)
     findings.push(Finding { new_path: reference.path, reference, resolution })
   }
 
   for at, link in tree.links {
-    invariant findings.size >= (old references).size
     invariant every done, finding in findings {
       match finding.reference.source {
         :line(_, _) => (old references).get(done) == finding.reference
@@ -137,10 +130,6 @@ fn survey(tree: Tree, resolver: Resolver, take references: List<Reference>) -> L
         any finding in findings { finding.reference.source == :link(id) }
       }
     }
-
-    invariant has_true_verdicts(tree, findings) and are_backed(tree, resolver, findings)
-    invariant promises.asks_only_when_needed(tree.entries, findings)
-    invariant every finding in findings { finding.new_path == finding.reference.path }
 
     if not tree.entries[link].is_asset { continue }
     resolution = resolver.resolve_link(tree, link)
@@ -277,8 +266,6 @@ fn choose_for_twins(
   weighed = twins.map(twin => names[twin])
   spellings = spelling.choose(weighed)
   for at, twin in twins {
-    invariant chosen.items.size == tree.entries.size
-    invariant every done in 0..at { chosen[twins[done]] == spellings[done] }
     invariant every id: Id, _ in tree.entries { twins.has(id) or chosen[id] == (old chosen)[id] }
 
     chosen[twin] = spellings[at]
@@ -355,7 +342,6 @@ fn respell(names: SideTable<Id, Text>, path: Str, route: Route) -> Text {
 
   var parts = path.split('/').list(), next = 0
   for at, edit part in parts {
-    invariant parts.size == written.size and parts[at..] == written[at..]
     invariant next == written[..at].count(model.is_name) and next <= route.named.size
     invariant parts[..at] == respelled(names.items, written[..at], route.named[..next])
     invariant every each_part in parts { not each_part.has('/') }
@@ -366,8 +352,6 @@ fn respell(names: SideTable<Id, Text>, path: Str, route: Route) -> Text {
     }
   }
 
-  prove route.named[..next] == route.named and written[..parts.size] == written
-  proof joined_parts_split_again(respelled(names.items, written, route.named))
   parts.join("/")
 }
 

@@ -99,10 +99,7 @@ pub fn Resolver.new(tree: Tree) -> Resolver {
 
   strict = walk.landings(tree, :exact)
   var resolver = Resolver { mended: strict, strict, loose: walk.landings(tree, :any_case) }
-  while resolver.mend_links(tree) {
-    invariant resolver.is_for(tree.entries)
-  }
-
+  while resolver.mend_links(tree) {}
   resolver
 }
 
@@ -154,8 +151,6 @@ pub fn Resolver.resolve(self, tree: Tree, path: Str) -> Resolution {
     any link: Id { is_link(tree.entries, link) }
   }
 
-  prove (any link: Id { is_link(tree.entries, link) })
-    or is_table(tree.entries, @mended, :any_case, 40)
   strict = follow(tree, @strict, tree.top, path, :exact)
   var repair: Route? = none
   if strict.routes.is_empty() {
@@ -176,7 +171,6 @@ pub fn Resolver.resolve(self, tree: Tree, path: Str) -> Resolution {
   proof if is_table(tree.entries, @mended, :any_case, 40)
       and strict.routes.size == 0
       and resolution.meanings is [only] {
-    prove resolution.is_about(tree.entries, tree.top, path)
     prove resolution.meanings.has(only) and could_mean(tree.entries, tree.top, path, only)
     prove offered is some(route) and could_mean(tree.entries, tree.top, path, route.end)
     prove offered is some(route) and resolution.meanings.has(route.end)
@@ -202,7 +196,6 @@ pub fn Resolver.resolve_link(self, tree: Tree, link: Id) -> Resolution {
   resolution = @judge_link(tree, link, @repairs.get(link))
   prove is_link(tree.entries, link)
   proof if @repairs.get(link) is some(route) {
-    prove is_repair(tree.entries, @mended, link, route)
     prove resolution.meanings.has(route.end)
     prove every at in 0..resolution.meanings.size { resolution.meanings[at] == route.end } by {
       prove resolution.meanings.has(resolution.meanings[at])
@@ -210,13 +203,6 @@ pub fn Resolver.resolve_link(self, tree: Tree, link: Id) -> Resolution {
 
     prove resolution.meanings.size == 1 by {
       prove if resolution.meanings.size > 1 { resolution.meanings[0] != resolution.meanings[1] }
-    }
-
-    prove resolution.outcome == :wrong_case(route)
-  } else {
-    prove landings_of(@mended, link) == landings_of(@strict, link)
-    prove every landing in landings_of(@strict, link) {
-      through(tree.entries, link, 40) is some(place) and place.at == landing.end
     }
   }
 

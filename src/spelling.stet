@@ -68,7 +68,6 @@ pub fn Name.rival(self) -> Text? {
   others = tally(@mentions).entry_list().filter(entry => entry.key != @current)
   prove every mention in @mentions { mention == @current or others.size > 0 } by {
     prove @mentions.count(each_mention => each_mention == mention) > 0
-    prove (tally(@mentions).get(mention) else 0) > 0
   }
 
   others.min_by(entry => -entry.value)?.key

@@ -188,12 +188,6 @@ pub fn follow(tree: Tree, links: Landings, start: Id, path: Str, matching: Match
   spec var done = 0
   for part in path.split('/') {
     invariant 0 <= done <= parts.size and _rest.remaining() == parts[done..]
-    invariant have_own_ends(walk.routes)
-    invariant if has_single_landings(tree.entries, links) {
-      every route in walk.routes {
-        retrace(tree.entries, links, first, parts[..done], route.named) == place_of(route)
-      }
-    }
 
     invariant if matching is :any_case and is_table(tree.entries, links, matching, 40) {
       every id: Id {

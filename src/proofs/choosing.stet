@@ -98,20 +98,10 @@ proof fn twin_is_well_chosen(
   claim is_well_chosen(entries, names, chosen, twins[at])
 
   id = twins[at]
-  prove twins.has(id)
-  prove every n, twin in twins { n == at or are_twins(entries, id, twin) } by {
-    prove twins.has(twin)
-  }
+  prove every n, twin in twins { n == at or are_twins(entries, id, twin) }
 
   prove every twin: Id {
     if are_twins(entries, id, twin) { twins.has(twin) }
-  }
-
-  prove spellings[at] == weighed[at].current or not is_taken(entries, chosen, id, spellings[at])
-  prove every n in 0..twins.size {
-    n == at
-      or (is_taken(entries, chosen, id, weighed[n].current)
-        and is_taken(entries, chosen, id, spellings[n]))
   }
 }
 
@@ -158,20 +148,6 @@ spec fn are_decisions(
         any decision in decisions { decision.entry == id }
       }
     }
-}
-
-proof fn new_paths_have_no_say(before: [Finding], after: [Finding]) {
-  require before.size == after.size
-  require every at, finding in after {
-    finding.reference == before[at].reference and finding.resolution == before[at].resolution
-  }
-
-  claim every id: Id { is_in_doubt(after, id) == is_in_doubt(before, id) }
-  claim every id: Id {
-    every spelling: Text {
-      reference_edits(after, id, spelling) == reference_edits(before, id, spelling)
-    }
-  }
 }
 
 // Whether every entry has the name that it should.

@@ -40,17 +40,6 @@ spec fn is_respelled(names: [Text], finding: Finding) -> Bool {
   }
 }
 
-proof fn joined_parts_split_again(parts: [[u8]]) {
-  require parts.size > 0, every part in parts { not part.has('/') }
-  decreases parts.size
-  claim parts.join("/").parts('/') == parts
-
-  if parts.size > 1 {
-    joined_parts_split_again(parts[..parts.size - 1])
-    parts_join(parts[..parts.size - 1].join("/"), '/', parts[parts.size - 1])
-  }
-}
-
 // Whether `spelling` is a proper name, and that of `id` but for its case.
 spec fn fits(entries: [Entry], id: Id, spelling: [u8]) -> Bool {
   is_entry_name(spelling) and has_key(entries, id, parent_of(entries, id), key_of(spelling))
@@ -80,27 +69,6 @@ proof fn written_names_fit(
       parts[..parts.size - 1],
       if model.is_name(part) { named[..named.size - 1] } else { named },
     )
-  }
-}
-
-proof fn misfit_saves_nothing(
-  entries: [Entry],
-  written: [[u8]],
-  named: [Id],
-  id: Id,
-  misfit: [u8],
-  other: [u8],
-) {
-  require not fits(entries, id, misfit)
-  require every at, name in written {
-    if named.get(at) == id { fits(entries, id, name) }
-  }
-
-  decreases written.size
-  claim misspellings(written, named, id, misfit) >= misspellings(written, named, id, other)
-
-  if written.size > 0 {
-    misfit_saves_nothing(entries, written[..written.size - 1], named, id, misfit, other)
   }
 }
 
@@ -149,27 +117,11 @@ proof fn chosen_names_fit(
       misfit_is_never_cheaper(tree.entries, findings, id, chosen[Int(id)], entry.name)
       name = names[Int(id)]
       now = chosen[Int(id)]
-      prove names.get(Int(id)) == name and name.current == entry.name
       prove other_mentions(name, now) >= other_mentions(name, name.current)
-      cost_counts_other_mentions(name, now)
-      cost_counts_other_mentions(name, name.current)
-      prove tree.entries.get(Int(id)) == entry
-      prove now == entry.name or is_well_chosen(tree.entries, names, chosen, id)
     }
   }
 
-  prove are_new_names(tree.entries, chosen)
-  prove every id: Id, _ in tree.entries { not chosen[Int(id)].has('/') }
-  prove have_no_slash(chosen) by {
-    prove every at in 0..chosen.size { not chosen[at].has('/') } by {
-      prove not chosen[Int(Id(at))].has('/')
-    }
-  }
-}
-
-proof fn cost_counts_other_mentions(name: Name, spelling: Str) {
-  claim cost(name, spelling)
-    == other_mentions(name, spelling) + if spelling == name.current { 0 } else { 1 }
+  prove have_no_slash(chosen)
 }
 
 proof fn misfit_is_never_cheaper(
@@ -191,14 +143,6 @@ proof fn misfit_is_never_cheaper(
 
   if findings.last() is some(finding) {
     misfit_is_never_cheaper(entries, findings[..findings.size - 1], id, misfit, other)
-    misfit_saves_nothing(
-      entries,
-      finding.reference.path.parts('/').filter(model.is_name),
-      entries_named(finding),
-      id,
-      misfit,
-      other,
-    )
   }
 }
 
@@ -224,39 +168,12 @@ proof fn carrying_out_renames(tree: Tree, references: [Reference], names: [Text]
 
   claim is_renamed(tree.entries, names, after) and is_tree(after)
 
-  prove after.size == tree.entries.size
-  prove every at in 0..after.size {
-    after[at] == promises.entry_after(tree.entries, plan, Id(at))
-  }
-
-  prove is_renamed(tree.entries, names, after)
   new_names_make_a_tree(tree.entries, names, after)
 }
 
 proof fn new_names_make_a_tree(entries: [Entry], names: [Text], after: [Entry]) {
   require is_tree(entries), are_new_names(entries, names), is_renamed(entries, names, after)
   claim is_tree(after)
-
-  prove every at in 0..entries.size {
-    names[at] == entries[at].name
-      or (entries[at].is_asset
-        and fits(entries, Id(at), names[at])
-        and not is_taken(entries, names, Id(at), names[at]))
-  }
-
-  prove every a in 0..entries.size {
-    every b in 0..entries.size {
-      if entries[a].parent == entries[b].parent and names[a] == names[b] { a == b }
-    }
-  } by {
-    prove if a != b
-        and a > 0
-        and b > 0
-        and entries[a].parent == entries[b].parent
-        and names[a] == names[b] {
-      are_twins(entries, Id(a), Id(b)) and are_twins(entries, Id(b), Id(a))
-    }
-  }
 }
 
 // Whether each landing in the table that takes at most `most` links is true of `after`.
@@ -312,16 +229,6 @@ proof fn respelled_parts_arrive(
       earlier,
       most,
     )
-    now = respelled(names, parts, named)
-    prove now[..now.size - 1] == respelled(names, parts[..parts.size - 1], earlier)
-    if model.is_name(part) {
-      id = named[named.size - 1]
-      prove now[now.size - 1] == after[Int(id)].name and model.is_name(after[Int(id)].name)
-      walk.child_is_found(after, id)
-      prove named == earlier + [id]
-    } else {
-      prove now[now.size - 1] == part
-    }
   }
 }
 
@@ -384,7 +291,6 @@ proof fn rewritten_path_arrives(
     and arrive(after, start_of(from, new_path), new_path.parts('/'), most) == place
 
   absolute_path_has_empty_first_part(path)
-  absolute_path_has_empty_first_part(new_path)
   first_part_stays_empty(
     entries,
     links,
@@ -532,7 +438,6 @@ proof fn crossed_link_is_retargeted(
   resolve.which_links_are_crossed(resolver, entries, link)
   prove after[Int(link)] == promises.entry_after(entries, plan, link)
   if is_asset(entries, link) {
-    prove not promises.is_dangling(entries, link)
     prove plan.findings.any(finding => finding.reference.source == :link(link))
     if plan.findings.first_where(finding => finding.reference.source == :link(link))
         is some(finding) {
@@ -543,14 +448,9 @@ proof fn crossed_link_is_retargeted(
       }
     }
   } else if look_up(entries, from, path) is some(place) {
-    prove target_of(after, link) == path
     named_entries_exist(entries, start_of(from, path), path.parts('/'))
-    prove every id in place.named { is_linked_from_outside(entries, id) } by {
-      prove promises.relies_on(entries, link, id)
-    }
 
     kept_names_need_no_edit(entries, names, start_of(from, path), path.parts('/'))
-    prove is_retargeted(entries, resolver.mended, names, after, link, landing, place)
   }
 }
 
@@ -592,8 +492,6 @@ proof fn carrying_out_keeps_routes(
     if is_link(entries, link) and landings_of(links, link).first() is some(landing) {
       landing.links_followed >= 1
     }
-  } by {
-    resolve.which_links_are_crossed(resolver, entries, link)
   }
 
   prove every link: Id {
@@ -633,14 +531,5 @@ proof fn carrying_out_keeps_routes(
         40,
       )
     }
-  }
-
-  prove after.map(entry => entry.name) == names
-  prove every link: Id {
-    if is_link(entries, link) and through(entries, link, 40) is some(place) and place.links <= 40 {
-      through(after, link, 40) == place
-    }
-  } by {
-    resolve.which_links_are_crossed(resolver, entries, link)
   }
 }

@@ -126,14 +126,10 @@ proof fn step_is_as_linux(
   claim are_routes(entries, :exact, start, parts, depth, after)
 
   part = parts[parts.size - 1]
-  prove every next in after { arrive(entries, start, parts, depth) == place_of(next) } by {
-    if next.named.last() is some(id) and model.is_name(part) { child_is_found(entries, id) }
-  }
+  prove every next in after { arrive(entries, start, parts, depth) == place_of(next) }
 
   if arrive(entries, start, parts, depth) is not none {
-    prove covers(entries, links, :exact, before[0], part, after)
     if model.is_name(part) and child(entries, before[0].end, part) is some(id) {
-      prove covers_entry(entries, links, before[0], id, after)
       if is_link(entries, id) { prove reaches(after, landings_of(links, id)[0].end) }
     }
   }
@@ -155,14 +151,6 @@ proof fn step_finds_every_meaning(
 
   prove every route in before {
     may_reach(entries, start, parts[..parts.size - 1], depth, route.end)
-  } by {
-    prove reaches(before, route.end)
-  }
-
-  prove every next in after { next.links_followed == 0 }
-  prove every next in after { may_reach(entries, start, parts, depth, next.end) }
-  prove every to: Id {
-    if may_reach(entries, start, parts, depth, to) { reaches(after, to) }
   }
 }
 
@@ -211,9 +199,6 @@ proof fn routes_give_landings(
   }
 
   claim are_landings(entries, matching, link, depth + 1, found)
-
-  prove if routes.size > 1 { routes[0].end != routes[1].end }
-  prove every landing in found { reaches(routes, landing.end) }
 }
 
 // If another round changes nothing, no later one would.
