@@ -112,6 +112,17 @@ test "a name that Linux would refuse is missing" with scenarios {
   })
 }
 
+test "what this user may not reach outside the asset folder is missing" with scenarios {
+  with_game(() => {
+    write_file("common/serif.ttf", "")
+    expect run_command("assets", input: "../common/serif.ttf") == CommandResult { stdout: all_well }
+
+    main_host().run_function(() => file_details.chmod("common", 0) catch e { panic("{e}") })
+    result = run_command("assets", input: "../common/serif.ttf")
+    expect result.exit_code == 1 and result.stdout.contains(`"../common/serif.ttf" wasn't found`)
+  })
+}
+
 test "a missing file or a twin is something to do" with scenarios {
   with_game(() => {
     expect run_command("assets", input: "art/cy.png").exit_code == 1

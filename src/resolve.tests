@@ -51,6 +51,11 @@ test "of several routes to one file, the one nearest to what's written is kept" 
     == ["art", "hero"]
 }
 
+test "of two routes that are equally near, the one with fewer links is kept" {
+  tree = tree_of(["ab -> AB", "AB/"])
+  expect Resolver(tree).resolve(tree, "Ab").route()?.named.map(id => tree.path(id)) == ["AB"]
+}
+
 test "twins at every step don't multiply the routes" {
   expect describe(["Art/", "art/", "hero"], "ART/../".repeat(200) + "hero") == "wrong case: hero"
 }
