@@ -8,7 +8,8 @@
 - **What about a reference that spells one of two twin files exactly?** (Twins are names in one
   folder that differ only in case.) It works, so it keeps reaching that file, and follows the rename
   of a folder above it. But the writers' computers can hold only one of the twins, so it's also
-  listed for a person, until one twin is gone.
+  listed for a person, until one twin is gone. So a reference that could mean two files can get a
+  knock-on edit. To forbid that, the folder would have to keep its name, even at more edits.
 - **May an unclear reference hold up the rename of a folder above its twins?** Here it doesn't. If
   that folder was its only wrong name, it then loads the twin that it spells, and is still listed.
 
@@ -34,7 +35,8 @@
   dangling link isn't reported, but a reference through one is.
 - Two names that lead to one file, such as a link Hero.png to hero.png, aren't ambiguous. The path
   that's nearest to what's written is used. Two hard links count as two files.
-- `..` and the limit of 40 links in a path work as they do on Linux.
+- `..` and the limit of 40 links in a path work as they do on Linux. A path that would only reach
+  its file through more links than that is left for a person.
 - A path that leaves the asset folder is followed. Out there, names have to match exactly, nothing
   is renamed or edited, and what this user may not reach is missing.
 - If a reference comes back in through a link outside, the names in that link's target are kept.

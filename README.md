@@ -49,21 +49,41 @@ input or print the plan. Two million references take about 4 seconds and 1 GB.
 NOTES.md has the finer rules, and the questions that the spec leaves open.
 
 ## How sure it is
-**Proved**
+**Proved**, for any plan that it prints. src/promises.stet states each promise, in the terms of
+src/model.stet, a plain model of how Linux follows a path that shares no code with the program.
 - It changes no file, and starts no program.
-- Given how the references spell a name, the spelling that's chosen needs the fewest edits, and a
-  tie keeps the name. That's among the spellings that no twin has or gets, for a name that's free
-  to change. (Twins are names in one folder that differ only in case.) A new spelling is never a
-  twin's. Collecting the spellings and the twins, and deciding which names are free, is only tested.
-- A broken reference is only marked for repair if one file was found for it, and one for which two
-  were found is marked for a person. Finding the files is only tested.
+- Once the plan is carried out, every reference that worked reaches the same file. So does every
+  link that worked, in the tree or met outside it.
+- Every broken reference that isn't left for a person then reaches the one file that it meant.
+- A reference that could mean two files is left for a person. It's never edited, unless it works
+  today: then it follows the renames on its way, and keeps its file. A missing one isn't edited.
+- A person gets nothing else but missing references, and those that are blocked by a link. In a
+  tree with no links, none is blocked.
+- Each name gets the spelling that needs the fewest edits over all the references and links, and a
+  tie keeps it. There are just three exceptions. A name stays if a link outside relies on it, or if
+  it's a twin that an unclear reference could go through, and it never takes a spelling that a twin
+  has or gets. (Twins are names in one folder that differ only in case.)
+- An edit changes only the names in a path, and no folder ends up with one name twice.
+- The plan has the true costs of keeping and of changing each name that's spelled in another way.
+- The report's lists have one line for each edit, rename and problem in the plan, and no other.
 
-**Checked on every run.** The plan is rehearsed on a copy of the tree in memory, and isn't printed
-unless all of these hold there:
-- Every reference that worked reaches the same file.
-- Every repaired reference reaches the file that it meant, in exact case.
-- No unclear or missing reference is edited, and no two entries end up with one name.
+**Where the proofs stop**
+- They start from the lines that were read and a snapshot of the tree, and end before the report's
+  words. They don't say that a run ends with a plan, and not a panic.
+- The model has no permissions, and no limit on the length of a name or a path. It makes all the
+  renames at once. With case ignored, it follows links that nest up to 40 deep.
 
-**Only tested:** reading the tree and the lists, following paths and links as Linux does, and the
-printed text. test/kernel.py carries out the printed plan on 2,000 random real trees, and asks
-Linux which file each reference reaches before and after.
+**Checked on every run.** The plan is also rehearsed on a copy of the tree in memory, with the
+renames in their order, and isn't printed if a reference goes astray or a rename lands on another
+entry. The proofs above don't rest on this check.
+
+**Only tested**
+- Reading the lists and the tree, and finding the links outside it.
+- That the model is true to Linux.
+- Which broken links can be mended, and so which references are blocked.
+- Which of several routes to one file is used, and who wins a tie between new spellings or twins.
+- The report's words, layout and totals, and the exit code.
+
+test/kernel.py carries out the printed plan on 2,000 random real trees with twins and links. It asks
+Linux which file each reference reaches before and after, and works out every spelling, cost and
+total again from the answers.
