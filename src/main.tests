@@ -153,6 +153,15 @@ test "the answer is the same on a disk that ignores case" with scenarios {
   })
 }
 
+test "a disk that ignores case doesn't hide a wrong name beyond a link" with scenarios {
+  with_game(() => {
+    write_file("common/serif.ttf", "")
+    make_link("assets/fonts", "../common")
+    main_host().edit_disk(disk => disk.ignores_case = true)
+    expect run_command("assets", input: "fonts/Serif.ttf").exit_code == 1
+  })
+}
+
 test "what can't be read gives exit code 2 and no plan" with scenarios {
   with_game(() => {
     expect run_command("gone good")
