@@ -153,6 +153,24 @@ test "the answer is the same on a disk that ignores case" with scenarios {
   })
 }
 
+test "no short path, in the tree or out of it, gets another answer on a disk that ignores case"
+    with scenarios {
+  names = "assets Assets art Art common Common fonts Fonts back Back ..".words().list()
+  var paths: List<Text> = [".", "/here", "/Here"]
+  for _ in 0..3 {
+    paths += paths.flat_map(path => names.map(name => "{path}/{name}"))
+  }
+
+  with_game(() => {
+    write_file("common/art", "")
+    make_link("assets/fonts", each("../common", "../Common"))
+    make_link("common/back", "../assets")
+    strict = run_command("assets", input: paths.join("\n"))
+    main_host().edit_disk(disk => disk.ignores_case = true)
+    expect strict.exit_code == 1 and run_command("assets", input: paths.join("\n")) == strict
+  })
+}
+
 test "a disk that ignores case doesn't hide a wrong name beyond a link" with scenarios {
   with_game(() => {
     write_file("common/serif.ttf", "")
