@@ -3,14 +3,20 @@ import file_details
 import io
 import system
 import ./plan { Reference }
-import ./tree { Id, Kind, Tree }
+import ./tree { Id, Kind, Tree, case_key }
 import ./walk { Walk }
+
+// The names in a folder outside the asset folder, under their case keys.
+type Listing { by_key: Map<Text, List<Text>> }
+
+// What the disk has been asked so far, outside the asset folder.
+type Asked { listings: Map<Id, Listing> = Map(), names: Set<(Id, Text)> = Set() }
 
 // Reads every name below the asset folder. The names come from listings, and not from opening
 // paths, so the answer is the same on a disk that ignores case.
 pub fn read_tree(assets: Path) -> Tree {
   top = io.Folder.open_to_read(assets)
-  var tree = Tree.new(io.real_path(assets))
+  var tree = Tree.new(as_on_disk(io.real_path(assets)))
   var unread: List<(Id, Text)> = [(tree.top, "")]
   while unread.pop() is some((folder, path)) {
     for entry in top.list(path) {
@@ -24,21 +30,44 @@ pub fn read_tree(assets: Path) -> Tree {
   tree
 }
 
+// On a disk that ignores case, a real path can come back in the spelling that it was opened by.
+fn as_on_disk(real_path: Str) -> Text {
+  var path = "/"
+  for name in walk.names_in(real_path) {
+    spellings = Listing.read(path).spellings(name)
+    path.add(if spellings is [only] { "{only}/" } else { "{name}/" })
+  }
+
+  path
+}
+
+// A path can go through a folder that this user may not list, so that's no failure.
+fn Listing.read(folder: Str) -> Listing {
+  names = io.list_names(system.any_path(folder)) catch io.Error { reason: :denied | :invalid, .. } {
+    []
+  }
+
+  Listing { by_key: names.group_by(name => case_key(name)) }
+}
+
+// Returns the folder's own spellings of `name`. If it lists none, the name is still worth trying.
+fn Listing.spellings(self, name: Str) -> List<Text> { @by_key.get(case_key(name)) else [name] }
+
 // Adds what the references and links go through outside the asset folder. A path can come back in
 // from there, and a rename mustn't break it.
 pub fn read_surroundings(edit tree: Tree, references: [Reference]) {
-  var tried = Set<(Id, Text)>()
+  var asked = Asked {}
   loop {
     size_before = tree.entries.size
     links = walk.landings(tree, :any_case)
     for link in copy tree.links {
-      while look_up(edit tree, edit tried, walk.follow_link(tree, links, link, :any_case)) {}
+      while look_up(edit tree, edit asked, walk.follow_link(tree, links, link, :any_case)) {}
     }
 
     for reference in references {
       while look_up(
         edit tree,
-        edit tried,
+        edit asked,
         walk.follow(tree, links, tree.top, reference.path, :any_case),
       ) {}
     }
@@ -48,13 +77,16 @@ pub fn read_surroundings(edit tree: Tree, references: [Reference]) {
   }
 }
 
-// Asks the disk for the names at which a walk stopped, and returns whether it found any. This
-// lists no folder, so it needs no more permission than opening the path would.
-fn look_up(edit tree: Tree, edit tried: Set<(Id, Text)>, stopped: Walk) -> Bool {
+// Asks the disk for the names at which a walk stopped, and returns whether it found any.
+fn look_up(edit tree: Tree, edit asked: Asked, stopped: Walk) -> Bool {
   size_before = tree.entries.size
   for (folder, name) in stopped.unknown {
-    if tried.has((folder, name)) { continue }
-    tried.add((folder, name))
+    if asked.names.has((folder, name)) { continue }
+    asked.names.add((folder, name))
+
+    // A disk that ignores case finds a name in any spelling, so only a listing tells which it has.
+    listing = asked.listings.get_or_insert_by(folder, () => Listing.read(tree.path(folder)))
+    if not listing.spellings(name).has(name) { continue }
 
     // Linux would refuse a path that's denied or invalid, so such a reference doesn't work.
     path = system.any_path("{tree.path(folder)}/{name}")

@@ -117,6 +117,10 @@ test "what this user may not reach outside the asset folder is missing" with sce
     write_file("common/serif.ttf", "")
     expect run_command("assets", input: "../common/serif.ttf") == CommandResult { stdout: all_well }
 
+    // It needn't be allowed to list the folder.
+    main_host().run_function(() => file_details.chmod("common", 0o111) catch e { panic("{e}") })
+    expect run_command("assets", input: "../common/serif.ttf") == CommandResult { stdout: all_well }
+
     main_host().run_function(() => file_details.chmod("common", 0) catch e { panic("{e}") })
     result = run_command("assets", input: "../common/serif.ttf")
     expect result.exit_code == 1 and result.stdout.contains(`"../common/serif.ttf" wasn't found`)
