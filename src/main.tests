@@ -88,6 +88,34 @@ test "a path that leaves the asset folder is followed, but nothing out there is 
   })
 }
 
+test "a wrong name in a linked folder is found, and its references are edited" with scenarios {
+  with_game(() => {
+    write_file("common/serif.ttf", "")
+    make_link("assets/fonts", "../common")
+    report = run_command("assets", input: "fonts/Serif.ttf\n".repeat(3)).stdout
+    expect report.contains(`-:1: "fonts/Serif.ttf" -> "fonts/serif.ttf"`)
+    expect report.contains("Plan: 3 references to edit, 0 renames, 0 left for a person.")
+  })
+}
+
+test "twins in a linked folder are left for a person" with scenarios {
+  with_game(() => {
+    for name in ["serif.ttf", "Serif.ttf"] { write_file("common/{name}", "") }
+    make_link("assets/fonts", "../common")
+    report = run_command("assets", input: "Fonts/serif.ttf\nfonts/serif.ttf").stdout
+    expect report.contains("Plan: 0 references to edit, 0 renames, 2 left for a person.")
+  })
+}
+
+test "a link with a wrong name outside doesn't lose its references to its twin" with scenarios {
+  with_game(() => {
+    write_file("common/ann.png", "")
+    make_link("assets/art/Ann.png", "../../Common/ann.png")
+    expect run_command("assets", input: "art/Ann.png").stdout
+      .contains(`"art/Ann.png" could mean "/here/common/ann.png" or "art/ann.png"`)
+  })
+}
+
 test "a reference that comes back through a link outside keeps its folder's name" with scenarios {
   with_game(() => {
     make_link("pictures", "assets/art")
