@@ -48,7 +48,7 @@ pub spec fn through(entries: [Entry], link: Id, depth: Int) -> Place? {
   Place { at: there.at, named: [link], links: there.links + 1 }
 }
 
-// Whether `path` can lead to the entry `to` when the case of the assets' names is ignored.
+// Whether `path` can lead to the entry `to` when case is ignored.
 pub spec fn could_mean(entries: [Entry], from: Id, path: [u8], to: Id) -> Bool {
   may_reach(entries, start_of(from, path), path.parts('/'), 40, to)
 }
@@ -80,10 +80,8 @@ pub spec fn may_land(entries: [Entry], link: Id, depth: Int, to: Id) -> Bool {
     and may_reach(entries, start_of(parent_of(entries, link), path), path.parts('/'), depth - 1, to)
 }
 
-// Outside the asset folder, a name has to match exactly.
 pub spec fn could_stand_for(entries: [Entry], folder: Id, name: [u8], id: Id) -> Bool {
   has_key(entries, id, folder, key_of(name))
-    and (entries[Int(id)].is_asset or entries[Int(id)].name == name)
 }
 
 // Whether `path` could go through `id` on its way, and `id` has a twin.

@@ -62,9 +62,14 @@ def make_world(rng):
     return references, [link for link in links if link in assets], assets
 
 
+def namesakes(folder, name):
+    """The entries of folder that have this name in any case."""
+    return {os.path.join(folder, each) for each in os.listdir(folder) if each.lower() == name.lower()}
+
+
 @functools.cache
 def meanings(start, path, links_left=40):
-    """The real paths of all that path could mean, with case ignored in the asset folder."""
+    """The real paths of all that path could mean, with case ignored."""
     places = {"/" if path.startswith("/") else start}
     for part in path.split("/"):
         folders, places = filter(os.path.isdir, places), set()
@@ -72,11 +77,7 @@ def meanings(start, path, links_left=40):
             if part in ("", ".", ".."):
                 places.add(os.path.normpath(os.path.join(folder, part)))
                 continue
-            fold = str.lower if folder.startswith(ASSETS) else str
-            for name in os.listdir(folder) if fold is str.lower else [part]:
-                entry = os.path.join(folder, name)
-                if fold(name) != fold(part) or not os.path.lexists(entry):
-                    continue
+            for entry in namesakes(folder, part):
                 if not os.path.islink(entry):
                     places.add(entry)
                 elif links_left > 0:
@@ -97,11 +98,10 @@ def named(start, path):
             for folder, name in names_in(path)]
 
 
-def could_name(start, path, assets):
+def could_name(start, path):
     """The entries that any name in path could stand for."""
-    spelled = {os.path.join(place, name)
-               for folder, name in names_in(path) for place in meanings(start, folder)}
-    return set(filter(os.path.lexists, spelled)).union(*(twins(path, assets) for path in spelled))
+    return {entry for folder, name in names_in(path)
+            for place in meanings(start, folder) for entry in namesakes(place, name)}
 
 
 def twins(entry, assets):
@@ -111,7 +111,7 @@ def twins(entry, assets):
 
 
 def forks(start, path, assets):
-    return {entry for entry in could_name(start, path, assets) if twins(entry, assets)}
+    return {entry for entry in could_name(start, path) if twins(entry, assets)}
 
 
 def target(link):
@@ -122,7 +122,7 @@ def linked_from_outside(written, assets):
     """The entries that are relied on by the outside links that these paths could go through."""
     held, unread, met = set(), list(written), set(assets)
     while unread:
-        for link in filter(os.path.islink, could_name(*unread.pop(), assets) - met):
+        for link in filter(os.path.islink, could_name(*unread.pop()) - met):
             met.add(link)
             unread.append(target(link))
             works = os.path.exists(link)
@@ -227,7 +227,7 @@ def check(seed, seen):
     could_mean = [{inode(place) for place in meanings(*each)} for each in written]
     could_fork = [forks(*each, assets) for each in written]
     # A link is in a reference's way if it's broken, or if it works but has a second meaning.
-    obstacles = [{link for link in filter(os.path.islink, could_name(*each, assets))
+    obstacles = [{link for link in filter(os.path.islink, could_name(*each))
                   if not os.path.exists(link) or len(meanings(*target(link))) > 1}
                  for each in written]
     held = linked_from_outside(written, assets)
