@@ -37,8 +37,9 @@
   that's nearest to what's written is used. Two hard links count as two files.
 - `..` and the limit of 40 links in a path work as they do on Linux. A path that would only reach
   its file through more links than that is left for a person.
-- A path that leaves the asset folder is followed. Out there, names have to match exactly, nothing
-  is renamed or edited, and what this user may not reach is missing.
+- A path that leaves the asset folder is followed. Out there nothing is renamed and no link is
+  edited, so a reference takes the spelling that it finds. What this user may not reach is missing,
+  and in a folder that they may not list, a name is only tried as it's written.
 - If a reference comes back in through a link outside, the names in that link's target are kept.
   Outside links that no reference goes through aren't seen, and nor is a second mount of the tree.
 - If any folder in the tree can't be read, there's no plan.

@@ -59,10 +59,11 @@ src/model.stet, a plain model of how Linux follows a path that shares no code wi
   today: then it follows the renames on its way, and keeps its file. A missing one isn't edited.
 - A person gets nothing else but missing references, and those that are blocked by a link. In a
   tree with no links, none is blocked.
-- Each name gets the spelling that needs the fewest edits over all the references and links, and a
-  tie keeps it. There are just three exceptions. A name stays if a link outside relies on it, or if
-  it's a twin that an unclear reference could go through, and it never takes a spelling that a twin
-  has or gets. (Twins are names in one folder that differ only in case.)
+- Each name in the asset folder gets the spelling that needs the fewest edits over all the
+  references and links, and a tie keeps it. There are just three exceptions. A name stays if a link
+  outside relies on it, or if it's a twin that an unclear reference could go through, and it never
+  takes a spelling that a twin has or gets. (Twins are names in one folder that differ only in
+  case.) Nothing outside the asset folder is renamed.
 - An edit changes only the names in a path, and no folder ends up with one name twice.
 - The plan has the true costs of keeping and of changing each name that's spelled in another way.
 - The report's lists have one line for each edit, rename and problem in the plan, and no other.

@@ -77,26 +77,30 @@ pub fn read_surroundings(edit tree: Tree, references: [Reference]) {
   }
 }
 
-// Asks the disk for the names at which a walk stopped, and returns whether it found any.
-fn look_up(edit tree: Tree, edit asked: Asked, stopped: Walk) -> Bool {
+// Asks the disk for the names that a walk looked for outside, and returns whether any is new.
+fn look_up(edit tree: Tree, edit asked: Asked, walked: Walk) -> Bool {
   size_before = tree.entries.size
-  for (folder, name) in stopped.unknown {
+  for (folder, name) in walked.outside {
     if asked.names.has((folder, name)) { continue }
     asked.names.add((folder, name))
 
     // A disk that ignores case finds a name in any spelling, so only a listing tells which it has.
     listing = asked.listings.get_or_insert_by(folder, () => Listing.read(tree.path(folder)))
-    if not listing.spellings(name).has(name) { continue }
-
-    // Linux would refuse a path that's denied or invalid, so such a reference doesn't work.
-    path = system.any_path("{tree.path(folder)}/{name}")
-    found = io.stat_no_follow(path) catch io.Error { reason: :denied | :invalid, .. } { none }
-    if found is some(stat) {
-      _ = tree.add(folder, name, kind_of(stat, () => file_details.link_target(path)))
+    for spelling in listing.spellings(name) {
+      if kind_at("{tree.path(folder)}/{spelling}") is some(kind) {
+        _ = tree.add(folder, spelling, kind)
+      }
     }
   }
 
   tree.entries.size > size_before
+}
+
+// Linux would refuse a path that's denied or invalid, so such a reference doesn't work.
+fn kind_at(location: Str) -> Kind? {
+  path = system.any_path(location)
+  found = io.stat_no_follow(path) catch io.Error { reason: :denied | :invalid, .. } { none }
+  kind_of(try found, () => file_details.link_target(path))
 }
 
 // A pipe, a socket or a device counts as a file, and is never opened.

@@ -77,14 +77,13 @@ test "a rename's knock-on edits include the links that it would break" with scen
   })
 }
 
-test "a path that leaves the asset folder is followed, but nothing out there is respelled"
-    with scenarios {
+test "a path that leaves the asset folder is followed in any case" with scenarios {
   with_game(() => {
     write_file("common/fonts/serif.ttf", "")
     make_link("assets/shared", "../common")
     report = run_command("assets", input: "Shared/fonts/serif.ttf\nshared/Fonts/serif.ttf").stdout
     expect report.contains(`-:1: "Shared/fonts/serif.ttf" -> "shared/fonts/serif.ttf"`)
-    expect report.contains(`-:2: "shared/Fonts/serif.ttf" wasn't found`)
+    expect report.contains(`-:2: "shared/Fonts/serif.ttf" -> "shared/fonts/serif.ttf"`)
   })
 }
 

@@ -26,7 +26,7 @@ test in_plain_tree {
   "../assets/Art/hero.png"    => "wrong case: art/hero.png"
   "/game/assets/Art/hero.png" => "wrong case: art/hero.png"
   "/../game/assets/art"       => "works: art"
-  "../Assets/art/hero.png"    => "missing"
+  "../Assets/art/hero.png"    => "wrong case: art/hero.png"
   "gone/../art/hero.png"      => "missing"
   "art/hero.png/"             => "missing"
   "art/hero.png/../hero.png"  => "missing"

@@ -29,7 +29,7 @@ pub data Route {
 pub data Walk {
   routes: List<Route> = [],        // the best route to each entry that the path can reach
   forks: List<Id> = [],            // the twins that a name on the way could stand for
-  unknown: List<(Id, Text)> = [],  // names outside the asset folder that the tree has no entry for
+  outside: List<(Id, Text)> = [],  // each name that was looked for outside the asset folder
 }
 
 // The other parts of a path only move about, and have no case.
@@ -280,10 +280,7 @@ fn Walk.enter(edit self, tree: Tree, links: Landings, route: Route, name: Str, m
         or (matches(tree.entries, matching, id, route.end, name) and has_twin(tree.entries, id)))
   }
 
-  if not tree.holds_assets(route.end) and tree.find(route.end, name) is none {
-    return @unknown.push((route.end, name))
-  }
-
+  if not tree.holds_assets(route.end) { @outside.push((route.end, name)) }
   candidates = tree.find_any_case(route.end, name)
   prove every id in candidates { has_twin(tree.entries, id) == (candidates.size > 1) } by {
     prove if candidates.size > 1 {
@@ -313,7 +310,7 @@ fn Walk.enter(edit self, tree: Tree, links: Landings, route: Route, name: Str, m
     }
 
     is_exact = tree.entries[id].name == name
-    if not is_exact and (matching is :exact or not tree.entries[id].is_asset) { continue }
+    if not is_exact and matching is :exact { continue }
     if candidates.size > 1 { @forks.push(id) }
     next = Route {
       end: id,
