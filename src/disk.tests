@@ -10,3 +10,15 @@ test "the asset folder's own path is spelled as it is on the disk" {
   tree = read_tree("GAME/Assets")
   expect tree.path(tree.top) == "/here/game/assets"
 }
+
+fn tree_after_looking_for(path: Str) -> Tree {
+  var tree = Tree.new("/here/assets")
+  read_surroundings(edit tree, [Reference { source: :line("list", 1), path }])
+  tree
+}
+
+test "a link outside that may not be read is missing" {
+  file_details.make_symlink("assets", "door")
+  FileInfo.read_link_in.answer_next(:failed(:denied))
+  expect tree_after_looking_for("../door").links.is_empty()
+}
