@@ -22,3 +22,19 @@ test "a link outside that may not be read is missing" {
   FileInfo.read_link_in.answer_next(:failed(:denied))
   expect tree_after_looking_for("../door").links.is_empty()
 }
+
+test "no call that's denied outside stops the run, and no failing disk passes for a missing name" {
+  file_details.make_symlink("assets", "door")
+  reason: system.FsError = each(:denied, :other, :busy)
+  match each(0..3) {
+    0 => Fs.list.answer_next(:failed(reason))
+    1 => Fs.stat_path.answer_next(:failed(reason))
+    else => FileInfo.read_link_in.answer_next(:failed(reason))
+  }
+
+  if reason is :denied {
+    _ = tree_after_looking_for("../door")
+  } else {
+    expect tree_after_looking_for("../door") fails io.Error { .. }
+  }
+}
