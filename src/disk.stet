@@ -99,8 +99,12 @@ fn look_up(edit tree: Tree, edit asked: Asked, walked: Walk) -> Bool {
 // Linux would refuse a path that's denied or invalid, so such a reference doesn't work.
 fn kind_at(location: Str) -> Kind? {
   path = system.any_path(location)
-  found = io.stat_no_follow(path) catch io.Error { reason: :denied | :invalid, .. } { none }
-  kind_of(try found, () => file_details.link_target(path))
+  {
+    stat = try io.stat_no_follow(path)
+    kind_of(stat, () => file_details.link_target(path))
+  } catch io.Error { reason: :denied | :invalid, .. } {
+    return none
+  }
 }
 
 // A pipe, a socket or a device counts as a file, and is never opened.
