@@ -30,6 +30,11 @@ ln -s assets linked
 printf 'CAF\351/menu.png\n' | expect_exit 1 "$PROGRAM" linked/ /dev/stdin
 expect_text out '"CAF\xe9/menu.png" -> "caf\xe9/menu.png"'
 
+# One wrong reference ties with a rename, even if its list is standard input as well.
+echo art/Ann.png > typo
+expect_exit 1 "$PROGRAM" assets typo - < typo
+expect_text out 'Plan: 1 reference to edit, 0 renames'
+
 expect_exit 2 "$PROGRAM" assets missing
 expect_text err 'no such file or folder'
 
