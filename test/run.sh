@@ -35,6 +35,17 @@ echo art/Ann.png > typo
 expect_exit 1 "$PROGRAM" assets typo - < typo
 expect_text out 'Plan: 1 reference to edit, 0 renames'
 
+# Naming a list again changes nothing, whichever way it's named each time.
+ln -s typo alias
+for first in typo alias - /dev/stdin; do
+  expect_exit 1 "$PROGRAM" assets "$first" < typo
+  mv out once
+  for second in typo alias - /dev/stdin; do
+    expect_exit 1 "$PROGRAM" assets "$first" "$second" < typo
+    cmp -s out once || { echo "$first and $second weren't read as one list"; exit 1; }
+  done
+done
+
 expect_exit 2 "$PROGRAM" assets missing
 expect_text err 'no such file or folder'
 
