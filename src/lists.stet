@@ -13,7 +13,7 @@ pub fn read_all(lists: [cli.FileOrDash]) -> List<Reference> {
   var references = List<Reference>(), seen = Set<(Int, Int)>()
   for list in lists {
     // Reading a list twice would count each of its edits twice.
-    if list.path() is some(path) and io.stat(path) is some(stat) {
+    if stat_of(list) is some(stat) {
       if seen.has((stat.device, stat.inode)) { continue }
       seen.add((stat.device, stat.inode))
     }
@@ -22,6 +22,12 @@ pub fn read_all(lists: [cli.FileOrDash]) -> List<Reference> {
   }
 
   references
+}
+
+// Standard input has none if it's a stream, which can only be read once anyway.
+fn stat_of(list: cli.FileOrDash) -> io.Stat? {
+  if list.path() is some(path) { return io.stat(path) }
+  if Stdin.stat_file() is :ok(stat) { stat } else { none }
 }
 
 fn read_list(path: Path?, name: Str) -> List<Reference> {
