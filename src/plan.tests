@@ -1,3 +1,4 @@
+import system
 import ./samples { tree_of }
 
 fn plan_for(tree: Tree, paths: Str) -> Plan {
@@ -64,6 +65,16 @@ test "a spelling that two twins want goes to the one that saves more" {
 
 test "a twin's rename never settles an ambiguous reference" {
   expect outline(["art/a", "Art/a", "Art/b"], "ART/a ART/b ART/b") == "ART/a Art/b Art/b"
+}
+
+// ẞ takes three bytes, and ß two. So the first name just fits in 255 bytes, and the second doesn't.
+test "a name doesn't take a spelling that's too long for Linux" {
+  byte = system.decode_file_name([each('x', 0xe9)])
+  for (size, renames) in [(252, true), (253, false)] {
+    rest = byte.repeat(size)
+    plan = plan_for(tree_of(["ß{rest}"]), "ß{rest} " + "ẞ{rest} ".repeat(3))
+    expect plan.decisions[0].is_renamed == renames
+  }
 }
 
 test "a link counts toward a spelling, and follows a rename, even if no list uses it" {
