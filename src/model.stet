@@ -1,5 +1,6 @@
 // What a path means. The claims about plans rest on these definitions, so they share no code with
 // the program: they have no index, no table of links, and no choice among routes.
+import system
 import ./tree { Entry, Id, has_key, is_link, key_of, root }
 
 // Where a path has led.
@@ -121,6 +122,9 @@ pub spec fn start_of(from: Id, path: [u8]) -> Id {
 }
 
 pub spec fn is_name(part: [u8]) -> Bool { part != "" and part != "." and part != ".." }
+
+// Linux refuses to give an entry such a name.
+pub spec fn is_too_long(name: Str) -> Bool { system.raw_name_bytes(name).size > 255 }
 
 // Where a part that isn't a name leads from a folder.
 pub spec fn moved(entries: [Entry], folder: Id, part: [u8]) -> Id {

@@ -1,6 +1,7 @@
 // What a plan promises, in the terms of model.stet. `plan.make` is proved to keep each of these.
 import ./model {
-  are_twins, could_fork, could_mean, is_name, look_up, opens, parent_of, target_of, through,
+  are_twins, could_fork, could_mean, is_name, is_too_long, look_up, opens, parent_of, target_of,
+  through,
 }
 import ./plan { Decision, Finding, Plan, Reference }
 import ./tree { Entry, Id, Tree, is_link, is_tree }
@@ -13,6 +14,7 @@ pub spec fn are_kept(tree: Tree, references: [Reference], plan: Plan) -> Bool {
     and mends_the_rest(tree, plan)
     and only_respells(tree, plan)
     and is_tree(carried_out(tree.entries, plan))  // No folder ends up with one name twice.
+    and only_gives_names_that_fit(tree.entries, plan)
     and never_guesses(tree, plan.findings)
     and asks_only_when_needed(tree.entries, plan.findings)
     and needs_fewest_edits(tree.entries, plan)
@@ -141,6 +143,14 @@ pub spec fn respelled(names: [Text], parts: [[u8]], named: [Id]) -> [[u8]] {
   }
 
   respelled(names, parts[..parts.size - 1], named) + [part]
+}
+
+// No rename would be refused for the length of its new name.
+pub spec fn only_gives_names_that_fit(entries: [Entry], plan: Plan) -> Bool {
+  every id: Id {
+    now = new_name(entries, plan.decisions, id)
+    now == old_name(entries, id) or not is_too_long(now)
+  }
 }
 
 // A reference that could mean two files is left for a person. If it doesn't work today it isn't

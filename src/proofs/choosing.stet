@@ -196,6 +196,7 @@ proof fn choice_is_as_promised(
     are_decisions(entries, names, chosen, held, 0, plan.decisions)
   claim promises.needs_fewest_edits(entries, plan)
   claim promises.reports_true_costs(entries, plan)
+  claim promises.only_gives_names_that_fit(entries, plan)
 
   renames_give_the_chosen_names(entries, names, chosen, held, plan.decisions)
   prove every id: Id {
