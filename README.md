@@ -60,10 +60,10 @@ src/model.stet, a plain model of how Linux follows a path that shares no code wi
 - A person gets nothing else but missing references, and those that are blocked by a link. In a
   tree with no links, none is blocked.
 - Each name in the asset folder gets the spelling that needs the fewest edits over all the
-  references and links, and a tie keeps it. There are just three exceptions. A name stays if a link
-  outside relies on it, or if it's a twin that an unclear reference could go through, and it never
-  takes a spelling that a twin has or gets. (Twins are names in one folder that differ only in
-  case.) Nothing outside the asset folder is renamed.
+  references and links, and a tie keeps it. There are just four exceptions. A name stays if a link
+  outside relies on it, or if it's a twin that an unclear reference could go through. It may pass
+  over a spelling that a twin has or gets, and it never takes one of more than 255 bytes. (Twins are
+  names in one folder that differ only in case.) Nothing outside the asset folder is renamed.
 - An edit changes only the names in a path, and no folder ends up with one name twice.
 - The plan has the true costs of keeping and of changing each name that's spelled in another way.
 - The report's lists have one line for each edit, rename and problem in the plan, and no other.
@@ -71,8 +71,8 @@ src/model.stet, a plain model of how Linux follows a path that shares no code wi
 **Where the proofs stop**
 - They start from the lines that were read and a snapshot of the tree, and end before the report's
   words. They don't say that a run ends with a plan, and not a panic.
-- The model has no permissions, and no limit on the length of a name or a path. It makes all the
-  renames at once. With case ignored, it follows links that nest up to 40 deep.
+- The model has no permissions, and no limit on the length of a path. It makes all the renames at
+  once. With case ignored, it follows links that nest up to 40 deep.
 
 **Checked on every run.** The plan is also rehearsed on a copy of the tree in memory, with the
 renames in their order, and isn't printed if a reference goes astray or a rename lands on another

@@ -253,8 +253,9 @@ pub spec fn is_in_doubt(findings: [Finding], id: Id) -> Bool {
   }
 }
 
-// Each name gets the spelling that needs the fewest edits, and a tie keeps it. Only three things
-// stand in the way: a link outside, an unclear reference, and a twin that has or gets the spelling.
+// Each name gets the spelling that needs the fewest edits, and a tie keeps it. Only four things
+// stand in the way: a link outside, an unclear reference, a twin that has or gets the spelling, and
+// the spelling's length.
 pub spec fn needs_fewest_edits(entries: [Entry], plan: Plan) -> Bool {
   every id: Id {
     was = old_name(entries, id)
@@ -266,7 +267,7 @@ pub spec fn needs_fewest_edits(entries: [Entry], plan: Plan) -> Bool {
       now == was
     } else {
       (now == was or spent < edits(entries, plan.findings, id, was)) and every other: Text {
-        spent <= edits(entries, plan.findings, id, other) or any twin: Id {
+        spent <= edits(entries, plan.findings, id, other) or is_too_long(other) or any twin: Id {
           are_twins(entries, id, twin)
             and (other == old_name(entries, twin)
               or other == new_name(entries, plan.decisions, twin))

@@ -2,6 +2,7 @@
 // the edits come before the renames.
 import system
 import ./plan { Decision, Finding, Plan }
+import ./spelling
 import ./tree { Tree }
 
 data Lines {
@@ -121,6 +122,8 @@ fn kept_line(tree: Tree, decision: Decision) -> Text {
   costs = comparison(decision.edits_to_keep, decision.edits_to_rename)
   obstacle = if decision.edits_to_keep <= decision.edits_to_rename {
     ""
+  } else if not spelling.fits_on_disk(decision.rival) {
+    ", which is too long a name"
   } else if decision.is_linked_from_outside {
     ", which a link outside the asset folder rules out"
   } else {

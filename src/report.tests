@@ -40,6 +40,10 @@ test "a report with every section" {
 test "a cheaper spelling that can't be had is explained" {
   expect report_for(["art/a", "Art/b"], ["Art/a", "Art/a"])
     .contains(`"art" (2 edits, against 1 to rename it "Art", which its twin rules out)`)
+
+  rest = "x".repeat(253)
+  longer = "ẞ{rest}"
+  expect report_for(["ß{rest}"], [longer, longer]).contains(", which is too long a name)")
 }
 
 test quote {

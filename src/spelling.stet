@@ -1,4 +1,8 @@
 // Weighs renaming an entry against editing the references to it.
+import system
+import ./model { is_too_long }
+
+const max_name_bytes = 255  // This is Linux's NAME_MAX.
 
 // An entry's name, and what the references make of it.
 pub data Name {
@@ -31,10 +35,20 @@ fn tally(mentions: [Text]) -> Map<Text, Int> {
   counts
 }
 
-// Returns the spelling that needs the fewest edits, of the current one and any that isn't taken.
+// Some letters take more bytes in one case than in the other, so not every spelling of a name fits.
+pub fn fits_on_disk(spelling: Str) -> Bool {
+  claim result == not is_too_long(spelling)
+
+  system.raw_name_bytes(spelling).size <= max_name_bytes
+}
+
+// Returns the spelling that needs the fewest edits, of the current one and any free one that fits.
 pub fn Name.cheapest(self, taken: [Text]) -> Text {
   claim result == @current or (not taken.has(result) and cost(self, result) < cost(self, @current))
-  claim every other: Text { taken.has(other) or cost(self, result) <= cost(self, other) }
+  claim result == @current or not is_too_long(result)
+  claim every other: Text {
+    taken.has(other) or is_too_long(other) or cost(self, result) <= cost(self, other)
+  }
 
   counts = tally(@mentions)
 
@@ -44,10 +58,10 @@ pub fn Name.cheapest(self, taken: [Text]) -> Text {
     invariant cost(self, best) == @mentions.size + 1 - best_count
     invariant best == @current or (not taken.has(best) and cost(self, best) < cost(self, @current))
     invariant every other, times in counts {
-      _rest.has(other) or taken.has(other) or times <= best_count
+      _rest.has(other) or taken.has(other) or is_too_long(other) or times <= best_count
     }
 
-    if count > best_count and not taken.has(spelling) {
+    if count > best_count and not taken.has(spelling) and fits_on_disk(spelling) {
       best = spelling
       best_count = count
     }
@@ -81,9 +95,11 @@ pub spec fn is_best(twins: [Name], at: Int, earlier: [Text], spelling: Str) -> B
 
   taken = twins.map(twin => twin.current) + earlier
   (spelling == name.current
-      or (not taken.has(spelling) and cost(name, spelling) < cost(name, name.current)))
+      or (not taken.has(spelling)
+        and not is_too_long(spelling)
+        and cost(name, spelling) < cost(name, name.current)))
     and every other: Text {
-      taken.has(other) or cost(name, spelling) <= cost(name, other)
+      taken.has(other) or is_too_long(other) or cost(name, spelling) <= cost(name, other)
     }
 }
 

@@ -46,9 +46,13 @@ spec fn is_well_chosen(entries: [Entry], names: [Name], chosen: [Text], id: Id) 
   now = chosen.get(Int(id)) else return false
   if name.is_pinned { return now == name.current }
   (now == name.current
-      or (cost(name, now) < cost(name, name.current) and not is_taken(entries, chosen, id, now)))
+      or (cost(name, now) < cost(name, name.current)
+        and not is_taken(entries, chosen, id, now)
+        and not model.is_too_long(now)))
     and every other: Text {
-      cost(name, now) <= cost(name, other) or is_taken(entries, chosen, id, other)
+      cost(name, now) <= cost(name, other)
+        or is_taken(entries, chosen, id, other)
+        or model.is_too_long(other)
     }
 }
 
