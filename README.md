@@ -56,7 +56,8 @@ src/model.stet, a plain model of how Linux follows a path that shares no code wi
   link that worked, in the tree or met outside it.
 - Every broken reference that isn't left for a person then reaches the one file that it meant.
 - A reference that could mean two files is left for a person. It's never edited, unless it works
-  today: then it follows the renames on its way, and keeps its file. A missing one isn't edited.
+  today: then it follows the renames on its way, and keeps its file. One that's missing, or blocked
+  by a link, isn't edited.
 - A person gets nothing else but missing references, and those that are blocked by a link. In a
   tree with no links, none is blocked.
 - Each name in the asset folder gets the spelling that needs the fewest edits over all the
@@ -64,7 +65,7 @@ src/model.stet, a plain model of how Linux follows a path that shares no code wi
   outside relies on it, or if it's a twin that an unclear reference could go through. It may pass
   over a spelling that a twin has or gets, and it never takes one of more than 255 bytes. (Twins are
   names in one folder that differ only in case.) Nothing outside the asset folder is renamed.
-- An edit changes only the names in a path, and no folder ends up with one name twice.
+- A rename or an edit changes nothing but case, and no folder ends up with one name twice.
 - The plan has the true costs of keeping and of changing each name that's spelled in another way.
 - The report's lists have one line for each edit, rename and problem in the plan, and no other.
 

@@ -93,6 +93,7 @@ fn draft(tree: Tree, take references: List<Reference>) -> Plan {
   plan = Plan { findings, decisions: decide(tree, names, chosen, held) }
   proof verdicts_rule_out_guesses(tree, plan.findings)
   proof choice_is_as_promised(tree.entries, names.items, chosen.items, held, plan)
+  proof plan_only_changes_case(tree, resolver, chosen.items, plan)
   proof carrying_out_renames(tree, old references, chosen.items, plan)
   proof carrying_out_keeps_routes(tree, old references, resolver, chosen.items, plan)
   plan

@@ -4,7 +4,7 @@ import ./model {
   through,
 }
 import ./plan { Decision, Finding, Plan, Reference }
-import ./tree { Entry, Id, Tree, is_link, is_tree }
+import ./tree { Entry, Id, Tree, is_link, is_tree, key_of }
 import ./walk { place_of }
 
 pub spec fn are_kept(tree: Tree, references: [Reference], plan: Plan) -> Bool {
@@ -13,6 +13,7 @@ pub spec fn are_kept(tree: Tree, references: [Reference], plan: Plan) -> Bool {
     and keeps_what_works(tree, plan)
     and mends_the_rest(tree, plan)
     and only_respells(tree, plan)
+    and only_changes_case(tree.entries, plan)
     and is_tree(carried_out(tree.entries, plan))  // No folder ends up with one name twice.
     and only_gives_names_that_fit(tree.entries, plan)
     and never_guesses(tree, plan.findings)
@@ -130,6 +131,25 @@ pub spec fn only_respells(tree: Tree, plan: Plan) -> Bool {
       ) and look_up(after, base_of(tree, finding.reference), finding.new_path) == place_of(route)
     }
   }
+}
+
+// A rename or an edit changes nothing but case. A broken reference that's left for a person isn't
+// edited at all.
+pub spec fn only_changes_case(entries: [Entry], plan: Plan) -> Bool {
+  (every id: Id {
+    key_of(new_name(entries, plan.decisions, id)) == key_of(old_name(entries, id))
+  })
+    and every finding in plan.findings {
+      if finding.resolution.outcome is :works(_) | :wrong_case(_) {
+        differ_only_in_case(finding.new_path.parts('/'), finding.reference.path.parts('/'))
+      } else {
+        finding.new_path == finding.reference.path
+      }
+    }
+}
+
+pub spec fn differ_only_in_case(parts: [[u8]], others: [[u8]]) -> Bool {
+  parts.size == others.size and every at, part in parts { key_of(part) == key_of(others[at]) }
 }
 
 // A path's parts, with each name replaced by that of the entry which it stands for.

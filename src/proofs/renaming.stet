@@ -146,6 +146,55 @@ proof fn misfit_is_never_cheaper(
   }
 }
 
+proof fn respelling_keeps_keys(
+  entries: [Entry],
+  links: Landings,
+  names: [Text],
+  start: Id,
+  parts: [[u8]],
+  named: [Id],
+) {
+  require are_new_names(entries, names), retrace(entries, links, start, parts, named) is not none
+  decreases parts.size
+  claim promises.differ_only_in_case(respelled(names, parts, named), parts)
+
+  if parts.last() is some(part) {
+    earlier = if model.is_name(part) { named[..named.size - 1] } else { named }
+    respelling_keeps_keys(entries, links, names, start, parts[..parts.size - 1], earlier)
+  }
+}
+
+proof fn plan_only_changes_case(tree: Tree, resolver: Resolver, names: [Text], plan: Plan) {
+  require are_new_names(tree.entries, names), are_backed(tree, resolver, plan.findings)
+  require every id: Id {
+    new_name(tree.entries, plan.decisions, id) == (names.get(Int(id)) else "")
+  }
+
+  require every finding in plan.findings {
+    is_respelled(names, finding)
+      and (finding.resolution.outcome is :works(_) | :wrong_case(_)
+        or finding.new_path == finding.reference.path)
+  }
+
+  claim promises.only_changes_case(tree.entries, plan)
+
+  prove every finding in plan.findings {
+    if finding.resolution.outcome is :works(_) | :wrong_case(_) {
+      promises.differ_only_in_case(finding.new_path.parts('/'), finding.reference.path.parts('/'))
+    }
+  } by {
+    path = finding.reference.path
+    respelling_keeps_keys(
+      tree.entries,
+      resolver.mended,
+      names,
+      start_of(base_of(tree, finding.reference), path),
+      path.parts('/'),
+      entries_named(finding),
+    )
+  }
+}
+
 // Whether `after` is the same tree with these names, whatever its links' targets are.
 spec fn is_renamed(entries: [Entry], names: [Text], after: [Entry]) -> Bool {
   after.size == entries.size and names.size == entries.size and every at, entry in after {
