@@ -87,6 +87,10 @@ test "a link in the wrong case is mended, and its own name is weighed apart from
   expect outline(["art/a", "pics -> ART"], "Pics/a Pics/a") == "pics to Pics, Pics/a Pics/a art"
 }
 
+test "a link that's spelled right isn't edited to go around one that the plan mends" {
+  expect outline(["art/x", "a -> pics/x", "pics -> ART", "Pics -> art"], "") == "pics/x art art"
+}
+
 test "a dangling link isn't reported, and an ambiguous one is left alone" {
   expect outline(["ab", "AB", "lock -> gone", "x -> Ab"], "X") == "X Ab"
 }
