@@ -218,3 +218,18 @@ test "a plan follows the spec's rules" (entries: List<(Word, Word)>, uses: List<
 fn model_cost(was: Str, now: Str, mentions: [Text]) -> Int {
   (mentions + [was]).count(written => written != now)
 }
+
+// Each link is on one of three levels, and leads to the level below. All end at the one file.
+test "a link that names an entry exactly goes through it, in whatever order they're listed" (
+  links: List<(u8, Word, Word)>,
+) {
+  descriptions =
+    links.map(((level, name, target)) => "{name.text}{level % 3 + 1} -> {target.text}{level % 3}")
+  tree = tree_of(descriptions.map(link => link[..]) + ["ab0"])
+  for finding in plan_for(tree, "").findings {
+    if tree.find(tree.top, finding.reference.path) is some(exact)
+        and finding.resolution.route()?.named != [exact] {
+      expect Resolver(tree).resolve_link(tree, exact).outcome is :missing
+    }
+  }
+}
