@@ -34,7 +34,8 @@
 - The target of every link in the tree is a reference too, even if no list goes through it. A
   dangling link isn't reported, but a reference through one is.
 - Two names that lead to one file, such as a link Hero.png to hero.png, aren't ambiguous. The path
-  that's nearest to what's written is used. Two hard links count as two files.
+  that's nearest to what's written is used, though a link may be sent around one that's part of a
+  loop or can't itself take its nearest path. Two hard links count as two files.
 - `..` and the limit of 40 links in a path work as they do on Linux. A path that would only reach
   its file through more links than that is left for a person.
 - A path that leaves the asset folder is followed. Out there nothing is renamed and no link is

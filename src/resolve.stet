@@ -99,13 +99,16 @@ pub fn Resolver.new(tree: Tree) -> Resolver {
 
   strict = walk.landings(tree, :exact)
   var resolver = Resolver { mended: strict, strict, loose: walk.landings(tree, :any_case) }
-  while resolver.mend_links(tree) {}
+
+  // A link's nearest route may cross one that isn't mended yet, so a detour is the last resort.
+  while resolver.mend_links(tree, may_detour: false)
+    or resolver.mend_links(tree, may_detour: true) {}
   resolver
 }
 
 // Finds a route for each broken asset link that means one file, and returns whether it found any. A
 // route only crosses links that work or were mended earlier, so the plan can't make a loop.
-fn Resolver.mend_links(edit self, tree: Tree) -> Bool {
+fn Resolver.mend_links(edit self, tree: Tree, may_detour: Bool) -> Bool {
   proved require @is_for(tree.entries)
   claim @is_for(tree.entries)
 
@@ -120,6 +123,7 @@ fn Resolver.mend_links(edit self, tree: Tree) -> Bool {
 
     // Other routes may only count on this one if the plan will edit the link.
     if follow_link(tree, @mended, link, :any_case).routes is [route]
+        and (may_detour or not @is_detour(tree, link, route))
         and @judge_link(tree, link, route).outcome is :wrong_case(_) {
       spec before = @mended
       @mended[link] = [Landing { end: route.end, links_followed: route.links_followed + 1 }]
@@ -140,6 +144,12 @@ fn Resolver.mend_links(edit self, tree: Tree) -> Bool {
   }
 
   @repairs.size > mended_before
+}
+
+// Whether another route for this link would be nearer to what's written, if every link worked.
+fn Resolver.is_detour(self, tree: Tree, link: Id, route: Route) -> Bool {
+  follow_link(tree, @loose, link, :any_case).routes
+    .any(other => other.misspelled < route.misspelled)
 }
 
 // Resolves a path from the asset folder.
