@@ -12,6 +12,22 @@
   knock-on edit. To forbid that, the folder would have to keep its name, even at more edits.
 - **May an unclear reference hold up the rename of a folder above its twins?** Here it doesn't. If
   that folder was its only wrong name, it then loads the twin that it spells, and is still listed.
+- **May a name take the spelling that its twin gives up?** Here it may not, even at more edits. With
+  `art/a` and `Art/b`, and three references each to `Art/a` and `ART/b`, the plan takes four edits
+  where two renames would do. But a reference that it wasn't shown could then load the wrong twin,
+  where now it would just fail, and a swap would need a temporary name.
+- **Should an unclear reference hold up every twin that it could go through?** Here it does, even
+  one that holds none of the files that it could mean, and even if the rename would settle nothing.
+  Holding up fewer would save edits.
+- **Is a dangling link one of two twin files?** Here it isn't. So a reference to the dangling link
+  `Hero.png` is edited to the file `hero.png`. If such links lead to files that the build makes
+  later, it should go to a person.
+- **What may a list look like?** Here it's one path on each line, with slashes. Backslashes, UTF-16,
+  or a byte-order mark after the first line (as `cat` leaves) make a reference missing. If the game
+  can load it, it then gets no knock-on edit. The checker could accept these, or give no plan.
+- **Should a path that Linux refuses for its length or a permission count as working?** Here one of
+  4,096 bytes or more does, since the true limit depends on how the game opens it. Nor is an edit
+  checked against that limit. `locked/../a` works too, even if this user may not enter `locked`.
 
 ## Rules that must always hold
 1. A reference that worked before the plan reaches the same file after it.

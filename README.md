@@ -44,7 +44,8 @@ isn't safe to print.
 
 Give it all of the game's lists in one run, since a rename can break a reference that it wasn't
 shown. It exits with 0 if all is well, 1 if there's something to do, and 2 if it couldn't read its
-input or print the plan. Two million references take about 4 seconds and 1 GB.
+input or print the plan. A closed pipe, as after `| head`, gives 141. Two million references take
+about 4 seconds and 1 GB.
 
 NOTES.md has the finer rules, and the questions that the spec leaves open.
 
@@ -80,7 +81,8 @@ renames in their order, and isn't printed if a reference goes astray or a rename
 entry. The proofs above don't rest on this check.
 
 **Only tested**
-- Reading the lists and the tree, and finding the links outside it.
+- Reading the lists and the tree, and finding the names and links outside it. A disk that ignores
+  case is only simulated.
 - That the model is true to Linux.
 - Which broken links can be mended, and so which references are blocked.
 - Which of several routes to one file is used, and who wins a tie between new spellings or twins.
