@@ -103,10 +103,6 @@ proof fn twin_is_well_chosen(
 
   id = twins[at]
   prove every n, twin in twins { n == at or are_twins(entries, id, twin) }
-
-  prove every twin: Id {
-    if are_twins(entries, id, twin) { twins.has(twin) }
-  }
 }
 
 spec fn is_decision(

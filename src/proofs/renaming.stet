@@ -301,11 +301,6 @@ proof fn first_part_stays_empty(
   }
 }
 
-proof fn absolute_path_has_empty_first_part(path: [u8]) {
-  claim path.parts('/').size > 0
-  claim path.starts_with("/") == (path.parts('/').size > 1 and path.parts('/')[0] == "")
-}
-
 // Whether `new_path` is `path` respelled, and `path` can be retraced to `place`.
 spec fn is_rewritten(
   entries: [Entry],
@@ -339,7 +334,6 @@ proof fn rewritten_path_arrives(
   claim place.links >= 0
     and arrive(after, start_of(from, new_path), new_path.parts('/'), most) == place
 
-  absolute_path_has_empty_first_part(path)
   first_part_stays_empty(
     entries,
     links,

@@ -148,10 +148,6 @@ proof fn step_finds_every_meaning(
   require is_step(entries, links, :any_case, before, parts[parts.size - 1], after)
   require are_routes(entries, :any_case, start, parts[..parts.size - 1], depth, before)
   claim are_routes(entries, :any_case, start, parts, depth, after)
-
-  prove every route in before {
-    may_reach(entries, start, parts[..parts.size - 1], depth, route.end)
-  }
 }
 
 proof fn step_can_be_retraced(
