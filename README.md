@@ -47,7 +47,22 @@ shown. It exits with 0 if all is well, 1 if there's something to do, and 2 if it
 input or print the plan. A closed pipe, as after `| head`, gives 141. Two million references take
 about 4 seconds and 1 GB.
 
-NOTES.md has the finer rules, and the questions that the spec leaves open.
+## Limits
+- A dangling link isn't a file, so a reference to the dangling link `Hero.png` is edited to the file
+  `hero.png`. Check the tree after any build step that makes a link's target.
+- A path's length isn't checked, and nor are the permissions of a folder that it only enters and
+  leaves by `..`. So a path of 4,096 bytes, or `locked/../a`, can pass though Linux refuses it.
+- Each name is weighed by itself, and a rename is one edit. Edits count names, not lines, so the
+  plan may not touch the fewest lines.
+- Twins, which are names in one folder that differ only in case, can cost extra edits. A name never
+  takes a spelling that its twin has today, and an unclear reference holds up every twin that it
+  could go through.
+- Twins don't hold up the folders above them. A reference that works and spells one twin exactly
+  follows those renames, and an unclear one may load the twin that it spells after them. Both stay
+  listed for a person.
+- A name never takes a spelling of more than 255 bytes, even if that would save edits.
+
+NOTES.md has the finer rules.
 
 ## How sure it is
 **Proved**, for any plan that it prints. src/promises.stet states each promise, in the terms of
@@ -64,8 +79,8 @@ src/model.stet, a plain model of how Linux follows a path that shares no code wi
 - Each name in the asset folder gets the spelling that needs the fewest edits over all the
   references and links, and a tie keeps it. There are just four exceptions. A name stays if a link
   outside relies on it, or if it's a twin that an unclear reference could go through. It may pass
-  over a spelling that a twin has or gets, and it never takes one of more than 255 bytes. (Twins are
-  names in one folder that differ only in case.) Nothing outside the asset folder is renamed.
+  over a spelling that a twin has or gets, and it never takes one of more than 255 bytes. Nothing
+  outside the asset folder is renamed.
 - A rename or an edit changes nothing but case, and no folder ends up with one name twice.
 - The plan has the true costs of keeping and of changing each name that's spelled in another way.
 - The report's lists have one line for each edit, rename and problem in the plan, and no other.

@@ -67,6 +67,19 @@ test "a twin's rename never settles an ambiguous reference" {
   expect outline(["art/a", "Art/a", "Art/b"], "ART/a ART/b ART/b") == "ART/a Art/b Art/b"
 }
 
+test "a name doesn't take the spelling that its twin gives up" {
+  expect outline(["art/a", "Art/b"], "Art/a ".repeat(3) + "ART/b ".repeat(3))
+    == "Art to ART, art/a art/a art/a ART/b ART/b ART/b"
+}
+
+test "an ambiguous reference holds up a twin that has none of its files" {
+  expect outline(["art/ab", "art/AB", "Art/c"], "ART/Ab ART/c ART/c") == "ART/Ab Art/c Art/c"
+}
+
+test "a dangling link isn't one of two files" {
+  expect outline(["hero", "Hero -> gone"], "Hero") == "hero"
+}
+
 // ẞ takes three bytes, and ß two. So the first name just fits in 255 bytes, and the second doesn't.
 test "a name doesn't take a spelling that's too long for Linux" {
   byte = system.decode_file_name([each('x', 0xe9)])
