@@ -176,6 +176,47 @@ test "a list from Windows is read, and its blank lines are counted" with scenari
   })
 }
 
+fn with_faces(scene: fn()) {
+  scenarios.run(main, autostart: false, () => {
+    for path in ["faces/ann.png", "faces/bo.png"] { write_file("assets/{path}", "") }
+    scene()
+  })
+}
+
+const ann_twice = "Faces/ann.png\nFaces/ann.png\n"
+
+test "a reference after a joined list's byte-order mark has its say" with scenarios {
+  with_faces(() => {
+    report = run_command("assets", input: ann_twice + "\u{feff}faces/bo.png\n").stdout
+    expect report.contains("Plan: 2 references to edit, 0 renames, 0 left for a person.")
+  })
+}
+
+test "any number of byte-order marks are skipped, and a line of them is blank" with scenarios {
+  with_faces(() => {
+    input = "\u{feff}{ann_twice}Faces/ann.png\n\u{feff}\r\n\u{feff}\u{feff}faces/bo.png\r\n"
+    expect run_command("assets", input) == CommandResult {
+      exit_code: 1,
+      stdout: """
+        Edit these references:
+          -:5: "faces/bo.png" -> "Faces/bo.png" (knock-on)
+
+        Then rename, in this order:
+          "faces" -> "Faces" (2 edits, against 3 to keep it)
+
+        Mended with no edit of their own:
+          -:1: "Faces/ann.png"
+          -:2: "Faces/ann.png"
+          -:3: "Faces/ann.png"
+
+        4 references: 1 working, 3 in the wrong case, 0 unclear, 0 missing.
+        Plan: 1 reference to edit, 1 rename, 0 left for a person.
+
+        """,
+    }
+  })
+}
+
 test "the answer is the same on a disk that ignores case" with scenarios {
   with_game(() => {
     strict = run_command("assets good bad")
