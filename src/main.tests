@@ -217,6 +217,37 @@ test "any number of byte-order marks are skipped, and a line of them is blank" w
   })
 }
 
+table Line   | text: Str {
+  working    | "faces/bo.png"
+  wrong_case | "Faces/ann.png"
+  marked     | "faces/\u{feff}cy.png"
+  missing    | "faces/cy.png"
+  spaces     | " "
+  empty      | ""
+}
+
+data SavedList { lines: List<Line>, has_mark: Bool, has_crlf: Bool }
+
+fn SavedList.text(self) -> Text {
+  ending = if @has_crlf { "\r\n" } else { "\n" }
+  (if @has_mark { "\u{feff}" } else { "" }) + @lines.map(line => line.text + ending).join("")
+}
+
+test "lists that are joined give the plan for their lines, however each was saved" (
+  saved: List<SavedList>,
+) with scenarios {
+  plain = saved.flat_map(list => list.lines.map(line => "{line.text}\n")).join("")
+  with_faces(() => {
+    write_file("assets/faces/\u{feff}cy.png", "")
+    joined = run_command("assets", input: saved.map(list => list.text()).join(""))
+    expect joined == run_command("assets", input: plain)
+
+    // A mark that's further along a line is part of a name.
+    missing = saved.sum(list => list.lines.count(line => line is :missing))
+    expect joined.stdout.contains(", {missing.with_commas()} missing.")
+  })
+}
+
 test "the answer is the same on a disk that ignores case" with scenarios {
   with_game(() => {
     strict = run_command("assets good bad")
