@@ -1,9 +1,9 @@
 # Notes
 
 ## Open questions about the spec
-- **What may a list look like?** Here it's one path on each line, with slashes. Backslashes, UTF-16,
-  or a byte-order mark after the first line (as `cat` leaves) make a reference missing. If the game
-  can load it, it then gets no knock-on edit. The checker could accept these, or give no plan.
+- **What may a list look like?** Here it's one path on each line, with slashes. Backslashes or UTF-16
+  make a reference missing. If the game can load it,
+  it then gets no knock-on edit. The checker could accept these, or give no plan.
 
 ## Rules that must always hold
 1. A reference that worked before the plan reaches the same file after it.
@@ -31,6 +31,8 @@ Twins are names in one folder that differ only in case.
 - Case is ignored by Unicode's simple folding, so É matches é, but ß doesn't match ss. An accent
   that's encoded in another way, or a backslash for a slash, makes a reference missing.
 - A reference may name a folder. Spaces around it are part of it.
+- Byte-order marks at the start of a line are never part of its reference, so a name that begins
+  with one needs `./` before it. A line with nothing else is blank, and keeps its number.
 - A list that's named twice is read once. A line that's repeated counts each time.
 - The target of every link in the tree is a reference too, even if no list goes through it. A
   dangling link isn't reported, but a reference through one is.

@@ -30,15 +30,23 @@ fn stat_of(list: cli.FileOrDash) -> io.Stat? {
   if Stdin.stat_file() is :ok(stat) { stat } else { none }
 }
 
-fn read_list(path: Path?, name: Str) -> List<Reference> {
+fn read_list(file: Path?, name: Str) -> List<Reference> {
   claim if succeeds { are_lines(result) }
 
   var references = List<Reference>(), number = 0
-  io.reader_or_stdin(path).each_line(line => {
+  io.reader_or_stdin(file).each_line(line => {
     number += 1
-    if line.trim().is_empty() { return }
-    references.push(Reference { source: :line(name, number), path: system.decode_file_name(line) })
+    path = without_marks(line)
+    if path.trim().is_empty() { return }
+    references.push(Reference { source: :line(name, number), path: system.decode_file_name(path) })
   })
 
   references
+}
+
+// Lists that are joined by `cat` keep their byte-order marks, and an empty one leaves two in a row.
+fn without_marks(line: [u8]) -> [u8] {
+  var rest = line
+  while rest.strip_prefix("\u{feff}") is some(after) { rest = after }
+  rest
 }
