@@ -248,6 +248,23 @@ test "lists that are joined give the plan for their lines, however each was save
   })
 }
 
+fn refusal(list: Str) -> CommandResult {
+  CommandResult {
+    exit_code: 2,
+    stderr: "casehunt: \"{list}\": it has a zero byte, as UTF-16 does, so save it as UTF-8\n",
+  }
+}
+
+test "a list in UTF-16 gives no plan" with scenarios {
+  utf16 = "faces/bo.png\r\n".chars.map(char => "{char}\u{0}").join("")
+  with_faces(() => {
+    write_file("cast.txt", ann_twice)
+    write_file("extras.txt", utf16)
+    expect run_command("assets cast.txt extras.txt") == refusal("extras.txt")
+    expect run_command("assets", input: ann_twice + utf16) == refusal("-")
+  })
+}
+
 test "the answer is the same on a disk that ignores case" with scenarios {
   with_game(() => {
     strict = run_command("assets good bad")
