@@ -265,6 +265,26 @@ test "a list in UTF-16 gives no plan" with scenarios {
   })
 }
 
+test "a list is refused just if it has a zero byte, wherever that is" (
+  saved: SavedList,
+  position: u16,
+  other: u8,
+) with scenarios {
+  text = saved.text()
+  at = Int(position) % (text.size + 1)
+  with_faces(() => {
+    write_file("cast", ann_twice)
+    for byte in [0, other] {
+      input = concat([text.bytes[..at], [byte], text.bytes[at..]])
+      write_file("odd", input)
+      for (lists, odd) in [("odd cast", "odd"), ("cast odd", "odd"), ("cast -", "-"), ("", "-")] {
+        result = run_command("assets {lists}", input)
+        expect if byte == 0 { result == refusal(odd) } else { result.exit_code <= 1 }
+      }
+    }
+  })
+}
+
 test "the answer is the same on a disk that ignores case" with scenarios {
   with_game(() => {
     strict = run_command("assets good bad")
