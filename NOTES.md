@@ -1,9 +1,8 @@
 # Notes
 
 ## Open questions about the spec
-- **What may a list look like?** Here it's one path on each line, with slashes. Backslashes or UTF-16
-  make a reference missing. If the game can load it,
-  it then gets no knock-on edit. The checker could accept these, or give no plan.
+- **What may a list look like?** Here it's one path on each line, with slashes. Backslashes make a
+  reference missing. If the game can load it, it then gets no knock-on edit.
 
 ## Rules that must always hold
 1. A reference that worked before the plan reaches the same file after it.
@@ -33,6 +32,7 @@ Twins are names in one folder that differ only in case.
 - A reference may name a folder. Spaces around it are part of it.
 - Byte-order marks at the start of a line are never part of its reference, so a name that begins
   with one needs `./` before it. A line with nothing else is blank, and keeps its number.
+- A zero byte in any list means no plan. Other bytes that aren't UTF-8 are allowed in a name.
 - A list that's named twice is read once. A line that's repeated counts each time.
 - The target of every link in the tree is a reference too, even if no list goes through it. A
   dangling link isn't reported, but a reference through one is.

@@ -4,6 +4,15 @@ import io
 import system
 import ./plan { Reference, are_lines }
 
+// No path has a zero byte, but a list in UTF-16 does, and a plan would overlook all its references.
+type ZeroByte { list: Text }
+
+ZeroByte is Shown {
+  fn text(self) -> LogLine {
+    "\"{system.unquoted_line(@list)}\": it has a zero byte, as UTF-16 does, so save it as UTF-8"
+  }
+}
+
 // Reads standard input if there are no lists.
 pub fn read_all(lists: [cli.FileOrDash]) -> List<Reference> {
   claim if succeeds { are_lines(result) }
@@ -35,6 +44,7 @@ fn read_list(file: Path?, name: Str) -> List<Reference> {
 
   var references = List<Reference>(), number = 0
   io.reader_or_stdin(file).each_line(line => {
+    if line.has(0) { fail ZeroByte { list: name } }
     number += 1
     path = without_marks(line)
     if path.trim().is_empty() { return }

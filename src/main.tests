@@ -132,10 +132,11 @@ test "a link outside that's in the wrong case is left for a person" with scenari
   })
 }
 
-test "a name that Linux would refuse is missing" with scenarios {
+test "a name that Linux would refuse is missing, unless it has a zero byte" with scenarios {
   with_game(() => {
-    expect run_command("assets", input: "/a\u{0}b\n/{"x".repeat(5000)}\na\u{0}b").stdout
-      .contains("3 references: 0 working, 0 in the wrong case, 0 unclear, 3 missing.")
+    expect run_command("assets", input: "/{"x".repeat(5000)}").stdout
+      .contains("1 reference: 0 working, 0 in the wrong case, 0 unclear, 1 missing.")
+    expect run_command("assets", input: each("/a\u{0}b", "a\u{0}b")) == refusal("-")
   })
 }
 
