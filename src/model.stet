@@ -54,6 +54,12 @@ pub spec fn could_mean(entries: [Entry], from: Id, path: [u8], to: Id) -> Bool {
   may_reach(entries, start_of(from, path), path.parts('/'), 40, to)
 }
 
+// Whether `path` leads nowhere, even when case is ignored.
+pub spec fn finds_nothing(entries: [Entry], from: Id, path: [u8]) -> Bool {
+  opens(entries, from, path) is none
+    and every file: Id { not could_mean(entries, from, path, file) }
+}
+
 // Tries every entry that each name could stand for. Links may nest `depth` deep.
 pub spec fn may_reach(entries: [Entry], start: Id, parts: [[u8]], depth: Int, to: Id) -> Bool {
   decreases (max(depth, 0), parts.size)

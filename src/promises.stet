@@ -1,7 +1,7 @@
 // What a plan promises, in the terms of model.stet. `plan.make` is proved to keep each of these.
 import ./model {
-  are_twins, could_fork, could_mean, is_name, is_too_long, look_up, opens, parent_of, target_of,
-  through,
+  are_twins, could_fork, could_mean, finds_nothing, is_name, is_too_long, look_up, opens, parent_of,
+  target_of, through,
 }
 import ./plan { Decision, Finding, Plan, Reference }
 import ./tree { Entry, Id, Tree, is_link, is_tree, key_of }
@@ -12,6 +12,7 @@ pub spec fn are_kept(tree: Tree, references: [Reference], plan: Plan) -> Bool {
     and has_true_verdicts(tree, plan.findings)
     and keeps_what_works(tree, plan)
     and mends_the_rest(tree, plan)
+    and overlooks_nothing(tree, plan)
     and only_respells(tree, plan)
     and only_changes_case(tree.entries, plan)
     and is_tree(carried_out(tree.entries, plan))  // No folder ends up with one name twice.
@@ -30,15 +31,25 @@ pub spec fn base_of(tree: Tree, reference: Reference) -> Id {
   }
 }
 
+// The path that a reference's writer meant. A list's line that finds nothing as it's written means
+// a slash by each backslash.
+pub spec fn meant_by(tree: Tree, reference: Reference) -> [u8] {
+  path = reference.path.bytes
+  if reference.source is :line(_, _)
+      and path.has('\\')
+      and finds_nothing(tree.entries, tree.top, path) {
+    return path.replace("\\", "/")
+  }
+
+  path
+}
+
 pub spec fn is_asset(entries: [Entry], id: Id) -> Bool {
   Int(id) < entries.size and entries[Int(id)].is_asset
 }
 
 pub spec fn is_dangling(entries: [Entry], link: Id) -> Bool {
-  from = parent_of(entries, link)
-  path = target_of(entries, link)
-  opens(entries, from, path) is none
-    and every file: Id { not could_mean(entries, from, path, file) }
+  finds_nothing(entries, parent_of(entries, link), target_of(entries, link))
 }
 
 // There's one finding for each line, and then one for each of the assets' links that isn't
@@ -114,6 +125,20 @@ pub spec fn mends_the_rest(tree: Tree, plan: Plan) -> Bool {
     if opens(tree.entries, from, path) is none and not finding.resolution.needs_person() {
       opens(carried_out(tree.entries, plan), from, finding.new_path) is some(file)
         and could_mean(tree.entries, from, path, file)
+    }
+  }
+}
+
+// No reference to a real file is overlooked. It reaches that file afterward, or else a person is
+// told that it could mean it.
+pub spec fn overlooks_nothing(tree: Tree, plan: Plan) -> Bool {
+  every finding in plan.findings {
+    from = base_of(tree, finding.reference)
+    every file: Id {
+      if could_mean(tree.entries, from, meant_by(tree, finding.reference), file) {
+        opens(carried_out(tree.entries, plan), from, finding.new_path) == file
+          or (finding.resolution.needs_person() and finding.resolution.meanings.has(file))
+      }
     }
   }
 }

@@ -2,6 +2,7 @@
 """Carries out the printed plan on random real trees, and asks Linux where each path leads.
 
 The trees have twins, links, loops of links, and paths that leave the asset folder and come back.
+Half of them have backslashes too, in lines, in links' targets and in names.
 Each name's spelling and each printed count is then worked out again, from what Linux said.
 An argument sets how many trees to try.
 """
@@ -17,7 +18,7 @@ import sys
 WORLD = os.path.realpath("world")
 ASSETS = WORLD + "/assets"
 NAMES = ["ab", "Ab", "AB", "cd", "CD", "é", "É", "x"]
-EDIT = re.compile(r'(?:-:(\d+)|link "(.*?)"): "(.*?)" -> "(.*?)"( \(knock-on\))?')
+EDIT = re.compile(r'(?:-:(\d+)|link "(.*?)"): "(.*?)" -> "(.*?)"( \(knock-on\)| \(backslashes\))?')
 RENAME = re.compile(r'"(.*?)" -> "(.*?)" \((\d+) edits?, against (\d+) to keep it\)')
 KEEP = re.compile(r'"(.*?)" \((\d+) edits?, against (\d+) to rename it "(.*?)"(.*)\)')
 
@@ -31,10 +32,18 @@ def random_path(rng, entries, start):
     respell = rng.choice([str, str, str.lower, str.upper, str.upper, str.title])
     prefix = WORLD if path.startswith(WORLD + "/") else ""
     parts = path[len(prefix):].split("/")
-    return prefix + "/".join(respell(p) if p in NAMES and rng.random() < 0.8 else p for p in parts)
+    return prefix + "/".join(
+        respell(p) if (p in NAMES or "\\" in p) and rng.random() < 0.8 else p for p in parts)
 
 
-def make_world(rng):
+def with_backslashes(rng, path, share):
+    """In this share of cases, path with most or all of its slashes turned around."""
+    if rng.random() >= share:
+        return path
+    return "".join("\\" if char == "/" and rng.random() < 0.9 else char for char in path)
+
+
+def make_world(rng, backslashes):
     """Returns some references, the links in the asset folder, and all that's in that folder."""
     shutil.rmtree(WORLD, ignore_errors=True)
     folders = [ASSETS, WORLD + "/outside"]
@@ -54,9 +63,18 @@ def make_world(rng):
                 open(path, "w").close()
             else:
                 links.append(path)
+    # These files' names read like paths to other entries.
+    for entry in rng.choices(entries, k=2 if backslashes else 0):
+        folder = rng.choice(folders[:2])
+        path = folder + "/" + os.path.relpath(entry, folder).replace("/", "\\")
+        if "\\" in path and path not in entries:
+            entries.append(path)
+            open(path, "w").close()
     for link in links:
-        os.symlink(random_path(rng, entries, os.path.dirname(link)), link)
-    references = [random_path(rng, entries, ASSETS) for _ in range(rng.randint(1, 15))]
+        path = random_path(rng, entries, os.path.dirname(link))
+        os.symlink(with_backslashes(rng, path, backslashes / 3), link)
+    references = [with_backslashes(rng, random_path(rng, entries, ASSETS), backslashes)
+                  for _ in range(rng.randint(1, 15))]
     references += rng.choices(references, k=15)
     assets = [entry for entry in entries if entry.startswith(ASSETS + "/")]
     return references, [link for link in links if link in assets], assets
@@ -83,6 +101,10 @@ def meanings(start, path, links_left=40):
                 elif links_left > 0:
                     places |= meanings(folder, os.readlink(entry), links_left - 1)
     return places
+
+
+def as_meant(line):
+    return line if meanings(ASSETS, line) else line.replace("\\", "/")
 
 
 def names_in(path):
@@ -141,19 +163,21 @@ def run(references):
                             capture_output=True, encoding="utf-8")
     assert result.returncode in (0, 1) and not result.stderr, result
     sections = collections.defaultdict(list)
-    for block in result.stdout.split("\n\n")[:-1]:
+    for block in result.stdout.replace("\\\\", "\\").split("\n\n")[:-1]:
         title, *lines = block.split("\n  ")
         sections[title.rstrip(":")] = lines
     assert (result.returncode == 0) == (not sections), result
     return sections, [int(n) for n in re.findall(r"\d+", result.stdout.split("\n\n")[-1])]
 
 
-def carry_out(report, references, seen):
+def carry_out(report, references, meant, seen):
     """Returns the edited references, and where the renames moved each path."""
     edited, moves = list(references), []
     for line in report["Edit these references"]:
-        number, link, old, new, knock_on = EDIT.fullmatch(line).groups()
-        assert old.lower() == new.lower(), line
+        number, link, old, new, note = EDIT.fullmatch(line).groups()
+        path = old if link else meant[int(number) - 1]
+        assert path.lower() == new.lower(), line
+        assert (note == " (backslashes)") == (path != old), line
         if link:
             assert os.readlink(f"{ASSETS}/{link}") == old, line
             os.remove(f"{ASSETS}/{link}")
@@ -161,7 +185,7 @@ def carry_out(report, references, seen):
         else:
             assert edited[int(number) - 1] == old, line
             edited[int(number) - 1] = new
-        seen[("link" if link else "line") + (knock_on or "")] += 1
+        seen[("link" if link else "line") + (note or "")] += 1
     for line in report["Then rename, in this order"]:
         old, new = (f"{ASSETS}/{path}" for path in RENAME.fullmatch(line).groups()[:2])
         assert not os.path.lexists(new), line
@@ -194,14 +218,14 @@ def check_spellings(report, assets, moves, mentions, held, unclear, seen):
         return sum(written != spelling for written in mentions[entry] + [was[entry]])
 
     def best_saving(entry):
-        return max(cost(entry, was[entry]) - cost(entry, other) for other in NAMES)
+        return max(cost(entry, was[entry]) - cost(entry, other) for other in NAMES + mentions[entry])
 
     for entry in assets:
         to_keep, spent = cost(entry, was[entry]), cost(entry, now[entry])
         assert now[entry] == was[entry] or spent < to_keep, (entry, "was renamed for nothing")
         is_pinned = entry in held or entry in unclear
         assert now[entry] == was[entry] or not is_pinned, (entry, "had to keep its name")
-        for cheaper in (other for other in NAMES if cost(entry, other) < spent):
+        for cheaper in (other for other in NAMES + mentions[entry] if cost(entry, other) < spent):
             owners = [twin for twin in twins(entry, assets) if cheaper == was[twin]
                       or (cheaper == now[twin] and best_saving(twin) >= best_saving(entry))]
             assert is_pinned or owners, (entry, "would be cheaper as", cheaper)
@@ -219,23 +243,24 @@ def check_spellings(report, assets, moves, mentions, held, unclear, seen):
 
 
 def check(seed, seen):
-    references, links, assets = make_world(random.Random(seed))
+    references, links, assets = make_world(random.Random(seed), backslashes=0.4 * (seed % 2))
     meanings.cache_clear()
     paths = references + links
     worked = [inode(path) for path in paths]
     written = [(ASSETS, path) for path in references] + [target(link) for link in links]
-    could_mean = [{inode(place) for place in meanings(*each)} for each in written]
-    could_fork = [forks(*each, assets) for each in written]
+    meant = [(ASSETS, as_meant(path)) for path in references] + written[len(references):]
+    could_mean = [{inode(place) for place in meanings(*each)} for each in meant]
+    could_fork = [forks(*each, assets) for each in meant]
     # A link is in a reference's way if it's broken, or if it works but has a second meaning.
     obstacles = [{link for link in filter(os.path.islink, could_name(*each))
                   if not os.path.exists(link) or len(meanings(*target(link))) > 1}
-                 for each in written]
-    held = linked_from_outside(written, assets)
+                 for each in meant]
+    held = linked_from_outside(written + meant, assets)
     labels = [f"-:{n + 1}: " for n in range(len(references))]
     labels += [f'link "{os.path.relpath(link, ASSETS)}": ' for link in links]
 
     report, totals = run(references)
-    edited, moves = carry_out(report, references, seen)
+    edited, moves = carry_out(report, references, [path for _, path in meant], seen)
     edited += [moved(link, moves) for link in links]
     rewritten = [(ASSETS, path) for path in edited[:len(references)]]
     rewritten += [target(link) for link in edited[len(references):]]
@@ -252,7 +277,7 @@ def check(seed, seen):
             census["working"] += 1
         elif len(files) == 1 and not left:
             assert {inode(path)} == files, (label, "wasn't mended")
-            census["wrong case"] += 1
+            census["wrong case" if meant[at] == written[at] else "backslashes"] += 1
         else:
             edits = report["Edit these references"]
             assert not any(line.startswith(label) for line in edits), label
@@ -260,12 +285,12 @@ def check(seed, seen):
             is_dangling_link = label.startswith("link") and not files
             assert (not left) if is_dangling_link else (kind in left[0]), (label, left)
             assert len(files) != 1 or obstacles[at] - mended_links, (label, "could be mended")
-            seen[kind] += 1
+            seen[kind + ("" if meant[at] == written[at] else " (backslashes)")] += 1
             census["unclear" if files else "dangling" if is_dangling_link else "missing"] += 1
             unclear.update(could_fork[at] if files else [])
             continue
 
-        for entry, (_, name) in zip(named(*rewritten[at]), names_in(written[at][1]), strict=True):
+        for entry, (_, name) in zip(named(*rewritten[at]), names_in(meant[at][1]), strict=True):
             mentions[origin.get(entry)].append(name)
 
     check_spellings(report, assets, moves, mentions, held, unclear, seen)
@@ -274,6 +299,7 @@ def check(seed, seen):
         len(references) + listed_links,
         *([listed_links] if listed_links else []),
         *(census[kind] for kind in ["working", "wrong case", "unclear", "missing"]),
+        *([census["backslashes"]] if census["backslashes"] else []),
         sum(old[1] != new[1] for old, new in zip(written, rewritten)),
         len(moves),
         len(report["Left for a person"]),
@@ -294,7 +320,7 @@ def main():
             print("failed with seed", seed)
             raise
     print(dict(seen))
-    assert len(seen) == 11, "some kind of case never came up"
+    assert len(seen) == 15, "some kind of case never came up"
 
 
 main()

@@ -529,6 +529,7 @@ proof fn carrying_out_keeps_routes(
   claim promises.only_respells(tree, plan)
   claim promises.keeps_what_works(tree, plan)
   claim promises.mends_the_rest(tree, plan)
+  claim promises.overlooks_nothing(tree, plan)
 
   links = resolver.mended
   prove every link: Id {
