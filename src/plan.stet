@@ -60,14 +60,14 @@ pub fn make(tree: Tree, take references: List<Reference>) -> Plan {
 proof fn verdicts_rule_out_guesses(tree: Tree, findings: [Finding]) {
   require has_true_verdicts(tree, findings)
   require every finding in findings {
-    finding.resolution.outcome is :works(_) | :wrong_case(_)
+    finding.resolution.outcome is :works(_) | :mendable(_)
       or finding.new_path == finding.reference.path
   }
 
   claim promises.never_guesses(tree, findings)
 
   prove every finding in findings {
-    if finding.resolution.outcome is :wrong_case(route) {
+    if finding.resolution.outcome is :mendable(route) {
       model.could_mean(
         tree.entries,
         base_of(tree, finding.reference),
@@ -325,7 +325,7 @@ fn respell_all(edit findings: [Finding], names: SideTable<Id, Text>) {
     was = (old findings)[at]
     finding.reference == was.reference
       and finding.resolution == was.resolution
-      and (was.resolution.outcome is :works(_) | :wrong_case(_) or finding.new_path == was.new_path)
+      and (was.resolution.outcome is :works(_) | :mendable(_) or finding.new_path == was.new_path)
   }
 
   for edit finding in findings {

@@ -148,7 +148,7 @@ pub spec fn overlooks_nothing(tree: Tree, plan: Plan) -> Bool {
 pub spec fn only_respells(tree: Tree, plan: Plan) -> Bool {
   after = carried_out(tree.entries, plan)
   every finding in plan.findings {
-    if finding.resolution.outcome is :works(route) | :wrong_case(route) {
+    if finding.resolution.outcome is :works(route) | :mendable(route) {
       finding.new_path.parts('/') == respelled(
         after.map(entry => entry.name),
         finding.reference.path.parts('/'),
@@ -165,7 +165,7 @@ pub spec fn only_changes_case(entries: [Entry], plan: Plan) -> Bool {
     key_of(new_name(entries, plan.decisions, id)) == key_of(old_name(entries, id))
   })
     and every finding in plan.findings {
-      if finding.resolution.outcome is :works(_) | :wrong_case(_) {
+      if finding.resolution.outcome is :works(_) | :mendable(_) {
         differ_only_in_case(finding.new_path.parts('/'), finding.reference.path.parts('/'))
       } else {
         finding.new_path == finding.reference.path
@@ -246,7 +246,7 @@ pub spec fn old_name(entries: [Entry], id: Id) -> Str {
 // The entry that each name in a reference stands for. An unclear or missing one has no say.
 pub spec fn entries_named(finding: Finding) -> [Id] {
   match finding.resolution.outcome {
-    :works(route) | :wrong_case(route) => route.named
+    :works(route) | :mendable(route) => route.named
     :ambiguous | :blocked | :missing => []
   }
 }

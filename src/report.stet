@@ -44,7 +44,7 @@ fn lines_of(tree: Tree, plan: Plan) -> Lines {
   for finding in plan.findings {
     if finding.new_path != finding.reference.path {
       lines.edits.push(edit_line(tree, finding))
-    } else if finding.resolution.outcome is :wrong_case(_) {
+    } else if finding.resolution.outcome is :mendable(_) {
       lines.mended.push(heading(tree, finding))
     }
 
@@ -74,7 +74,7 @@ fn census(findings: [Finding]) -> Text {
   for finding in findings {
     match finding.resolution.outcome {
       :works(_) => working += 1
-      :wrong_case(_) => wrong_case += 1
+      :mendable(_) => wrong_case += 1
       :ambiguous | :blocked => unclear += 1
       :missing => missing += 1
     }
@@ -103,7 +103,7 @@ fn problem_line(tree: Tree, finding: Finding) -> Text {
   meanings = finding.resolution.meanings.map(id => quote(tree.path(id))).sorted().join(" or ")
   problem = match finding.resolution.outcome {
     :works(_) => "works here, but with case ignored it could mean {meanings}"
-    :wrong_case(_) | :ambiguous => "could mean {meanings}"
+    :mendable(_) | :ambiguous => "could mean {meanings}"
     :blocked => "means {meanings}, but goes through a link that the plan can't mend"
     :missing => "wasn't found"
   }

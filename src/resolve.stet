@@ -12,7 +12,7 @@ part proofs/resolve
 
 pub type Outcome =
   | works(Route)
-  | wrong_case(Route)  // It means one file, which it reaches only if case is ignored.
+  | mendable(Route)  // It doesn't work, but means one file, which the plan makes it reach.
   | ambiguous
   | blocked  // It means one file, but only through a link that the plan can't mend.
   | missing
@@ -31,7 +31,7 @@ pub spec fn Resolution.is_about(self, entries: [Entry], from: Id, path: [u8]) ->
     and (every id: Id { @forks.has(id) == could_fork(entries, from, path, id) })
     and match @outcome {
       :works(route) => found == place_of(route)
-      :wrong_case(route) => found is none and @meanings == [route.end]
+      :mendable(route) => found is none and @meanings == [route.end]
       :ambiguous => found is none and @meanings.size > 1
       :blocked => found is none and @meanings.size == 1
       :missing => found is none and @meanings.size == 0
@@ -41,7 +41,7 @@ pub spec fn Resolution.is_about(self, entries: [Entry], from: Id, path: [u8]) ->
 // Returns the route that the plan has to leave working, if there is one.
 pub fn Resolution.route(self) -> read Route? {
   match @outcome {
-    :works(route) | :wrong_case(route) => route
+    :works(route) | :mendable(route) => route
     :ambiguous | :blocked | :missing => none
   }
 }
@@ -82,7 +82,7 @@ pub spec fn Resolver.backs(
   resolution: Resolution,
 ) -> Bool {
   match resolution.outcome {
-    :works(route) | :wrong_case(route) => can_retrace(entries, @mended, from, path, place_of(route))
+    :works(route) | :mendable(route) => can_retrace(entries, @mended, from, path, place_of(route))
     :ambiguous | :blocked | :missing => true
   }
 }
@@ -90,7 +90,7 @@ pub spec fn Resolver.backs(
 // If other routes may cross this link, it has a route of its own that lands there.
 pub spec fn Resolver.lands_by(self, link: Id, resolution: Resolution) -> Bool {
   every landing in landings_of(@mended, link) {
-    resolution.outcome is :works(route) | :wrong_case(route) and lands_as(landing, route)
+    resolution.outcome is :works(route) | :mendable(route) and lands_as(landing, route)
   }
 }
 
@@ -124,7 +124,7 @@ fn Resolver.mend_links(edit self, tree: Tree, may_detour: Bool) -> Bool {
     // Other routes may only count on this one if the plan will edit the link.
     if follow_link(tree, @mended, link, :any_case).routes is [route]
         and (may_detour or not @is_detour(tree, link, route))
-        and @judge_link(tree, link, route).outcome is :wrong_case(_) {
+        and @judge_link(tree, link, route).outcome is :mendable(_) {
       spec before = @mended
       @mended[link] = [Landing { end: route.end, links_followed: route.links_followed + 1 }]
       @repairs[link] = route
@@ -184,7 +184,7 @@ pub fn Resolver.resolve(self, tree: Tree, path: Str) -> Resolution {
     prove resolution.meanings.has(only) and could_mean(tree.entries, tree.top, path, only)
     prove offered is some(route) and could_mean(tree.entries, tree.top, path, route.end)
     prove offered is some(route) and resolution.meanings.has(route.end)
-    prove resolution.outcome is :wrong_case(_)
+    prove resolution.outcome is :mendable(_)
   }
 
   resolution
@@ -195,7 +195,7 @@ pub fn Resolver.resolve_link(self, tree: Tree, link: Id) -> Resolution {
   proved require @is_for(tree.entries)
   claim result.is_about(tree.entries, parent_of(tree.entries, link), target_of(tree.entries, link))
   claim @backs(tree.entries, parent_of(tree.entries, link), target_of(tree.entries, link), result)
-  claim tree.entries[link].is_asset or result.outcome is not :wrong_case(_)
+  claim tree.entries[link].is_asset or result.outcome is not :mendable(_)
 
   claim @lands_by(link, result)
 
@@ -222,7 +222,7 @@ pub fn Resolver.resolve_link(self, tree: Tree, link: Id) -> Resolution {
 fn Resolver.judge_link(self, tree: Tree, link: Id, take repair: Route?) -> Resolution {
   proved require @is_for(tree.entries)
   claim result.is_about(tree.entries, parent_of(tree.entries, link), target_of(tree.entries, link))
-  claim if result.outcome is :wrong_case(route) { old repair == route }
+  claim if result.outcome is :mendable(route) { old repair == route }
   claim if result.outcome is :blocked and old repair is some(route) {
     result.meanings != [route.end]
   }
@@ -237,17 +237,17 @@ fn judge(take strict: Route?, take loose: Walk, take repair: Route?) -> Resoluti
   claim if result.outcome is :works(route) { old strict == route }
 
   // A reference is only repaired toward the one file that it can mean.
-  claim if result.outcome is :wrong_case(route) { result.meanings == [route.end] }
-  claim if result.outcome is :wrong_case(route) { old repair == route }
+  claim if result.outcome is :mendable(route) { result.meanings == [route.end] }
+  claim if result.outcome is :mendable(route) { old repair == route }
   claim if old strict is none and old repair is some(route) and result.meanings == [route.end] {
-    result.outcome is :wrong_case(_)
+    result.outcome is :mendable(_)
   }
 
   meanings = loose.routes.map(route => route.end)
   outcome: Outcome = match (strict, meanings[..], repair) {
     (some(route), _, _) => :works(route)
     (_, [], _) => :missing
-    (_, [only], some(route)) if route.end == only => :wrong_case(route)
+    (_, [only], some(route)) if route.end == only => :mendable(route)
     (_, [_], _) => :blocked
     else => :ambiguous
   }

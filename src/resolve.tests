@@ -7,7 +7,7 @@ fn describe(paths: [Str], path: Str) -> Text {
   meanings = resolution.meanings.map(id => tree.path(id)).join(" or ")
   match resolution.outcome {
     :works(_) => "works: {meanings}"
-    :wrong_case(_) => "wrong case: {meanings}"
+    :mendable(_) => "wrong case: {meanings}"
     :ambiguous => "ambiguous: {meanings}"
     :blocked => "blocked: {meanings}"
     :missing => "missing"

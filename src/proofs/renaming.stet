@@ -25,7 +25,7 @@ spec fn have_no_slash(names: [Text]) -> Bool {
 
 spec fn can_respell(names: [Text], finding: Finding) -> Bool {
   have_no_slash(names)
-    and if finding.resolution.outcome is :works(route) | :wrong_case(route) {
+    and if finding.resolution.outcome is :works(route) | :mendable(route) {
       route.named.size == finding.reference.path.parts('/').count(model.is_name)
     } else {
       true
@@ -33,7 +33,7 @@ spec fn can_respell(names: [Text], finding: Finding) -> Bool {
 }
 
 spec fn is_respelled(names: [Text], finding: Finding) -> Bool {
-  if finding.resolution.outcome is :works(route) | :wrong_case(route) {
+  if finding.resolution.outcome is :works(route) | :mendable(route) {
     finding.new_path.parts('/') == respelled(names, finding.reference.path.parts('/'), route.named)
   } else {
     true
@@ -96,7 +96,7 @@ proof fn chosen_names_fit(
   claim every finding in findings { can_respell(chosen, finding) }
 
   prove every finding in findings {
-    if finding.resolution.outcome is :works(route) | :wrong_case(route) {
+    if finding.resolution.outcome is :works(route) | :mendable(route) {
       all_fit(tree.entries, finding.reference.path.parts('/').filter(model.is_name), route.named)
     }
   } by {
@@ -133,7 +133,7 @@ proof fn misfit_is_never_cheaper(
 ) {
   require not fits(entries, id, misfit)
   require every finding in findings {
-    if finding.resolution.outcome is :works(route) | :wrong_case(route) {
+    if finding.resolution.outcome is :works(route) | :mendable(route) {
       all_fit(entries, finding.reference.path.parts('/').filter(model.is_name), route.named)
     }
   }
@@ -172,14 +172,14 @@ proof fn plan_only_changes_case(tree: Tree, resolver: Resolver, names: [Text], p
 
   require every finding in plan.findings {
     is_respelled(names, finding)
-      and (finding.resolution.outcome is :works(_) | :wrong_case(_)
+      and (finding.resolution.outcome is :works(_) | :mendable(_)
         or finding.new_path == finding.reference.path)
   }
 
   claim promises.only_changes_case(tree.entries, plan)
 
   prove every finding in plan.findings {
-    if finding.resolution.outcome is :works(_) | :wrong_case(_) {
+    if finding.resolution.outcome is :works(_) | :mendable(_) {
       promises.differ_only_in_case(finding.new_path.parts('/'), finding.reference.path.parts('/'))
     }
   } by {
@@ -485,8 +485,8 @@ proof fn crossed_link_is_retargeted(
     if plan.findings.first_where(finding => finding.reference.source == :link(link))
         is some(finding) {
       prove finding.reference.path == path and target_of(after, link) == finding.new_path
-      prove finding.resolution.outcome is :works(_) | :wrong_case(_)
-      if finding.resolution.outcome is :works(route) | :wrong_case(route) {
+      prove finding.resolution.outcome is :works(_) | :mendable(_)
+      if finding.resolution.outcome is :works(route) | :mendable(route) {
         prove is_retargeted(entries, resolver.mended, names, after, link, landing, place_of(route))
       }
     }
@@ -558,11 +558,11 @@ proof fn carrying_out_keeps_routes(
 
   all_landings_hold(entries, links, names, after, 40)
   prove every finding in plan.findings {
-    if finding.resolution.outcome is :works(route) | :wrong_case(route) {
+    if finding.resolution.outcome is :works(route) | :mendable(route) {
       look_up(after, base_of(tree, finding.reference), finding.new_path) == place_of(route)
     }
   } by {
-    if finding.resolution.outcome is :works(route) | :wrong_case(route) {
+    if finding.resolution.outcome is :works(route) | :mendable(route) {
       rewritten_path_arrives(
         entries,
         links,
