@@ -1,17 +1,20 @@
 # Notes
 
 ## Open questions about the spec
-- **What may a list look like?** Here it's one path on each line, with slashes. Backslashes make a
-  reference missing. If the game can load it, it then gets no knock-on edit.
+None.
 
 ## Rules that must always hold
-1. A reference that worked before the plan reaches the same file after it.
-2. A reference that only worked with case ignored reaches that same file after the plan, exactly.
+1. A reference that worked before the plan reaches the same file after it, even if that file has a
+   backslash in its name.
+2. A reference that only worked with case ignored, or with its backslashes read as slashes, reaches
+   that same file after the plan, exactly.
 3. The plan never chooses between two files that differ only in case. A person does.
 4. Each name gets the spelling that needs the fewest edits, and a tie keeps it unchanged. The only
    exceptions are those below, for twins, links outside and names of more than 255 bytes.
 5. No rename lands on another file or folder.
 6. The checker changes nothing on disk.
+7. An edit changes only case, and the backslashes of a line that found nothing with them. A rename
+   changes only case.
 
 ## Other rules
 Twins are names in one folder that differ only in case.
@@ -28,7 +31,14 @@ Twins are names in one folder that differ only in case.
   files that it could mean. It holds up no folder above them. If that folder's rename makes it load
   the twin that it spells, it's still listed.
 - Case is ignored by Unicode's simple folding, so É matches é, but ß doesn't match ss. An accent
-  that's encoded in another way, or a backslash for a slash, makes a reference missing.
+  that's encoded in another way makes a reference missing.
+- A line that finds nothing as it's written, even with case ignored, is tried again with every
+  backslash read as a slash. No other line is, and no link's target.
+- If it then means one file or folder, its names count like any others, and its slashes cost
+  nothing. It's always edited, and the totals count it only as "with backslashes".
+- If it then could mean two files, it's unclear, even if it spells one exactly. One that's unclear,
+  blocked or missing isn't edited, and is counted and holds up twins like any other of its kind.
+- The report quotes a line as it's written, without its byte-order marks.
 - A reference may name a folder. Spaces around it are part of it.
 - Byte-order marks at the start of a line are never part of its reference, so a name that begins
   with one needs `./` before it. A line with nothing else is blank, and keeps its number.

@@ -40,9 +40,10 @@ Plan: 2 references to edit, 1 rename, 1 left for a person.
 
 Every path in the plan is as it is today, so make the edits first and then the renames, from the
 top. Then run it again to see what's left. A *knock-on* edit is to a reference that works now, and
-that a rename would break. The targets of symbolic links are checked and edited like any other
-reference. Between quotes, `\"`, `\\` and `\xNN` stand for a quote, a backslash and a byte that
-isn't safe to print.
+that a rename would break. An edit that's marked *backslashes* is to a line such as `faces\bo.png`,
+which only finds its file with them read as slashes. The targets of symbolic links are checked and
+edited like any other reference, but a backslash in one is always part of a name. Between quotes,
+`\"`, `\\` and `\xNN` stand for a quote, a backslash and a byte that isn't safe to print.
 
 Give it all of the game's lists in one run, since a rename can break a reference that it wasn't
 shown. It exits with 0 if all is well, 1 if there's something to do, and 2 if it couldn't read its
@@ -72,7 +73,10 @@ src/model.stet, a plain model of how Linux follows a path that shares no code wi
 - It changes no file, and starts no program.
 - Once the plan is carried out, every reference that worked reaches the same file. So does every
   link that worked, in the tree or met outside it.
-- Every broken reference that isn't left for a person then reaches the one file that it meant.
+- Every broken reference that isn't left for a person then reaches the one file that it meant. A
+  line that finds nothing as it's written, even with case ignored, means a slash by each backslash.
+- No reference to a real file is overlooked: it reaches that file, or is left for a person as one
+  that could mean it.
 - A reference that could mean two files is left for a person. It's never edited, unless it works
   today: then it follows the renames on its way, and keeps its file. One that's missing, or blocked
   by a link, isn't edited.
@@ -83,7 +87,8 @@ src/model.stet, a plain model of how Linux follows a path that shares no code wi
   outside relies on it, or if it's a twin that an unclear reference could go through. It may pass
   over a spelling that a twin has or gets, and it never takes one of more than 255 bytes. Nothing
   outside the asset folder is renamed.
-- A rename or an edit changes nothing but case, and no folder ends up with one name twice.
+- A rename changes nothing but case, and no folder ends up with one name twice. An edit changes
+  nothing but case, and the backslashes of a line that found nothing with them.
 - The plan has the true costs of keeping and of changing each name that's spelled in another way.
 - The report's lists have one line for each edit, rename and problem in the plan, and no other.
 
@@ -98,13 +103,13 @@ renames in their order, and isn't printed if a reference goes astray or a rename
 entry. The proofs above don't rest on this check.
 
 **Only tested**
-- Reading the lists and the tree, and finding the names and links outside it. A disk that ignores
-  case is only simulated.
+- Reading the lists, with their byte-order marks and zero bytes. Reading the tree, and finding the
+  names and links outside it. A disk that ignores case is only simulated.
 - That the model is true to Linux.
 - Which broken links can be mended, and so which references are blocked.
 - Which of several routes to one file is used, and who wins a tie between new spellings or twins.
 - The report's words, layout and totals, and the exit code.
 
-test/kernel.py carries out the printed plan on 2,000 random real trees with twins and links. It asks
-Linux which file each reference reaches before and after, and works out every spelling, cost and
-total again from the answers.
+test/kernel.py carries out the printed plan on 2,000 random real trees with twins, links and
+backslashes. It asks Linux which file each reference reaches before and after, and works out every
+spelling, cost and total again from the answers.

@@ -4,7 +4,7 @@ import io
 import system
 import ./plan { Reference }
 import ./tree { Id, Kind, Tree, case_key }
-import ./walk { Walk }
+import ./walk { Landings, Walk }
 
 // The names in a folder outside the asset folder, under their case keys.
 type Listing { by_key: Map<Text, List<Text>> }
@@ -64,17 +64,26 @@ pub fn read_surroundings(edit tree: Tree, references: [Reference]) {
       while look_up(edit tree, edit asked, walk.follow_link(tree, links, link, :any_case)) {}
     }
 
-    for reference in references {
-      while look_up(
-        edit tree,
-        edit asked,
-        walk.follow(tree, links, tree.top, reference.path, :any_case),
-      ) {}
-    }
+    for reference in references { explore(edit tree, edit asked, links, reference.path) }
 
     // With new entries, the links may lead further.
+    if tree.entries.size > size_before { continue }
+
+    // Only now is it sure which lines find nothing as they're written. To try any other with
+    // slashes could turn up a link that no reference uses, and that would hold up renames.
+    for reference in references {
+      if plan.with_slashes(reference.path) is some(path)
+          and walk.follow(tree, links, tree.top, reference.path, :any_case).routes.is_empty() {
+        explore(edit tree, edit asked, links, path)
+      }
+    }
+
     if tree.entries.size == size_before { return }
   }
+}
+
+fn explore(edit tree: Tree, edit asked: Asked, links: Landings, path: Str) {
+  while look_up(edit tree, edit asked, walk.follow(tree, links, tree.top, path, :any_case)) {}
 }
 
 // Asks the disk for the names that a walk looked for outside, and returns whether any is new.

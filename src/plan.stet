@@ -16,11 +16,21 @@ pub type Source = line(list: Text, number: Int) | link(Id)
 
 pub data Reference { source: Source, path: Text }
 
+// Returns what to try next if a line finds nothing as it's written, since Windows takes a backslash
+// for a slash.
+pub fn with_slashes(line: Str) -> Text? {
+  if line.has('\\') { line.replace("\\", "/") } else { none }
+}
+
 pub data Finding {
   reference: Reference,
+  retried_as: Text? = none,  // the line with slashes, if it has backslashes and found nothing
   resolution: Resolution,
   new_path: Text,  // what the reference says once the plan is carried out
 }
+
+// Returns the path that the resolution is about.
+pub fn Finding.meant(self) -> Str { @retried_as else @reference.path }
 
 // What becomes of a name that some reference spells in another way.
 pub data Decision {
@@ -68,12 +78,7 @@ proof fn verdicts_rule_out_guesses(tree: Tree, findings: [Finding]) {
 
   prove every finding in findings {
     if finding.resolution.outcome is :mendable(route) {
-      model.could_mean(
-        tree.entries,
-        base_of(tree, finding.reference),
-        finding.reference.path,
-        route.end,
-      )
+      model.could_mean(tree.entries, base_of(tree, finding.reference), finding.meant(), route.end)
     }
   }
 }
@@ -96,6 +101,7 @@ fn draft(tree: Tree, take references: List<Reference>) -> Plan {
   proof plan_only_changes_case(tree, resolver, chosen.items, plan)
   proof carrying_out_renames(tree, old references, chosen.items, plan)
   proof carrying_out_keeps_routes(tree, old references, resolver, chosen.items, plan)
+  proof every_meaning_is_reached_or_listed(tree, plan)
   plan
 }
 
@@ -110,8 +116,7 @@ fn survey(tree: Tree, resolver: Resolver, take references: List<Reference>) -> L
     invariant findings.size == at
       and every done, finding in findings { finding.reference == (old references)[done] }
 
-    resolution = resolver.resolve(tree, reference.path)
-    findings.push(Finding { new_path: reference.path, reference, resolution })
+    findings.push(survey_line(tree, resolver, reference))
   }
 
   for at, link in tree.links {
@@ -142,6 +147,18 @@ fn survey(tree: Tree, resolver: Resolver, take references: List<Reference>) -> L
   }
 
   findings
+}
+
+fn survey_line(tree: Tree, resolver: Resolver, take reference: Reference) -> Finding {
+  proved require resolver.is_for(tree.entries) and reference.source is :line(_, _)
+  claim result.reference == old reference and result.new_path == result.reference.path
+  claim has_true_verdicts(tree, [result]) and are_backed(tree, resolver, [result])
+  claim promises.asks_only_when_needed(tree.entries, [result])
+
+  var resolution = resolver.resolve(tree, reference.path)
+  retried_as = if resolution.outcome is :missing { with_slashes(reference.path) } else { none }
+  if retried_as is some(path) { resolution = resolver.resolve_broken(tree, path) }
+  Finding { new_path: reference.path, reference, retried_as, resolution }
 }
 
 // The plan can't edit a link outside the asset folder, so the names that one relies on have to
@@ -185,7 +202,7 @@ fn weigh(tree: Tree, findings: [Finding], held: Set<Id>) -> SideTable<Id, Name> 
     }
 
     if finding.resolution.route() is some(route) {
-      add_mentions(edit names, finding.reference.path, route.named)
+      add_mentions(edit names, finding.meant(), route.named)
     } else if finding.resolution.outcome is not :missing {
       // Renaming one of these twins could make the choice that's left for a person.
       pin(edit names, finding.resolution.forks)
@@ -324,13 +341,14 @@ fn respell_all(edit findings: [Finding], names: SideTable<Id, Text>) {
   claim every at, finding in findings {
     was = (old findings)[at]
     finding.reference == was.reference
+      and finding.retried_as == was.retried_as
       and finding.resolution == was.resolution
       and (was.resolution.outcome is :works(_) | :mendable(_) or finding.new_path == was.new_path)
   }
 
   for edit finding in findings {
     if finding.resolution.route() is some(route) {
-      finding.new_path = respell(names, finding.reference.path, route)
+      finding.new_path = respell(names, finding.meant(), route)
     }
   }
 }

@@ -75,13 +75,14 @@ pub spec fn covers_all(tree: Tree, references: [Reference], findings: [Finding])
     }
 }
 
+// A reference only works if it does as it's written. All else is judged by the path that it meant,
+// which the promises below can then take from the finding.
 pub spec fn has_true_verdicts(tree: Tree, findings: [Finding]) -> Bool {
   every finding in findings {
-    finding.resolution.is_about(
-      tree.entries,
-      base_of(tree, finding.reference),
-      finding.reference.path,
-    )
+    from = base_of(tree, finding.reference)
+    found = look_up(tree.entries, from, finding.reference.path)
+    finding.meant() == meant_by(tree, finding.reference)
+      and finding.resolution.is_verdict(tree.entries, from, finding.meant(), found)
   }
 }
 
@@ -124,7 +125,7 @@ pub spec fn mends_the_rest(tree: Tree, plan: Plan) -> Bool {
     path = finding.reference.path
     if opens(tree.entries, from, path) is none and not finding.resolution.needs_person() {
       opens(carried_out(tree.entries, plan), from, finding.new_path) is some(file)
-        and could_mean(tree.entries, from, path, file)
+        and could_mean(tree.entries, from, finding.meant(), file)
     }
   }
 }
@@ -149,24 +150,22 @@ pub spec fn only_respells(tree: Tree, plan: Plan) -> Bool {
   after = carried_out(tree.entries, plan)
   every finding in plan.findings {
     if finding.resolution.outcome is :works(route) | :mendable(route) {
-      finding.new_path.parts('/') == respelled(
-        after.map(entry => entry.name),
-        finding.reference.path.parts('/'),
-        route.named,
-      ) and look_up(after, base_of(tree, finding.reference), finding.new_path) == place_of(route)
+      finding.new_path.parts('/')
+          == respelled(after.map(entry => entry.name), finding.meant().parts('/'), route.named)
+        and look_up(after, base_of(tree, finding.reference), finding.new_path) == place_of(route)
     }
   }
 }
 
-// A rename or an edit changes nothing but case. A broken reference that's left for a person isn't
-// edited at all.
+// A rename changes nothing but case, and an edit differs only in case from the path that was meant.
+// A broken reference that's left for a person isn't edited at all.
 pub spec fn only_changes_case(entries: [Entry], plan: Plan) -> Bool {
   (every id: Id {
     key_of(new_name(entries, plan.decisions, id)) == key_of(old_name(entries, id))
   })
     and every finding in plan.findings {
       if finding.resolution.outcome is :works(_) | :mendable(_) {
-        differ_only_in_case(finding.new_path.parts('/'), finding.reference.path.parts('/'))
+        differ_only_in_case(finding.new_path.parts('/'), finding.meant().parts('/'))
       } else {
         finding.new_path == finding.reference.path
       }
@@ -203,8 +202,9 @@ pub spec fn only_gives_names_that_fit(entries: [Entry], plan: Plan) -> Bool {
 pub spec fn never_guesses(tree: Tree, findings: [Finding]) -> Bool {
   every finding in findings {
     from = base_of(tree, finding.reference)
-    path = finding.reference.path
-    is_left_alone = finding.new_path == path or opens(tree.entries, from, path) is not none
+    written = finding.reference.path
+    path = finding.meant()
+    is_left_alone = finding.new_path == written or opens(tree.entries, from, written) is not none
     (is_left_alone or any file: Id { could_mean(tree.entries, from, path, file) })
       and every one: Id {
         every other: Id {
@@ -262,7 +262,7 @@ pub spec fn misspellings(written: [[u8]], named: [Id], id: Id, spelling: [u8]) -
 pub spec fn reference_edits(findings: [Finding], id: Id, spelling: [u8]) -> Int {
   findings.sum(
     finding => misspellings(
-      finding.reference.path.parts('/').filter(is_name),
+      finding.meant().parts('/').filter(is_name),
       entries_named(finding),
       id,
       spelling,

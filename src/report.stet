@@ -70,10 +70,11 @@ fn section(title: Str, lines: [Text]) -> Text {
 }
 
 fn census(findings: [Finding]) -> Text {
-  var working = 0, wrong_case = 0, unclear = 0, missing = 0
+  var working = 0, wrong_case = 0, unclear = 0, missing = 0, backslashes = 0
   for finding in findings {
     match finding.resolution.outcome {
       :works(_) => working += 1
+      :mendable(_) if finding.retried_as is not none => backslashes += 1
       :mendable(_) => wrong_case += 1
       :ambiguous | :blocked => unclear += 1
       :missing => missing += 1
@@ -82,9 +83,10 @@ fn census(findings: [Finding]) -> Text {
 
   links = findings.count(finding => finding.reference.source is :link(_))
   among = if links == 0 { "" } else { ", counting {links.with_noun("link", "links")}" }
+  apart = if backslashes == 0 { "" } else { ", {backslashes.with_commas()} with backslashes" }
   "{findings.size.with_noun("reference", "references")}{among}: {working.with_commas()} working, "
     + "{wrong_case.with_commas()} in the wrong case, {unclear.with_commas()} unclear, "
-    + "{missing.with_commas()} missing."
+    + "{missing.with_commas()} missing{apart}."
 }
 
 fn heading(tree: Tree, finding: Finding) -> Text {
@@ -95,7 +97,12 @@ fn heading(tree: Tree, finding: Finding) -> Text {
 }
 
 fn edit_line(tree: Tree, finding: Finding) -> Text {
-  note = if finding.resolution.outcome is :works(_) { " (knock-on)" } else { "" }
+  note = match finding.resolution.outcome {
+    :works(_) => " (knock-on)"
+    :mendable(_) if finding.retried_as is not none => " (backslashes)"
+    else => ""
+  }
+
   "{heading(tree, finding)} -> {quote(finding.new_path)}{note}"
 }
 

@@ -25,7 +25,17 @@ pub data Resolution {
 
 // Whether this is the truth about `path`, by the model.
 pub spec fn Resolution.is_about(self, entries: [Entry], from: Id, path: [u8]) -> Bool {
-  found = look_up(entries, from, path)
+  @is_verdict(entries, from, path, look_up(entries, from, path))
+}
+
+// The same for a reference that means `path`, and that Linux follows to `found` as it's written.
+pub spec fn Resolution.is_verdict(
+  self,
+  entries: [Entry],
+  from: Id,
+  path: [u8],
+  found: Place?,
+) -> Bool {
   (every file: Id { @meanings.has(file) == could_mean(entries, from, path, file) })
     and @meanings.all_distinct(file => file)
     and (every id: Id { @forks.has(id) == could_fork(entries, from, path, id) })
@@ -162,12 +172,7 @@ pub fn Resolver.resolve(self, tree: Tree, path: Str) -> Resolution {
   }
 
   strict = follow(tree, @strict, tree.top, path, :exact)
-  var repair: Route? = none
-  if strict.routes.is_empty() {
-    routes = follow(tree, @mended, tree.top, path, :any_case).routes
-    repair = routes.first()
-    prove routes.size == 0 or walk.reaches(routes, routes[0].end)
-  }
+  if strict.routes.is_empty() { return @resolve_broken(tree, path) }
 
   proof working_path_can_be_retraced(
     tree.entries,
@@ -176,14 +181,26 @@ pub fn Resolver.resolve(self, tree: Tree, path: Str) -> Resolution {
     start_of(tree.top, path),
     path.parts('/'),
   )
-  spec offered = repair
-  resolution = judge(strict.routes.first(), follow(tree, @loose, tree.top, path, :any_case), repair)
-  proof if is_table(tree.entries, @mended, :any_case, 40)
-      and strict.routes.size == 0
-      and resolution.meanings is [only] {
+  judge(strict.routes.first(), follow(tree, @loose, tree.top, path, :any_case), none)
+}
+
+// Resolves the path that's meant by a line which doesn't work as it's written. To spell one twin
+// exactly settles nothing here, since that twin isn't being loaded today.
+pub fn Resolver.resolve_broken(self, tree: Tree, path: Str) -> Resolution {
+  proved require @is_for(tree.entries)
+  claim result.is_verdict(tree.entries, tree.top, path, none)
+  claim @backs(tree.entries, tree.top, path, result)
+  claim if result.outcome is :blocked {
+    any link: Id { is_link(tree.entries, link) }
+  }
+
+  routes = follow(tree, @mended, tree.top, path, :any_case).routes
+  prove routes.size == 0 or walk.reaches(routes, routes[0].end)
+  resolution = judge(none, follow(tree, @loose, tree.top, path, :any_case), routes.first())
+  proof if is_table(tree.entries, @mended, :any_case, 40) and resolution.meanings is [only] {
     prove resolution.meanings.has(only) and could_mean(tree.entries, tree.top, path, only)
-    prove offered is some(route) and could_mean(tree.entries, tree.top, path, route.end)
-    prove offered is some(route) and resolution.meanings.has(route.end)
+    prove routes.first() is some(route) and could_mean(tree.entries, tree.top, path, route.end)
+    prove routes.first() is some(route) and resolution.meanings.has(route.end)
     prove resolution.outcome is :mendable(_)
   }
 

@@ -8,7 +8,7 @@ spec fn are_backed(tree: Tree, resolver: Resolver, findings: [Finding]) -> Bool 
     resolver.backs(
       tree.entries,
       base_of(tree, finding.reference),
-      finding.reference.path,
+      finding.meant(),
       finding.resolution,
     )
       and if finding.reference.source is :link(link) {
@@ -26,7 +26,7 @@ spec fn have_no_slash(names: [Text]) -> Bool {
 spec fn can_respell(names: [Text], finding: Finding) -> Bool {
   have_no_slash(names)
     and if finding.resolution.outcome is :works(route) | :mendable(route) {
-      route.named.size == finding.reference.path.parts('/').count(model.is_name)
+      route.named.size == finding.meant().parts('/').count(model.is_name)
     } else {
       true
     }
@@ -34,7 +34,7 @@ spec fn can_respell(names: [Text], finding: Finding) -> Bool {
 
 spec fn is_respelled(names: [Text], finding: Finding) -> Bool {
   if finding.resolution.outcome is :works(route) | :mendable(route) {
-    finding.new_path.parts('/') == respelled(names, finding.reference.path.parts('/'), route.named)
+    finding.new_path.parts('/') == respelled(names, finding.meant().parts('/'), route.named)
   } else {
     true
   }
@@ -97,10 +97,10 @@ proof fn chosen_names_fit(
 
   prove every finding in findings {
     if finding.resolution.outcome is :works(route) | :mendable(route) {
-      all_fit(tree.entries, finding.reference.path.parts('/').filter(model.is_name), route.named)
+      all_fit(tree.entries, finding.meant().parts('/').filter(model.is_name), route.named)
     }
   } by {
-    path = finding.reference.path
+    path = finding.meant()
     written_names_fit(
       tree.entries,
       resolver.mended,
@@ -134,7 +134,7 @@ proof fn misfit_is_never_cheaper(
   require not fits(entries, id, misfit)
   require every finding in findings {
     if finding.resolution.outcome is :works(route) | :mendable(route) {
-      all_fit(entries, finding.reference.path.parts('/').filter(model.is_name), route.named)
+      all_fit(entries, finding.meant().parts('/').filter(model.is_name), route.named)
     }
   }
 
@@ -180,10 +180,10 @@ proof fn plan_only_changes_case(tree: Tree, resolver: Resolver, names: [Text], p
 
   prove every finding in plan.findings {
     if finding.resolution.outcome is :works(_) | :mendable(_) {
-      promises.differ_only_in_case(finding.new_path.parts('/'), finding.reference.path.parts('/'))
+      promises.differ_only_in_case(finding.new_path.parts('/'), finding.meant().parts('/'))
     }
   } by {
-    path = finding.reference.path
+    path = finding.meant()
     respelling_keeps_keys(
       tree.entries,
       resolver.mended,
@@ -464,7 +464,8 @@ proof fn crossed_link_is_retargeted(
   require resolver.is_for(entries),
     covers_all(tree, references, plan.findings),
     are_backed(tree, resolver, plan.findings)
-  require every finding in plan.findings { is_respelled(names, finding) }
+  require has_true_verdicts(tree, plan.findings),
+    every finding in plan.findings { is_respelled(names, finding) }
   require names.size == entries.size
   require every id: Id, entry in tree.entries {
     if is_linked_from_outside(entries, id) { names[Int(id)] == entry.name }
@@ -484,7 +485,7 @@ proof fn crossed_link_is_retargeted(
     prove plan.findings.any(finding => finding.reference.source == :link(link))
     if plan.findings.first_where(finding => finding.reference.source == :link(link))
         is some(finding) {
-      prove finding.reference.path == path and target_of(after, link) == finding.new_path
+      prove finding.meant() == path and target_of(after, link) == finding.new_path
       prove finding.resolution.outcome is :works(_) | :mendable(_)
       if finding.resolution.outcome is :works(route) | :mendable(route) {
         prove is_retargeted(entries, resolver.mended, names, after, link, landing, place_of(route))
@@ -529,7 +530,6 @@ proof fn carrying_out_keeps_routes(
   claim promises.only_respells(tree, plan)
   claim promises.keeps_what_works(tree, plan)
   claim promises.mends_the_rest(tree, plan)
-  claim promises.overlooks_nothing(tree, plan)
 
   links = resolver.mended
   prove every link: Id {
@@ -569,11 +569,44 @@ proof fn carrying_out_keeps_routes(
         names,
         after,
         base_of(tree, finding.reference),
-        finding.reference.path,
+        finding.meant(),
         finding.new_path,
         place_of(route),
         40,
       )
     }
+  }
+}
+
+// What Linux opens is one of the things that a path could mean.
+proof fn exact_case_is_a_meaning(entries: [Entry], start: Id, parts: [[u8]], depth: Int) {
+  require is_tree(entries)
+  decreases (max(depth, 0), parts.size)
+  claim if arrive(entries, start, parts, depth) is some(place) {
+    model.may_reach(entries, start, parts, depth, place.at)
+  }
+
+  if parts.last() is some(part) {
+    exact_case_is_a_meaning(entries, start, parts[..parts.size - 1], depth)
+    if depth > 0
+        and arrive(entries, start, parts[..parts.size - 1], depth) is some(here)
+        and model.child(entries, here.at, part) is some(link) {
+      path = target_of(entries, link)
+      from = start_of(parent_of(entries, link), path)
+      exact_case_is_a_meaning(entries, from, path.parts('/'), depth - 1)
+    }
+  }
+}
+
+proof fn every_meaning_is_reached_or_listed(tree: Tree, plan: Plan) {
+  require has_true_verdicts(tree, plan.findings), promises.only_respells(tree, plan)
+  claim promises.overlooks_nothing(tree, plan)
+
+  prove every finding in plan.findings {
+    if finding.resolution.outcome is :works(route) { finding.resolution.meanings.has(route.end) }
+  } by {
+    path = finding.reference.path
+    start = start_of(base_of(tree, finding.reference), path)
+    exact_case_is_a_meaning(tree.entries, start, path.parts('/'), 40)
   }
 }
