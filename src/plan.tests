@@ -108,6 +108,27 @@ test "a dangling link isn't reported, and an ambiguous one is left alone" {
   expect outline(["ab", "AB", "lock -> gone", "x -> Ab"], "X") == "X Ab"
 }
 
+test "a line with backslashes holds up twins if it's unclear or blocked, but not if it's missing" {
+  entries: [Str] = ["art/a", "Art/a", "Art/b", "door -> ART"]
+  expect outline(entries[..3], `art\a ART/b ART/b`) == `art\a Art/b Art/b`
+  expect outline(entries[..3], `art\gone ART/b ART/b`) == `Art to ART, art\gone ART/b ART/b`
+
+  blocked = plan_for(tree_of(entries), `door\b`).findings[0]
+  expect blocked.resolution.outcome is :blocked and blocked.new_path == `door\b`
+}
+
+test "a line with backslashes that's unclear as it's written isn't tried again" {
+  expect outline([`ab\c`, `AB\c`, "Ab/c"], `Ab\c`) == `Ab\c`
+}
+
+test "every backslash is read as a slash, or none is" {
+  expect outline([`art/a\b`], `art\a\b Art/a\b`) == `art\a\b art/a\b`
+}
+
+test "a backslash in a link's target is part of a name" {
+  expect outline(["art/a", `hero -> art\a`], "Hero") == "Hero"
+}
+
 test "a link whose second meaning is 40 links away is left alone, and so is a reference through it" {
   chain = List.filled_by(37, n => "l{n + 2} -> l{n + 1}")
   others: [Str] = ["l0", "here -> .", "l1 -> here/here/l0", "ab", "Ab -> l38", "door -> AB"]

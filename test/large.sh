@@ -31,5 +31,20 @@ diff summary - <<'END'
 Plan: 40,200 references to edit, 200 renames, 0 left for a person.
 END
 
+# The same references, as lists from Windows that were joined.
+python3 - <<'PYTHON'
+with open("joined", "w", encoding="utf-8", newline="\r\n") as joined:
+    joined.writelines("\ufeff" + line.replace("/", "\\") for line in open("list"))
+PYTHON
+
+code=0
+"$PROGRAM" assets joined > out || code=$?
+[ "$code" = 1 ]
+tail -n 2 out > summary
+diff summary - <<'END'
+200,200 references, counting 200 links: 200 working, 0 in the wrong case, 0 unclear, 0 missing, 200,000 with backslashes.
+Plan: 200,200 references to edit, 200 renames, 0 left for a person.
+END
+
 echo folder-with-a-long-name | "$PROGRAM" deep > out
 rm -r deep
