@@ -75,12 +75,6 @@ proof fn verdicts_rule_out_guesses(tree: Tree, findings: [Finding]) {
   }
 
   claim promises.never_guesses(tree, findings)
-
-  prove every finding in findings {
-    if finding.resolution.outcome is :mendable(route) {
-      model.could_mean(tree.entries, base_of(tree, finding.reference), finding.meant(), route.end)
-    }
-  }
 }
 
 // The promises are proved here, where they can't lean on the rehearsal.

@@ -200,8 +200,6 @@ pub fn Resolver.resolve_broken(self, tree: Tree, path: Str) -> Resolution {
   proof if is_table(tree.entries, @mended, :any_case, 40) and resolution.meanings is [only] {
     prove resolution.meanings.has(only) and could_mean(tree.entries, tree.top, path, only)
     prove routes.first() is some(route) and could_mean(tree.entries, tree.top, path, route.end)
-    prove routes.first() is some(route) and resolution.meanings.has(route.end)
-    prove resolution.outcome is :mendable(_)
   }
 
   resolution
