@@ -1,7 +1,9 @@
 # Notes
 
 ## Open questions about the spec
-None.
+- **What if a list that's joined by `cat` doesn't end with a newline?** Its last line and the next
+  list's first become one, which is reported as missing. Neither reference then has a say or gets an
+  edit. A byte-order mark inside a line could end it, but here it's part of a name.
 
 ## Rules that must always hold
 1. A reference that worked before the plan reaches the same file after it, even if that file has a

@@ -7,8 +7,8 @@ changes nothing itself.
 ## Running it
 Build it with `stet build -o tmp/casehunt`, and run `casehunt ASSETS [LIST...]`. A list has one path
 on each line, starting from the folder ASSETS. With no list, or `-`, it reads standard input.
-Byte-order marks at the start of a line are skipped, so lists can be joined by `cat`. A list with
-a zero byte, as in UTF-16, is refused: save it as UTF-8.
+Byte-order marks at the start of a line are skipped, so lists can be joined by `cat`, if each ends
+with a newline. A list with a zero byte, as in UTF-16, is refused: save it as UTF-8.
 
 ```sh
 mkdir -p tmp/demo/portraits
