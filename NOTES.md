@@ -1,9 +1,9 @@
 # Notes
 
 ## Open questions about the spec
-- **What if a list that's joined by `cat` doesn't end with a newline?** Its last line and the next
-  list's first become one, which is reported as missing. Neither reference then has a say or gets an
-  edit. A byte-order mark inside a line could end it, but here it's part of a name.
+- **Should the script rename on a disk that ignores case?** There the new name already leads to the
+  entry, so the script takes it as in use, and refuses. It would have to go by a third name, which
+  the report doesn't show.
 
 ## Rules that must always hold
 1. A reference that worked before the plan reaches the same file after it, even if that file has a
@@ -14,9 +14,13 @@
 4. Each name gets the spelling that needs the fewest edits, and a tie keeps it unchanged. The only
    exceptions are those below, for twins, links outside and names of more than 255 bytes.
 5. No rename lands on another file or folder.
-6. The checker changes nothing on disk.
+6. The checker changes nothing on disk, and starts no program.
 7. An edit changes only case, and the backslashes of a line that found nothing with them. A rename
    changes only case.
+8. A script that finishes has made exactly the report's edits and renames, and no other change. No
+   rename replaces an entry, or moves one into another folder.
+9. Nothing in a name, a link or a list is ever run as a command or taken as an option.
+10. A script that refuses or is cut short changes nothing. One that fails loses no list's text.
 
 ## Other rules
 Twins are names in one folder that differ only in case.
@@ -44,6 +48,8 @@ Twins are names in one folder that differ only in case.
 - A reference may name a folder. Spaces around it are part of it.
 - Byte-order marks at the start of a line are never part of its reference, so a name that begins
   with one needs `./` before it. A line with nothing else is blank, and keeps its number.
+- Lists that are joined without a newline make one line, and a byte-order mark inside a line is part
+  of a name.
 - A zero byte in any list means no plan. Other bytes that aren't UTF-8 are allowed in a name.
 - A list that's named twice is read once. A line that's repeated counts each time.
 - The target of every link in the tree is a reference too, even if no list goes through it. A
@@ -62,3 +68,15 @@ Twins are names in one folder that differ only in case.
 - If a reference comes back in through a link outside, the names in that link's target are kept.
   Outside links that no reference goes through aren't seen, and nor is a second mount of the tree.
 - If any folder in the tree can't be read, there's no plan.
+- The renames' heading starts with "Then" only if there are edits above it.
+- A list that's named by a descriptor, such as /dev/stdin or /dev/fd/3, counts as standard input
+  does, even if a file is behind it. If that file is given by its own name too, it can be edited.
+- The script checks and edits a list under each name that it was given, even in a copy of the folder
+  where those have become separate files.
+- If there's no script because of a list that can't be edited, there's no report either.
+- The script names only the first path that fails a check. It also refuses if the asset folder is
+  gone, or if it can't prepare the edited lists in a temporary folder.
+- A step that fails or is interrupted doesn't undo those before it. A list that was partly written
+  gets its old text back. If that fails too, the script keeps a copy, and says where.
+- The script holds names byte for byte. Its messages show `?` for an ASCII control character other
+  than a tab or a newline.
