@@ -186,6 +186,43 @@ fn with_faces(scene: fn()) {
 
 const ann_twice = "Faces/ann.png\nFaces/ann.png\n"
 
+test "with no edits, the renames' heading has no Then" with scenarios {
+  with_faces(() => {
+    write_file("cast.txt", "Faces/ann.png\nFaces/bo.png\n")
+    expect run_command("assets cast.txt") == CommandResult {
+      exit_code: 1,
+      stdout: """
+        Rename, in this order:
+          "faces" -> "Faces" (1 edit, against 2 to keep it)
+
+        Mended with no edit of their own:
+          cast.txt:1: "Faces/ann.png"
+          cast.txt:2: "Faces/bo.png"
+
+        2 references: 0 working, 2 in the wrong case, 0 unclear, 0 missing.
+        Plan: 0 references to edit, 1 rename, 0 left for a person.
+
+        """,
+    }
+  })
+}
+
+test "lists that are joined without a newline make one line" with scenarios {
+  with_faces(() => {
+    expect run_command("assets", input: "faces/ann.png\u{feff}faces/bo.png\n") == CommandResult {
+      exit_code: 1,
+      stdout: """
+        Left for a person:
+          -:1: "faces/ann.png\u{feff}faces/bo.png" wasn't found
+
+        1 reference: 0 working, 0 in the wrong case, 0 unclear, 1 missing.
+        Plan: 0 references to edit, 0 renames, 1 left for a person.
+
+        """,
+    }
+  })
+}
+
 test "a reference after a joined list's byte-order mark has its say" with scenarios {
   with_faces(() => {
     report = run_command("assets", input: ann_twice + "\u{feff}faces/bo.png\n").stdout

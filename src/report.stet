@@ -15,8 +15,9 @@ data Lines {
 
 pub fn render(tree: Tree, plan: Plan) -> Text {
   lines = lines_of(tree, plan)
+  rename = if lines.edits.is_empty() { "Rename" } else { "Then rename" }
   section("Edit these references", lines.edits)
-    + section("Then rename, in this order", lines.renames)
+    + section("{rename}, in this order", lines.renames)
     + section("Keep these names", lines.kept.sorted())
     + section("Mended with no edit of their own", lines.mended)
     + section("Left for a person", lines.for_person)

@@ -170,6 +170,10 @@ def run(references):
     return sections, [int(n) for n in re.findall(r"\d+", result.stdout.split("\n\n")[-1])]
 
 
+def renames_in(report):
+    return report[("Then rename" if report["Edit these references"] else "Rename") + ", in this order"]
+
+
 def carry_out(report, references, meant, seen):
     """Returns the edited references, and where the renames moved each path."""
     edited, moves = list(references), []
@@ -186,7 +190,7 @@ def carry_out(report, references, meant, seen):
             assert edited[int(number) - 1] == old, line
             edited[int(number) - 1] = new
         seen[("link" if link else "line") + (note or "")] += 1
-    for line in report["Then rename, in this order"]:
+    for line in renames_in(report):
         old, new = (f"{ASSETS}/{path}" for path in RENAME.fullmatch(line).groups()[:2])
         assert not os.path.lexists(new), line
         os.rename(old, new)
@@ -206,7 +210,7 @@ def check_spellings(report, assets, moves, mentions, held, unclear, seen):
     was = {entry: os.path.basename(entry) for entry in assets}
     now = {entry: os.path.basename(moved(entry, moves)) for entry in assets}
     printed = {}
-    for line in report["Then rename, in this order"]:
+    for line in renames_in(report):
         path, new, to_rename, to_keep = RENAME.fullmatch(line).groups()
         printed[f"{ASSETS}/{path}"] = os.path.basename(new), int(to_keep), int(to_rename), ""
     for line in report["Keep these names"]:
