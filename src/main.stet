@@ -6,6 +6,7 @@ import ./lists
 import ./plan
 import ./promises
 import ./report
+import ./script
 
 // The checker changes nothing on disk, and starts no program that could.
 claim never uses files except [files.read]
@@ -19,8 +20,9 @@ claim before report.render(tree, repairs) {
 // Finds asset references that only work where letter case is ignored, and prints a repair plan.
 // Exits with 0 if all is well, 1 if there's something to do, and 2 if it couldn't tell.
 data Options {
-  assets: cli.File,             // the folder that the references start from
+  assets: cli.File,  // the folder that the references start from
   lists: List<cli.FileOrDash>,  // a file with one reference on each line, or else standard input
+  script: Bool,  // print a shell script that carries out the plan, and the report on standard error
 }
 
 Options is cli.Cli { assets as "ASSETS", lists as "LIST" }
@@ -28,7 +30,7 @@ Options is cli.Cli { assets as "ASSETS", lists as "LIST" }
 // Returns whether all is well.
 fn run(options: Options) -> Bool {
   // It prints the report on one plan, and nothing else.
-  claim if succeeds {
+  claim if succeeds and not options.script {
     report.render.calls.size == 1 and any report.render returned text { io.printed() == text }
   }
 
@@ -36,7 +38,15 @@ fn run(options: Options) -> Bool {
   references = lists.read_all(options.lists)
   disk.read_surroundings(edit tree, references)
   repairs = plan.make(tree, references)
-  io.with_stdout(print => print(report.render(tree, repairs)))
+  text = report.render(tree, repairs)
+  if options.script {
+    commands = script.render(options.assets.text(), tree, repairs)
+    if Stderr.write(text) is :failed(reason) { fail io.Error { path: "standard error", reason } }
+    io.with_stdout(print => print(commands))
+  } else {
+    io.with_stdout(print => print(text))
+  }
+
   repairs.is_all_well()
 }
 

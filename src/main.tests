@@ -513,3 +513,25 @@ test "a reader that goes away ends the tool with 141" with scenarios {
     expect process.wait_for_exit(1m) == 141
   })
 }
+
+test "with nothing to edit or rename, the script is empty" with scenarios {
+  with_faces(() => {
+    for name in ["map.png", "Map.png"] { write_file("assets/{name}", "") }
+    (text, exit_code, total) = each(
+      ("faces/ann.png\r\nfaces/bo.png", 0, "2 references: 2 working"),
+      ("MAP.png\ngone.png\n", 1, "2 left for a person"),
+      ("faces/ann.png\ngone.png\n", 1, "1 missing"),
+    )
+    write_file("cast.txt", text)
+    result = run_command("--script assets {each("cast.txt", "")}", input: text)
+    expect result.exit_code == exit_code and result.stdout == "" and result.stderr.contains(total)
+  })
+}
+
+test "with a script, the same report goes to standard error" with scenarios {
+  with_faces(() => {
+    result = run_command("--script assets", input: ann_twice)
+    expect result.exit_code == 1 and result.stdout.starts_with("#!/bin/sh\n")
+    expect result.stderr == run_command("assets", input: ann_twice).stdout
+  })
+}

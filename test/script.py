@@ -1,0 +1,213 @@
+#!/usr/bin/env python3
+"""Runs the scripts that --script prints, in real shells and on real folders."""
+import os
+import shutil
+import stat
+import subprocess
+import tempfile
+from pathlib import Path
+
+HOME = os.getcwd()
+SHELLS = [["sh"]] + ([["bash", "--posix"]] if shutil.which("bash") else [])
+
+# Root may write anything, unless it gives that up.
+UNPRIVILEGED = ["setpriv", "--bounding-set=-all"] if os.geteuid() == 0 else []
+
+# Each of these has a letter, so that it can be in the wrong case.
+HOSTILE = ["-n", "--help", "a b ", "it's", "'; touch ran; '", "$(touch ran)", "`touch ran`", '"a"',
+           "a*", "[a]", "a\\", "a\\n", "%s", "a=b", "~a", "#a", "a&", "}a", "a\rb", "\x1b[2j", "é",
+           "a" + os.fsdecode(bytes(range(128, 256))),
+           "".join(chr(code) for code in range(1, 128) if chr(code) not in "/\n").lower()]
+
+
+def write(path, text=""):
+    Path(path).parent.mkdir(parents=True, exist_ok=True)
+    Path(path).write_bytes(os.fsencode(text))
+
+
+def read(path):
+    return os.fsdecode(Path(path).read_bytes())
+
+
+def snapshot():
+    """The mode of all that's here, with each file's text and each link's target."""
+    found = {}
+    for folder, folders, files in os.walk("."):
+        for path in (os.path.join(folder, name)[2:] for name in folders + files):
+            mode = os.lstat(path).st_mode
+            found[path] = mode, (os.readlink(path) if stat.S_ISLNK(mode)
+                                 else read(path) if stat.S_ISREG(mode) else None)
+    return found
+
+
+def casehunt(*args, **options):
+    return subprocess.run([os.environ["PROGRAM"], *args], capture_output=True, **options)
+
+
+def script_for(*args, **options):
+    result = casehunt("--script", "--", *args, **options)
+    assert result.returncode == 1 and result.stdout, result
+    return result.stdout
+
+
+def sh(script, prefix=(), piped=True):
+    """Runs a script. Its temporary files go in tmp, and the tools in ../tools come first."""
+    Path("../fix.sh").write_bytes(script)
+    env = {**os.environ, "TMPDIR": "tmp", "CDPATH": "..",
+           "PATH": os.path.abspath("../tools") + ":" + os.environ["PATH"]}
+    return subprocess.run([*prefix, *shell, *([] if piped else ["../fix.sh"])], env=env, timeout=100,
+                          input=script if piped else b"", capture_output=True)
+
+
+def finishes(script, counts, **options):
+    result = sh(script, **options)
+    assert (result.returncode, result.stderr) == (0, b""), result
+    assert result.stdout.decode() == f"Done: {counts}.\n" and not os.listdir("tmp"), result
+
+
+def stops(script, words, **options):
+    result = sh(script, **options)
+    assert (result.returncode, result.stdout) == (1, b"") and words.encode() in result.stderr, result
+
+
+def refuses(script, words, **options):
+    before = snapshot()
+    stops(script, words + ", so nothing was changed", **options)
+    assert snapshot() == before
+
+
+def replace_tool(name, code):
+    """Has scripts run this code in place of a tool, which it can call as $real."""
+    write(f"../tools/{name}", f"#!/bin/sh\nreal={shutil.which(name)}\n{code}\n")
+    os.chmod(f"../tools/{name}", 0o755)
+
+
+TESTS = []
+
+
+def test(*cases):
+    """Runs a test in an empty folder, once for each case's arguments."""
+    return lambda function: TESTS.extend((function, case) for case in cases or [()])
+
+
+CAST = "Art/Faces/Ann.png\n" * 4
+COUNTS = "1 reference edited, 3 renames"
+
+
+def game():
+    """Makes a game that needs every kind of step, and returns its script."""
+    write("assets/art/faces/ann.png", "Ann")
+    os.mkdir("assets/links")
+    os.symlink("../art/faces", "assets/links/cast")
+    write("cast", CAST)
+    return script_for("assets", "cast")
+
+
+@test([True], [False])
+def makes_just_the_plans_changes_and_only_once(piped):
+    script = game()
+    expected = {path.replace("art", "Art").replace("faces", "Faces").replace("ann", "Ann"): entry
+                for path, entry in snapshot().items()}
+    for path, text in [("assets/links/cast", "../Art/Faces")]:
+        expected[path] = expected[path][0], text
+    finishes(script, COUNTS, piped=piped, prefix=UNPRIVILEGED)
+    assert snapshot() == expected
+    refuses(script, "has changed", piped=piped)
+
+
+@test(["ln -sfT ../art assets/links/cast", 'assets/links/cast" has changed'],
+      ["ln -sfT '../art/faces\n' assets/links/cast", 'assets/links/cast" has changed'],
+      ["rm assets/links/cast; touch assets/links/cast", 'assets/links/cast" has changed'],
+      ["rm assets/art/faces/ann.png", 'assets/art/faces/ann.png" is gone'],
+      ["rm -r assets/art", "assets/art/faces/ann.png\" can't be reached"],
+      ["rm -r assets", "assets\" can't be reached"],
+      ["touch assets/art/Faces", 'assets/art/Faces" is in the way of "./assets/art/faces"'],
+      ["mkdir assets/Art", 'assets/Art" is in the way of "./assets/art"'],
+      ["ln -s nowhere assets/Art", 'assets/Art" is in the way of "./assets/art"'],
+      ["chmod 555 assets", 'assets/art" may not be written'],
+      ["chmod 555 assets/links", 'assets/links/cast" may not be written'])
+def refuses_after(change, words):
+    script = game()
+    subprocess.run(change, shell=True, check=True)
+    refuses(script, words, prefix=UNPRIVILEGED)
+
+
+@test()
+def does_nothing_if_it_is_cut_short():
+    script = game()
+    before = snapshot()
+    line_ends = [at + 1 for at, byte in enumerate(script) if byte == ord("\n")]
+    for size in {*line_ends, *range(0, len(script), 37), *range(len(script) - 20, len(script))}:
+        assert not sh(script[:size]).stdout and snapshot() == before, size
+
+
+@test(["ln", 'editing the link "./assets/links/cast" failed'],
+      ["mv", 'renaming "./assets/art/faces/ann.png" to "Ann.png" failed'])
+def stops_at_a_step_that_fails(tool, words):
+    script = game()
+    replace_tool(tool, '[ -e "$0.failed" ] && exec $real "$@"; : > "$0.failed"; exit 1')
+    stops(script, words + ", so the script stopped there")
+    assert read("assets/art/faces/ann.png") == "Ann"
+
+
+@test(["echo new >"], ["mkdir"], ["ln -s nowhere"], ["ln -s .."])
+def spares_a_name_that_is_taken_after_the_checks(make):
+    script = game()
+    replace_tool("mv", f'{make} Ann.png; exec $real "$@"')
+    stops(script, 'to "Ann.png" failed')
+    assert read("assets/art/faces/ann.png") == "Ann"
+
+
+@test(*([name] for name in HOSTILE + ["a\n", "\n}\ntouch ran\n"]))
+def takes_any_name_in_a_link_or_a_rename(name):
+    wrong = name.upper()
+    write(f"{name}/{name}/{name}", "kept")
+    for n in "12":
+        os.symlink(f"{wrong}/{wrong}", f"{name}/{name}{n}")
+    finishes(script_for(name, input=b""), "0 references edited, 2 renames")
+    os.symlink(f"{name}/{name}", f"{name}/{name}3")
+    finishes(script_for(name, input=b""), "1 reference edited, 0 renames")
+    assert [read(f"{name}/{name}{n}") for n in "123"] == ["kept"] * 3 and len(snapshot()) == 7
+
+
+@test()
+def keeps_control_characters_out_of_its_messages():
+    write("assets/\x1b[2j")
+    script = script_for("assets", input=b"\x1b[2J\n" * 2)
+    os.remove("assets/\x1b[2j")
+    refuses(script, 'assets/?[2j" is gone')
+
+
+@test()
+def renames_a_folder_on_the_way_to_the_assets():
+    for name in "abc":
+        write(f"assets/{name}/file")
+    finishes(script_for("assets/b/..", input=b"A\nB\nC\n" * 2), "0 references edited, 3 renames")
+    assert sorted(os.listdir("assets")) == ["A", "B", "C"]
+
+
+@test()
+def renames_deeper_than_one_path_can_name():
+    half = "/".join(["x" * 250] * 10)
+    os.makedirs(f"assets/{half}")
+    os.symlink(half, "assets/down")
+    write(f"assets/down/{half}/ann")
+    script = script_for("assets", input=f"down/{half}/Ann\n".encode() * 2)
+    finishes(script, "0 references edited, 1 rename")
+    assert os.listdir(f"assets/down/{half}") == ["Ann"]
+
+
+for shell in SHELLS:
+    for function, case in TESTS:
+        folder = tempfile.mkdtemp(dir=HOME)
+        os.makedirs(folder + "/game/tmp")
+        os.mkdir(folder + "/assets")  # where CDPATH would lead
+        os.chdir(folder + "/game")
+        try:
+            function(*case)
+        except Exception:
+            print("failed:", shell, function.__name__, ascii(case))
+            raise
+        os.chdir(HOME)
+        subprocess.run(["chmod", "-R", "u+rwX", folder], check=True)
+        subprocess.run(["rm", "-r", folder], check=True)
