@@ -13,24 +13,32 @@ ZeroByte is Shown {
   }
 }
 
+// A list, as it was read.
+pub data Origin {
+  name: Text,
+  start: Int,  // Its references are those in start..end.
+  end: Int,
+  text: List<u8>?,         // all of its bytes, if they were asked for and it's a regular file
+  paths: List<Text> = [],  // each path that it was given by
+}
+
+pub data Input { references: List<Reference> = [], lists: List<Origin> = [] }
+
 // Reads standard input if there are no lists.
-pub fn read_all(lists: [cli.FileOrDash]) -> List<Reference> {
-  claim if succeeds { are_lines(result) }
+pub fn read_all(lists: [cli.FileOrDash], keeps_texts: Bool) -> Input {
+  claim if succeeds { are_lines(result.references) }
 
-  if lists.is_empty() { return read_list(none, "-") }
-
-  var references = List<Reference>(), seen = Set<(Int, Int)>()
+  var input = Input {}, seen = Map<(Int, Int), Int>()
+  if lists.is_empty() { input.read_list(none, "-", keeps_texts) }
   for list in lists {
     // Reading a list twice would count each of its edits twice.
-    if stat_of(list) is some(stat) {
-      if seen.has((stat.device, stat.inode)) { continue }
-      seen.add((stat.device, stat.inode))
-    }
-
-    references.append(read_list(list.path(), list.text()))
+    var at = input.lists.size
+    if stat_of(list) is some(stat) { at = seen.get_or_insert((stat.device, stat.inode), at) }
+    if at == input.lists.size { input.read_list(list.path(), list.text(), keeps_texts) }
+    if list.path() is not none { input.lists[at].paths.push_unique(list.text()) }
   }
 
-  references
+  input
 }
 
 // Standard input has none if it's a stream, which can only be read once anyway.
@@ -39,11 +47,27 @@ fn stat_of(list: cli.FileOrDash) -> io.Stat? {
   if Stdin.stat_file() is :ok(stat) { stat } else { none }
 }
 
-fn read_list(file: Path?, name: Str) -> List<Reference> {
+fn Input.read_list(edit self, file: Path?, name: Str, keeps_text: Bool) {
+  proved require are_lines(@references)
+  claim if succeeds { are_lines(@references) }
+
+  // The text and the lines come from one reading, since a writer may be saving the list.
+  var reader = io.reader_or_stdin(file), text: List<u8>? = none
+  if keeps_text and reader.size() is some(size) {
+    _ = reader.fill(size)
+    text = reader.buffered()
+  }
+
+  start = @references.size
+  @references.append(references_in(reader, name))
+  @lists.push(Origin { name, start, end: @references.size, text })
+}
+
+fn references_in(take reader: io.Reader, name: Str) -> List<Reference> {
   claim if succeeds { are_lines(result) }
 
   var references = List<Reference>(), number = 0
-  io.reader_or_stdin(file).each_line(line => {
+  reader.each_line(line => {
     if line.has(0) { fail ZeroByte { list: name } }
     number += 1
     path = without_marks(line)
@@ -59,4 +83,22 @@ fn without_marks(line: [u8]) -> [u8] {
   var rest = line
   while rest.strip_prefix("\u{feff}") is some(after) { rest = after }
   rest
+}
+
+pub data Edit { line: Int, old_path: List<u8>, new_path: List<u8> }
+
+// Returns a list's text with these references changed, and every other byte as it was.
+pub fn edited(text: [u8], edits: [Edit]) -> List<u8> {
+  var lines = text.split('\n').map(line => copy line)
+  for change in edits {
+    lines[change.line - 1] = change.applied_to(lines[change.line - 1])
+  }
+
+  lines.join(['\n'])
+}
+
+fn Edit.applied_to(self, line: [u8]) -> List<u8> {
+  rest = without_marks(line)
+  ending = rest.strip_prefix(@old_path) else panic("a reference was read from its line")
+  concat([line[..line.size - rest.size], @new_path, ending])
 }

@@ -14,7 +14,7 @@ claim never uses programs
 
 // Any plan that's printed keeps its promises, for the references that were read.
 claim before report.render(tree, repairs) {
-  last lists.read_all returned references and promises.are_kept(tree, references, repairs)
+  last lists.read_all returned input and promises.are_kept(tree, input.references, repairs)
 }
 
 // Finds asset references that only work where letter case is ignored, and prints a repair plan.
@@ -35,9 +35,9 @@ fn run(options: Options) -> Bool {
   }
 
   var tree = disk.read_tree(options.assets.path())
-  references = lists.read_all(options.lists)
-  disk.read_surroundings(edit tree, references)
-  repairs = plan.make(tree, references)
+  input = lists.read_all(options.lists, keeps_texts: options.script)
+  disk.read_surroundings(edit tree, input.references)
+  repairs = plan.make(tree, input.references)
   text = report.render(tree, repairs)
   if options.script {
     commands = script.render(options.assets.text(), tree, repairs)
