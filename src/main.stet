@@ -40,7 +40,7 @@ fn run(options: Options) -> Bool {
   repairs = plan.make(tree, input.references)
   text = report.render(tree, repairs)
   if options.script {
-    commands = script.render(options.assets.text(), tree, repairs)
+    commands = script.render(options.assets.text(), tree, repairs, input.lists)
     if Stderr.write(text) is :failed(reason) { fail io.Error { path: "standard error", reason } }
     io.with_stdout(print => print(commands))
   } else {

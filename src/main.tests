@@ -299,6 +299,7 @@ test "a list in UTF-16 gives no plan" with scenarios {
     write_file("cast.txt", ann_twice)
     write_file("extras.txt", utf16)
     expect run_command("assets cast.txt extras.txt") == refusal("extras.txt")
+    expect run_command("--script assets cast.txt extras.txt") == refusal("extras.txt")
     expect run_command("assets", input: ann_twice + utf16) == refusal("-")
   })
 }
@@ -533,5 +534,21 @@ test "with a script, the same report goes to standard error" with scenarios {
     result = run_command("--script assets", input: ann_twice)
     expect result.exit_code == 1 and result.stdout.starts_with("#!/bin/sh\n")
     expect result.stderr == run_command("assets", input: ann_twice).stdout
+  })
+}
+
+test "there's no script if the plan edits standard input, even as a knock-on" with scenarios {
+  no_script = CommandResult {
+    exit_code: 2,
+    stderr: "casehunt: \"-\": a script can't edit this list, so give it as a file\n",
+  }
+
+  with_faces(() => {
+    write_file("cast.txt", "Faces/ann.png\n".repeat(3))
+    expect run_command("--script assets", input: "Faces/ann.png\n") == no_script
+    expect run_command(
+      "--script assets {each("cast.txt -", "- cast.txt")}",
+      input: "faces/bo.png\n",
+    ) == no_script
   })
 }

@@ -3,6 +3,7 @@ set -u
 export LC_ALL=C
 
 changed=  # whether the script has begun to change things
+work=     # the temporary folder, which has each edited list's old and new text
 
 # A name mustn't be able to steer the terminal.
 say() {
@@ -15,7 +16,85 @@ stop() {
   else
     say "$1, so nothing was changed"
   fi
+  remove_work
   exit 1
+}
+
+remove_work() {
+  [ -z "$work" ] || rm -rf "$work"
+}
+
+digest_of() {
+  sha256sum < "$1" | cut -c 1-64
+}
+
+on_list() {
+  list=$2 old_digest=$3 new_digest=$4 new_size=$5 number=$6
+  "$1"
+}
+
+has_edits() {
+  [ "$old_digest" != "$new_digest" ]
+}
+
+check_list() {
+  [ -f "$list" ] && [ -r "$list" ] || stop "the list \"$list\" can't be read"
+  [ "$(digest_of "$list")" = "$old_digest" ] || stop "the list \"$list\" has changed"
+  ! has_edits || [ -w "$list" ] || stop "the list \"$list\" may not be written"
+}
+
+edit() {
+  printf '%s\n' "$@"
+}
+
+# Reads the edits, an empty line and a list. It ends every line with a newline, even the last.
+apply_edits() {
+  awk '
+    BEGIN {
+      while ((getline at) > 0 && at != "") {
+        getline; old[at] = $0
+        getline; new[at] = $0
+      }
+    }
+    (++line) in old {
+      marks = 0
+      while (substr($0, marks + 1, 3) == "\357\273\277") marks += 3
+      print substr($0, 1, marks) new[line] substr($0, marks + length(old[line]) + 1)
+      next
+    }
+    { print }'
+}
+
+prepare_list() {
+  has_edits || return 0
+  if [ -z "$work" ]; then
+    work=$(mktemp -d) || stop "making a temporary folder failed"
+    case $work in /*) ;; *) work=./$work ;; esac
+  fi
+
+  cat "$list" > "$work/$number.old" &&
+    { "edits_$number" && echo && cat "$work/$number.old"; } |
+      apply_edits | head -c "$new_size" > "$work/$number.new" &&
+    [ "$(digest_of "$work/$number.new")" = "$new_digest" ] ||
+    stop "preparing the edits to \"$list\" failed"
+}
+
+# Writing in place keeps a list's permissions and its other names.
+overwrite_list() {
+  dd if="$1" of="$list" bs=65536 conv=notrunc,fsync status=none &&
+    truncate -s "$(wc -c < "$1")" "$list"
+}
+
+edit_list() {
+  has_edits || return 0
+  case $(digest_of "$list") in
+    "$old_digest") ;;
+    "$new_digest") return ;;  # It was edited under another name.
+    *) stop "the list \"$list\" changed just before its edit" ;;
+  esac
+
+  overwrite_list "$work/$number.new" && [ "$(digest_of "$list")" = "$new_digest" ] ||
+    stop "editing the list \"$list\" failed"
 }
 
 exists() {
@@ -67,13 +146,18 @@ rename_entry() {
     stop "renaming \"$assets/$path\" to \"$1\" failed"
 }
 
+each_list check_list
 (
   enter_assets
   each_link check_link
   each_rename check_rename
 ) || exit 1
+each_list prepare_list
 
 changed=yes
+each_list edit_list
+remove_work || stop "removing \"$work\" failed"
+work=
 
 # The way to the asset folder may go through a link or a name that's about to change.
 enter_assets

@@ -1,7 +1,10 @@
 // Writes a shell script that carries out a plan. The plan goes in as quoted words, and script.sh
 // has the code that acts on them.
+import codec
+import sha256
 import system
-import ./plan { Plan }
+import ./lists { Edit, Origin }
+import ./plan { Finding, Plan }
 import ./shell
 import ./tree { Tree }
 
@@ -20,43 +23,79 @@ type Uneditable { list: Text }
 
 Uneditable is Shown {
   fn text(self) -> LogLine {
-    "\"{system.unquoted_line(@list)}\": a script can't edit a list yet"
+    "\"{system.unquoted_line(@list)}\": a script can't edit this list, so give it as a file"
   }
 }
 
 // `assets` is the asset folder's path, as it was typed.
-pub fn render(assets: Str, tree: Tree, plan: Plan) -> List<u8> {
-  edits = plan.findings.filter(finding => finding.new_path != finding.reference.path)
+pub fn render(assets: Str, tree: Tree, plan: Plan, origins: [Origin]) -> List<u8> {
+  edit_count = plan.findings.count(finding => finding.new_path != finding.reference.path)
   renames = plan.decisions
     .filter(decision => decision.is_renamed)
     .map(decision => step_at([tree.path(decision.entry), decision.rival]))
-  if edits.is_empty() and renames.is_empty() { return [] }
+  if edit_count == 0 and renames.is_empty() { return [] }
 
-  var links = List<List<u8>>()
-  for finding in edits {
-    match finding.reference.source {
-      :line(list, _) => fail Uneditable { list }
-      :link(link) =>
-        links.push(step_at([tree.path(link), finding.reference.path, finding.new_path]))
-    }
-  }
-
-  summary = "Done: {edits.size.with_noun("reference", "references")} edited, "
+  summary = "Done: {edit_count.with_noun("reference", "references")} edited, "
     + "{renames.size.with_noun("rename", "renames")}."
+  links = plan.findings.filter_map(finding => link_step(tree, finding))
   concat([
     opening,
-    "assets=",
-    word(as_operand(assets)),
-    "\n",
-    "summary=",
-    word(summary),
-    "\n\n",
+    concat(["assets=", word(as_operand(assets)), "\nsummary=", word(summary), "\n\n"]),
+    list_functions(plan, origins),
     function("each_link", "path, old target, new target", links),
     function("each_rename", "path, new name", renames),
     code,
     "}",  // With a newline after it, the script could lose its last byte and still run.
   ])
 }
+
+// Returns each_list, and a function with the edits of each list that has any.
+fn list_functions(plan: Plan, origins: [Origin]) -> List<u8> {
+  var steps = List<List<u8>>(), functions = List<u8>()
+  for at, list in origins {
+    edits = plan.findings[list.start..list.end].filter_map(line_edit)
+    if list.text is some(text) and not list.paths.is_empty() {
+      new_text = lists.edited(text, edits)
+      facts: List<Text> = [digest(text), digest(new_text), "{new_text.size}", "{at + 1}"]
+      for path in list.paths {
+        steps.push(command(`on_list "$1"`, [as_operand(path)] + copy facts))
+      }
+
+      if not edits.is_empty() {
+        functions.append(
+          function("edits_{at + 1}", "line, old path, new path", edits.map(edit_step))
+        )
+      }
+    } else if not edits.is_empty() {
+      fail Uneditable { list: list.name }
+    }
+  }
+
+  function("each_list", "path, old SHA-256, new SHA-256, new size, number", steps) + functions
+}
+
+fn line_edit(finding: Finding) -> Edit? {
+  :line(_, line) = finding.reference.source else return none
+  if finding.new_path == finding.reference.path { return none }
+  Edit {
+    line,
+    old_path: system.raw_name_bytes(finding.reference.path),
+    new_path: system.raw_name_bytes(finding.new_path),
+  }
+}
+
+fn edit_step(change: Edit) -> List<u8> {
+  paths = [shell.quote(change.old_path), shell.quote(change.new_path)]
+  concat(["  edit {change.line} ", paths.join([' ']), "\n"])
+}
+
+fn link_step(tree: Tree, finding: Finding) -> List<u8>? {
+  :link(link) = finding.reference.source else return none
+  if finding.new_path == finding.reference.path { return none }
+  step_at([tree.path(link), finding.reference.path, finding.new_path])
+}
+
+fn digest(text: [u8]) -> Text { codec.hex(sha256.sha256(text)) }
 
 fn function(name: Str, columns: Str, commands: [List<u8>]) -> List<u8> {
   concat(["{name}() \{\n  : # {columns}\n", commands.join([]), "}\n\n"])

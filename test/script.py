@@ -90,8 +90,9 @@ def test(*cases):
     return lambda function: TESTS.extend((function, case) for case in cases or [()])
 
 
-CAST = "Art/Faces/Ann.png\n" * 4
-COUNTS = "1 reference edited, 3 renames"
+CAST = "Art/Faces/Ann.png\n" * 4 + "art/faces/ann.png\n"
+EDITED_CAST = "Art/Faces/Ann.png\n" * 5
+COUNTS = "2 references edited, 3 renames"
 
 
 def game():
@@ -100,7 +101,10 @@ def game():
     os.mkdir("assets/links")
     os.symlink("../art/faces", "assets/links/cast")
     write("cast", CAST)
-    return script_for("assets", "cast")
+    write("extras", "links\n")
+    os.chmod("cast", 0o660)
+    os.chmod("extras", 0o444)
+    return script_for("assets", "cast", "extras")
 
 
 @test([True], [False])
@@ -108,14 +112,20 @@ def makes_just_the_plans_changes_and_only_once(piped):
     script = game()
     expected = {path.replace("art", "Art").replace("faces", "Faces").replace("ann", "Ann"): entry
                 for path, entry in snapshot().items()}
-    for path, text in [("assets/links/cast", "../Art/Faces")]:
+    for path, text in [("assets/links/cast", "../Art/Faces"), ("cast", EDITED_CAST)]:
         expected[path] = expected[path][0], text
     finishes(script, COUNTS, piped=piped, prefix=UNPRIVILEGED)
     assert snapshot() == expected
     refuses(script, "has changed", piped=piped)
 
 
-@test(["ln -sfT ../art assets/links/cast", 'assets/links/cast" has changed'],
+@test(["echo >> cast", 'cast" has changed'],
+      ["chmod u+w extras; echo Links > extras", 'extras" has changed'],
+      ["rm -f extras", "extras\" can't be read"],
+      ["rm cast; mkfifo cast", "cast\" can't be read"],
+      ["chmod 444 cast", 'cast" may not be written'],
+      ["rmdir tmp", "making a temporary folder failed"],
+      ["ln -sfT ../art assets/links/cast", 'assets/links/cast" has changed'],
       ["ln -sfT '../art/faces\n' assets/links/cast", 'assets/links/cast" has changed'],
       ["rm assets/links/cast; touch assets/links/cast", 'assets/links/cast" has changed'],
       ["rm assets/art/faces/ann.png", 'assets/art/faces/ann.png" is gone'],
@@ -141,7 +151,8 @@ def does_nothing_if_it_is_cut_short():
         assert not sh(script[:size]).stdout and snapshot() == before, size
 
 
-@test(["ln", 'editing the link "./assets/links/cast" failed'],
+@test(["dd", 'editing the list "./cast" failed'],
+      ["ln", 'editing the link "./assets/links/cast" failed'],
       ["mv", 'renaming "./assets/art/faces/ann.png" to "Ann.png" failed'])
 def stops_at_a_step_that_fails(tool, words):
     script = game()
@@ -168,6 +179,86 @@ def takes_any_name_in_a_link_or_a_rename(name):
     os.symlink(f"{name}/{name}", f"{name}/{name}3")
     finishes(script_for(name, input=b""), "1 reference edited, 0 renames")
     assert [read(f"{name}/{name}{n}") for n in "123"] == ["kept"] * 3 and len(snapshot()) == 7
+
+
+@test(*([name] for name in HOSTILE))
+def takes_any_name_in_a_list_or_as_one(name):
+    write(f"assets/{name}")
+    write(name, f"{name.upper()}\n{name}x\n")
+    finishes(script_for("assets", name), "1 reference edited, 0 renames")
+    assert read(name) == f"{name}\n{name}x\n" and len(snapshot()) == 4
+
+
+# The Kelvin sign is a capital k of three bytes.
+@test(*([old, new, end] for end in ["", "\n", "\r\n", "\n\r", "\n\n"]
+        for old, new in [("a\\k", "a/k"), ("\u212a", "k"), ("k", "\u212a"), ("1E1", "1e1")]))
+def changes_only_the_references_in_a_list(old, new, end):
+    text = "\ufeff\n\r\n \t\ngone\udce9\r\r\n\ufeff\ufeff{}" + end
+    write(f"assets/{new}")
+    write("cast", text.format(old))
+    finishes(script_for("assets", "cast"), "1 reference edited, 0 renames")
+    assert read("cast") == text.format(new)
+
+
+@test(["soft"], ["hard", "soft", "lists/cast", "hard"], ["-", "hard"], ["hard", "-"])
+def shows_the_edits_under_every_name(*names):
+    write("assets/ann")
+    write("lists/cast", "Ann\n")
+    os.link("lists/cast", "hard")
+    os.symlink("lists/cast", "soft")
+    for folder in [".", "assets", "lists"]:
+        os.chmod(folder, 0o555)
+    script = script_for("assets", *names, stdin=open("hard"))
+    finishes(script, "1 reference edited, 0 renames", prefix=UNPRIVILEGED)
+    assert read("hard") == read("soft") == read("lists/cast") == "ann\n" and os.path.islink("soft")
+
+
+@test()
+def works_on_a_copy_whose_hard_links_came_apart():
+    game()
+    os.link("cast", "hard")
+    script = script_for("assets", "cast", "hard")
+    before = snapshot()
+    shutil.copytree(".", "../copy", symlinks=True)
+    os.chdir("../copy")
+    write("hard", "saved since")
+    refuses(script, 'hard" has changed')
+    write("hard", CAST)
+    finishes(script, COUNTS)
+    assert read("cast") == read("hard") == EDITED_CAST
+    os.chdir("../game")
+    assert snapshot() == before
+
+
+@test()
+def edits_a_list_that_is_then_renamed():
+    write("assets/lists/cast", "Lists/Cast\n" * 4 + "lists/cast\n")
+    os.symlink("lists", "assets/door")
+    finishes(script_for("assets", "assets/door/cast"), "2 references edited, 2 renames")
+    assert read("assets/door/Cast") == "Lists/Cast\n" * 5
+
+
+@test()
+def leaves_a_list_with_no_edits_unwritten():
+    script = game()
+    os.utime("extras", (0, 0))
+    finishes(script, COUNTS)
+    assert os.stat("extras").st_mtime == 0
+
+
+@test(["awk"], ["cat"], ["head"])
+def refuses_if_a_tool_garbles_the_text(tool):
+    script = game()
+    replace_tool(tool, '$real "$@" | tr p q')
+    refuses(script, 'preparing the edits to "./cast" failed')
+
+
+@test()
+def spares_a_list_that_is_saved_after_the_checks():
+    script = game()
+    replace_tool("awk", 'echo more >> cast; exec $real "$@"')
+    stops(script, '"./cast" changed just before its edit')
+    assert read("cast") == CAST + "more\n"
 
 
 @test()
