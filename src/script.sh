@@ -4,6 +4,7 @@ export LC_ALL=C
 
 changed=  # whether the script has begun to change things
 work=     # the temporary folder, which has each edited list's old and new text
+torn=     # whether $list may be partly written
 
 # A name mustn't be able to steer the terminal.
 say() {
@@ -11,12 +12,17 @@ say() {
 }
 
 stop() {
+  trap '' HUP INT QUIT PIPE TERM
   if [ "$changed" ]; then
     say "$1, so the script stopped there"
   else
     say "$1, so nothing was changed"
   fi
-  remove_work
+  if [ "$torn" ] && ! restore_list; then
+    say "\"$list\" may be damaged, and its old text is in \"$work/$number.old\""
+  else
+    remove_work
+  fi
   exit 1
 }
 
@@ -79,10 +85,16 @@ prepare_list() {
     stop "preparing the edits to \"$list\" failed"
 }
 
-# Writing in place keeps a list's permissions and its other names.
+# Gives $list the text in file $1, whose digest is $2. Writing in place keeps its permissions and its
+# other names. It isn't emptied first, so there's room for its old text even if the disk fills up.
 overwrite_list() {
   dd if="$1" of="$list" bs=65536 conv=notrunc,fsync status=none &&
-    truncate -s "$(wc -c < "$1")" "$list"
+    truncate -s "$(wc -c < "$1")" "$list" &&
+    [ "$(digest_of "$list")" = "$2" ]
+}
+
+restore_list() {
+  [ "$(digest_of "$list")" = "$old_digest" ] || overwrite_list "$work/$number.old" "$old_digest"
 }
 
 edit_list() {
@@ -93,8 +105,9 @@ edit_list() {
     *) stop "the list \"$list\" changed just before its edit" ;;
   esac
 
-  overwrite_list "$work/$number.new" && [ "$(digest_of "$list")" = "$new_digest" ] ||
-    stop "editing the list \"$list\" failed"
+  torn=yes
+  overwrite_list "$work/$number.new" "$new_digest" || stop "editing the list \"$list\" failed"
+  torn=
 }
 
 exists() {
@@ -145,6 +158,8 @@ rename_entry() {
   mv -nT "./$name" "./$1" && ! exists "./$name" ||
     stop "renaming \"$assets/$path\" to \"$1\" failed"
 }
+
+trap 'stop "a signal came"' HUP INT QUIT TERM
 
 each_list check_list
 (

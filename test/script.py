@@ -1,5 +1,6 @@
 #!/usr/bin/env python3
 """Runs the scripts that --script prints, in real shells and on real folders."""
+import itertools
 import os
 import shutil
 import stat
@@ -251,6 +252,46 @@ def refuses_if_a_tool_garbles_the_text(tool):
     script = game()
     replace_tool(tool, '$real "$@" | tr p q')
     refuses(script, 'preparing the edits to "./cast" failed')
+
+
+TEAR = 'echo torn > cast; : > "$0.failed"; '
+
+
+@test([TEAR + "exit 1", 'editing the list "./cast" failed'],
+      [TEAR + "exit 0", 'editing the list "./cast" failed'],
+      [TEAR + "kill -TERM $PPID", "a signal came"])
+def restores_a_list_that_is_partly_written(fault, words):
+    script = game()
+    before = snapshot()
+    replace_tool("dd", '[ -e "$0.failed" ] && exec $real "$@"; ' + fault)
+    stops(script, words)
+    assert snapshot() == before
+    finishes(script, COUNTS)
+
+
+@test()
+def keeps_a_copy_of_a_list_that_it_cannot_restore():
+    script = game()
+    replace_tool("dd", TEAR + "exit 1")
+    result = sh(script)
+    assert result.returncode == 1 and read(result.stderr.decode().split('"')[-2]) == CAST, result
+
+
+@test(*([tool] for tool in "awk cat cut dd head ln mktemp mv readlink rm sha256sum truncate wc".split()))
+def loses_no_text_whichever_call_fails(tool):
+    for call in itertools.count(1):
+        os.makedirs(f"../{call}/tmp")
+        os.chdir(f"../{call}")
+        script = game()
+        write("../tools/calls")
+        replace_tool(tool, f"""calls=${{0%/*}}/calls; printf x >> "$calls"; read -r made < "$calls"
+                               [ ${{#made}} != {call} ] && exec $real "$@" """)
+        result = sh(script)
+        if len(read("../tools/calls")) < call:
+            assert result.returncode == 0 and call > 1, result
+            return
+        assert (result.returncode, result.stdout) == (1, b"") and result.stderr, (call, result)
+        assert read("cast") in (CAST, EDITED_CAST) and (tool == "rm" or not os.listdir("tmp")), call
 
 
 @test()
