@@ -116,6 +116,21 @@ fn kind_at(location: Str) -> Kind? {
   }
 }
 
+// Whether a path such as /dev/stdin or /dev/fd/3 leads to one of this program's descriptors. To
+// another program, it would be another file.
+pub fn is_descriptor(path: Str) -> Bool {
+  var location: Text = if path.has('/') { path } else { "./{path}" }
+  for _ in 0..=walk.max_links {
+    (written_folder, _) = location.cut_last('/')
+    folder = io.real_path(system.any_path("{written_folder}/"))
+    if folder.starts_with("/proc/") and folder.ends_with("/fd") { return true }
+    some(:link(target)) = kind_at(location) else return false
+    location = if target.starts_with("/") { target } else { "{folder}/{target}" }
+  }
+
+  fail io.Error { path, reason: :link }
+}
+
 // A pipe, a socket or a device counts as a file, and is never opened.
 fn kind_of(stat: io.Stat, read_link: fn() -> List<u8> fails io.Error) -> Kind {
   match stat.kind {

@@ -2,6 +2,7 @@
 import cli
 import io
 import system
+import ./disk
 import ./plan { Reference, are_lines }
 
 // No path has a zero byte, but a list in UTF-16 does, and a plan would overlook all its references.
@@ -19,7 +20,7 @@ pub data Origin {
   start: Int,  // Its references are those in start..end.
   end: Int,
   text: List<u8>?,         // all of its bytes, if they were asked for and it's a regular file
-  paths: List<Text> = [],  // each path that it was given by
+  paths: List<Text> = [],  // each path that it was given by, at which a script can find that text
 }
 
 pub data Input { references: List<Reference> = [], lists: List<Origin> = [] }
@@ -35,7 +36,11 @@ pub fn read_all(lists: [cli.FileOrDash], keeps_texts: Bool) -> Input {
     var at = input.lists.size
     if stat_of(list) is some(stat) { at = seen.get_or_insert((stat.device, stat.inode), at) }
     if at == input.lists.size { input.read_list(list.path(), list.text(), keeps_texts) }
-    if list.path() is not none { input.lists[at].paths.push_unique(list.text()) }
+    if input.lists[at].text is not none
+        and list.path() is not none
+        and not disk.is_descriptor(list.text()) {
+      input.lists[at].paths.push_unique(list.text())
+    }
   }
 
   input

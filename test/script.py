@@ -201,7 +201,8 @@ def changes_only_the_references_in_a_list(old, new, end):
     assert read("cast") == text.format(new)
 
 
-@test(["soft"], ["hard", "soft", "lists/cast", "hard"], ["-", "hard"], ["hard", "-"])
+@test(["soft"], ["hard", "soft", "lists/cast", "hard"], ["-", "hard"], ["hard", "-"],
+      ["/dev/stdin", "soft"])
 def shows_the_edits_under_every_name(*names):
     write("assets/ann")
     write("lists/cast", "Ann\n")
@@ -212,6 +213,26 @@ def shows_the_edits_under_every_name(*names):
     script = script_for("assets", *names, stdin=open("hard"))
     finishes(script, "1 reference edited, 0 renames", prefix=UNPRIVILEGED)
     assert read("hard") == read("soft") == read("lists/cast") == "ann\n" and os.path.islink("soft")
+
+
+@test(*([name, "<"] for name in ["-", "/dev/stdin", "/dev/fd/0", "/proc/self/fd/0", "input"]),
+      ["/dev/fd/3", "3<"], ["-", "|"], ["/dev/stdin", "|"], ["fifo", "&"])
+def neither_edits_nor_checks_a_stream(name, way):
+    def run(text):
+        write("stream", text)
+        command = f'"$PROGRAM" --script assets cast {name}'
+        lines = {"|": f"cat stream | {command}", "&": f"timeout 60 cp stream fifo & {command}"}
+        return subprocess.run(lines.get(way, f"{command} {way} stream"), shell=True, capture_output=True)
+
+    game()
+    os.symlink("/dev/stdin", "input")
+    os.mkfifo("fifo")
+    result = run("Art\nart\n")
+    assert (result.returncode, result.stdout) == (2, b""), result
+    assert f'"{name}"'.encode() in result.stderr and b"give it as a file" in result.stderr, result
+    script = run("Art\n").stdout
+    os.remove("stream")
+    finishes(script, COUNTS)
 
 
 @test()
