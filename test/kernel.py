@@ -4,6 +4,7 @@
 The trees have twins, links, loops of links, and paths that leave the asset folder and come back.
 Half of them have backslashes too, in lines, in links' targets and in names.
 Each name's spelling and each printed count is then worked out again, from what Linux said.
+For some, the script then has to make the same changes to the same tree.
 An argument sets how many trees to try.
 """
 import collections
@@ -246,8 +247,30 @@ def check_spellings(report, assets, moves, mentions, held, unclear, seen):
                 assert obstacle == (f", which {reason} rules out" if costs[1] < to_keep else "")
 
 
+def world_for(seed):
+    return make_world(random.Random(seed), backslashes=0.4 * (seed % 2))
+
+
+def snapshot():
+    paths = [os.path.join(folder, name)
+             for folder, folders, files in os.walk(WORLD) for name in folders + files]
+    return {path: os.readlink(path) if os.path.islink(path) else os.stat(path).st_mode for path in paths}
+
+
+def check_script(seed, edited, totals):
+    """Makes the tree again, and expects the script to leave it as carrying out the report did."""
+    by_hand = snapshot()
+    with open("list", "w", encoding="utf-8") as file:
+        file.write("\n".join(world_for(seed)[0]))
+    result = subprocess.run('"$PROGRAM" --script world/assets list | sh', shell=True,
+                            capture_output=True, encoding="utf-8")
+    counts = totals[-3:-1] if any(totals[-3:-1]) else []
+    assert result.returncode == 0 and [int(n) for n in re.findall(r"\d+", result.stdout)] == counts, result
+    assert snapshot() == by_hand and open("list", encoding="utf-8").read() == "\n".join(edited)
+
+
 def check(seed, seen):
-    references, links, assets = make_world(random.Random(seed), backslashes=0.4 * (seed % 2))
+    references, links, assets = world_for(seed)
     meanings.cache_clear()
     paths = references + links
     worked = [inode(path) for path in paths]
@@ -313,6 +336,9 @@ def check(seed, seen):
     if not report["Left for a person"]:
         assert not any(run(edited[:len(references)])[0].values())
         seen["finished"] += 1
+
+    if seed % 5 == 0:
+        check_script(seed, edited[:len(references)], totals)
 
 
 def main():
