@@ -97,8 +97,13 @@ fn link_step(tree: Tree, finding: Finding) -> List<u8>? {
 
 fn digest(text: [u8]) -> Text { codec.hex(sha256.sha256(text)) }
 
+// A shell recurses once for each command in a row, so too many would overflow its stack.
+const commands_per_group = 1000
+
 fn function(name: Str, columns: Str, commands: [List<u8>]) -> List<u8> {
-  concat(["{name}() \{\n  : # {columns}\n", commands.join([]), "}\n\n"])
+  groups =
+    commands.chunks(commands_per_group).map(group => concat([" \{\n", group.join([]), " }\n"]))
+  concat(["{name}() \{\n : # {columns}\n", groups.join([]), "}\n\n"])
 }
 
 fn step_at(words: [Text]) -> List<u8> { command(`at "$1"`, words) }

@@ -46,5 +46,17 @@ diff summary - <<'END'
 Plan: 200,200 references to edit, 200 renames, 0 left for a person.
 END
 
+# A script makes 50,000 edits in a list of a million lines.
+awk 'BEGIN { for (n = 0; n < 1000000; n++) print "art/zone" n % 200 "/npc" n % 199 ".png\r" }' > right
+awk 'NR % 20 == 0 { sub(/art/, "Art") } { print }' right > million
+"$PROGRAM" --script assets million > fix.sh 2> out || [ $? = 1 ]
+[ "$(timeout 60 sh fix.sh)" = 'Done: 50,000 references edited, 0 renames.' ]
+cmp million right
+
+# A shell has to cope with a plan of any length.
+"$PROGRAM" --script assets joined > fix.sh 2> out || [ $? = 1 ]
+[ "$(sh fix.sh)" = 'Done: 200,200 references edited, 200 renames.' ]
+"$PROGRAM" assets joined > out
+
 echo folder-with-a-long-name | "$PROGRAM" deep > out
 rm -r deep
