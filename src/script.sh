@@ -105,9 +105,14 @@ edit_list() {
     *) stop "the list \"$list\" changed just before its edit" ;;
   esac
 
+  mode=$(stat -L -c %a "$list") || stop "editing the list \"$list\" failed"
   torn=yes
   overwrite_list "$work/$number.new" "$new_digest" || stop "editing the list \"$list\" failed"
   torn=
+
+  # Linux takes the setuid and setgid bits from a file that's written.
+  [ "$(stat -L -c %a "$list")" = "$mode" ] || chmod "$mode" "$list" ||
+    stop "keeping the permissions of \"$list\" failed"
 }
 
 exists() {

@@ -260,6 +260,14 @@ def edits_a_list_that_is_then_renamed():
     assert read("assets/door/Cast") == "Lists/Cast\n" * 5
 
 
+@test([0o600], [0o2775], [0o4755])
+def keeps_a_lists_permissions(mode):
+    script = game()
+    os.chmod("cast", mode)
+    finishes(script, COUNTS, prefix=UNPRIVILEGED)
+    assert stat.S_IMODE(os.stat("cast").st_mode) == mode
+
+
 @test()
 def leaves_a_list_with_no_edits_unwritten():
     script = game()
