@@ -85,6 +85,8 @@ fn references_in(take reader: io.Reader, name: Str) -> List<Reference> {
 
 // Lists that are joined by `cat` keep their byte-order marks, and an empty one leaves two in a row.
 fn without_marks(line: [u8]) -> [u8] {
+  claim line.ends_with(result)
+
   var rest = line
   while rest.strip_prefix("\u{feff}") is some(after) { rest = after }
   rest
@@ -94,8 +96,27 @@ pub data Edit { line: Int, old_path: List<u8>, new_path: List<u8> }
 
 // Returns a list's text with these references changed, and every other byte as it was.
 pub fn edited(text: [u8], edits: [Edit]) -> List<u8> {
+  require every change in edits { not change.new_path.has('\n') }
+  claim result.parts('\n').size == text.parts('\n').size
+  claim every at, line in text.parts('\n') {
+    match edits.filter(change => change.line == at + 1) {
+      [] => result.parts('\n')[at] == line
+      [change] => result.parts('\n')[at] == change.applied_to(line)
+      else => true  // A line has only one reference.
+    }
+  }
+
   var lines = text.split('\n').map(line => copy line)
-  for change in edits {
+  for done, change in edits {
+    invariant lines.size == text.parts('\n').size and every line in lines { not line.has('\n') }
+    invariant every at, line in text.parts('\n') {
+      match edits[..done].filter(made => made.line == at + 1) {
+        [] => lines[at] == line
+        [made] => lines[at] == made.applied_to(line)
+        else => true
+      }
+    }
+
     lines[change.line - 1] = change.applied_to(lines[change.line - 1])
   }
 
@@ -103,6 +124,13 @@ pub fn edited(text: [u8], edits: [Edit]) -> List<u8> {
 }
 
 fn Edit.applied_to(self, line: [u8]) -> List<u8> {
+  claim every byte in result { line.has(byte) or @new_path.has(byte) }
+
+  // The new path takes the old one's place, and what's before and after it stays.
+  spec start = line.size - without_marks(line).size
+  claim line[start..].starts_with(@old_path)
+  claim result == line[..start] + @new_path + line[start + @old_path.size..]
+
   rest = without_marks(line)
   ending = rest.strip_prefix(@old_path) else panic("a reference was read from its line")
   concat([line[..line.size - rest.size], @new_path, ending])
