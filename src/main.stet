@@ -17,6 +17,15 @@ claim before report.render(tree, repairs) {
   last lists.read_all returned input and promises.are_kept(tree, input.references, repairs)
 }
 
+// A script is for the same plan as the report, and for the lists as they were read.
+claim before script.render(_, tree, repairs, origins) {
+  (any report.render(reported_tree, reported) returned _ {
+    identical(reported_tree, tree) and identical(reported, repairs)
+  })
+    and last lists.read_all returned input
+    and origins == input.lists
+}
+
 // Finds asset references that only work where letter case is ignored, and prints a repair plan.
 // Exits with 0 if all is well, 1 if there's something to do, and 2 if it couldn't tell.
 data Options {
@@ -29,7 +38,15 @@ Options is cli.Cli { assets as "ASSETS", lists as "LIST" }
 
 // Returns whether all is well.
 fn run(options: Options) -> Bool {
-  // It prints the report on one plan, and nothing else.
+  // It prints the report on one plan, or else the script for it, and nothing more.
+  claim if succeeds and options.script {
+    report.render.calls.size == 1
+      and script.render.calls.size == 1
+      and (any script.render returned commands { io.printed() == commands })
+      and any report.render returned text { Stderr.write(text.bytes) returned :done }
+  }
+
+  claim if script.render failed { fails and io.printed() == [] }
   claim if succeeds and not options.script {
     report.render.calls.size == 1 and any report.render returned text { io.printed() == text }
   }

@@ -29,6 +29,9 @@ Uneditable is Shown {
 
 // `assets` is the asset folder's path, as it was typed.
 pub fn render(assets: Str, tree: Tree, plan: Plan, origins: [Origin]) -> List<u8> {
+  // It's refused just if the plan edits a line of a list that no script could find.
+  claim fails == any list in origins { is_stuck(plan, list) }
+
   edit_count = plan.findings.count(finding => finding.new_path != finding.reference.path)
   renames = plan.decisions
     .filter(decision => decision.is_renamed)
@@ -49,8 +52,18 @@ pub fn render(assets: Str, tree: Tree, plan: Plan, origins: [Origin]) -> List<u8
   ])
 }
 
+spec fn is_stuck(plan: Plan, list: Origin) -> Bool {
+  (list.text is none or list.paths.is_empty()) and any at, finding in plan.findings {
+    list.start <= at < list.end
+      and finding.reference.source is :line(_, _)
+      and finding.new_path != finding.reference.path
+  }
+}
+
 // Returns each_list, and a function with the edits of each list that has any.
 fn list_functions(plan: Plan, origins: [Origin]) -> List<u8> {
+  claim fails == any list in origins { is_stuck(plan, list) }
+
   var steps = List<List<u8>>(), functions = List<u8>()
   for at, list in origins {
     edits = plan.findings[list.start..list.end].filter_map(line_edit)
