@@ -2,7 +2,7 @@
 
 Finds game asset references that only work where letter case is ignored, and prints a repair plan.
 For each mismatched folder or file, it weighs renaming it against editing the references to it. It
-changes nothing itself.
+changes nothing itself, but it can print a shell script that carries out the plan.
 
 ## Running it
 Build it with `stet build -o tmp/casehunt`, and run `casehunt ASSETS [LIST...]`. A list has one path
@@ -50,6 +50,33 @@ shown. It exits with 0 if all is well, 1 if there's something to do, and 2 if it
 input or print the plan. A closed pipe, as after `| head`, gives 141. Two million references take
 about 4 seconds and 1 GB.
 
+## Carrying out the plan
+With `--script`, it prints a shell script, and the report goes to standard error. The plan and the
+exit code are the same. If there's nothing to edit or rename, the script is empty.
+
+```sh
+tmp/casehunt --script tmp/demo tmp/cast > tmp/fix.sh
+sh tmp/fix.sh
+```
+```text
+Done: 2 references edited, 1 rename.
+```
+
+The script needs only `sh` and Linux's usual tools, and can be piped into `sh`. It uses the paths as
+you typed them, so run it from the same folder, or from a copy of it if they're relative. It edits
+the lists and the links, and then renames. Each list is written in place, so it keeps its
+permissions and its other names, and only the edited references change.
+
+Before it changes anything, the script checks that every list file is as it was read, that each link
+to be edited has its old target, that each entry to be renamed is there and its new name is free,
+and that it may write what it has to. If not, it names the path and exits with 1, so a second run
+refuses. Print a new script then. One that's cut short does nothing. If a step fails all the same,
+the script names it and exits with 1. The steps before it stay done, and a list that was partly
+written gets its old text back.
+
+Standard input and pipes can't be edited. If the plan edits a line from one, there's no script, and
+the exit code is 2: give that list as a file.
+
 ## Limits
 - A dangling link isn't a file, so a reference to the dangling link `Hero.png` is edited to the file
   `hero.png`. Check the tree after any build step that makes a link's target.
@@ -64,6 +91,12 @@ about 4 seconds and 1 GB.
   follows those renames, and an unclear one may load the twin that it spells after them. Both stay
   listed for a person.
 - A name never takes a spelling of more than 255 bytes, even if that would save edits.
+- The script notices no other change to the tree, such as a new file, twin or link, nor any change
+  to a list from standard input or a pipe. A rename can break a link that was added since, so run
+  the checker again afterward.
+- The script takes no lock, so a list that's saved just as it's being written can lose that save. If
+  the script is killed outright or the power fails then, the list may be left partly written.
+- On a disk that ignores case, the script finds each new name in use, and refuses to rename.
 
 NOTES.md has the finer rules.
 
@@ -92,6 +125,16 @@ src/model.stet, a plain model of how Linux follows a path that shares no code wi
 - The plan has the true costs of keeping and of changing each name that's spelled in another way.
 - The report's lists have one line for each edit, rename and problem in the plan, and no other.
 
+**Proved** of `--script`, by the claims in src/main.stet, script.stet, lists.stet and shell.stet.
+What the script does when it's run is only tested.
+- The script is written from the same plan as the report, and is all that goes to standard output.
+- It's refused for a list just if the plan edits a line of it and no file is known for it, and then
+  nothing goes to standard output. Telling a file from a stream is only tested.
+- In the text that's worked out for a list, a line's edit puts the new path in the old one's place,
+  and every other byte stays. Matching the plan's edits to their lines is only tested.
+- Any bytes that are quoted make one word with just those bytes and nothing to run, in a small model
+  of `sh`. That every name is quoted, and stays so inside the script, is only tested.
+
 **Where the proofs stop**
 - They start from the lines that were read and a snapshot of the tree, and end before the report's
   words. They don't say that a run ends with a plan, and not a panic.
@@ -100,7 +143,8 @@ src/model.stet, a plain model of how Linux follows a path that shares no code wi
 
 **Checked on every run.** The plan is also rehearsed on a copy of the tree in memory, with the
 renames in their order, and isn't printed if a reference goes astray or a rename lands on another
-entry. The proofs above don't rest on this check.
+entry. The proofs above don't rest on this check. The script compares each edited list with the
+SHA-256 of the text that was worked out for it, both before and after it writes.
 
 **Only tested**
 - Reading the lists, with their byte-order marks and zero bytes. Reading the tree, and finding the
@@ -109,7 +153,11 @@ entry. The proofs above don't rest on this check.
 - Which broken links can be mended, and so which references are blocked.
 - Which of several routes to one file is used, and who wins a tie between new spellings or twins.
 - The report's words, layout and totals, and the exit code.
+- The script's checks, steps and messages.
 
 test/kernel.py carries out the printed plan on 2,000 random real trees with twins, links and
 backslashes. It asks Linux which file each reference reaches before and after, and works out every
-spelling, cost and total again from the answers.
+spelling, cost and total again from the answers. For 400 of them, the script then has to make the
+same changes. test/script.py runs scripts in `sh` and bash, with hostile names, with changes made
+since the plan, cut short, and with tools that fail. test/large.sh has one make 50,000 edits in a
+list of a million lines.
