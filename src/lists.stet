@@ -97,30 +97,30 @@ pub data Edit { line: Int, old_path: List<u8>, new_path: List<u8> }
 // Returns a list's text with these references changed, and every other byte as it was.
 pub fn edited(text: [u8], edits: [Edit]) -> List<u8> {
   require every change in edits { not change.new_path.has('\n') }
-  claim result.parts('\n').size == text.parts('\n').size
-  claim every at, line in text.parts('\n') {
-    match edits.filter(change => change.line == at + 1) {
-      [] => result.parts('\n')[at] == line
-      [change] => result.parts('\n')[at] == change.applied_to(line)
-      else => true  // A line has only one reference.
-    }
-  }
+  spec before = text.parts('\n')
+  claim result.parts('\n').size == before.size
+  claim are_edited(before, edits, result.parts('\n'))
 
   var lines = text.split('\n').map(line => copy line)
   for done, change in edits {
-    invariant lines.size == text.parts('\n').size and every line in lines { not line.has('\n') }
-    invariant every at, line in text.parts('\n') {
-      match edits[..done].filter(made => made.line == at + 1) {
-        [] => lines[at] == line
-        [made] => lines[at] == made.applied_to(line)
-        else => true
-      }
-    }
+    invariant lines.size == before.size and every line in lines { not line.has('\n') }
+    invariant are_edited(before, edits[..done], lines)
 
     lines[change.line - 1] = change.applied_to(lines[change.line - 1])
   }
 
   lines.join(['\n'])
+}
+
+// A line with no edit stays, and a line with one has it applied.
+spec fn are_edited(before: [[u8]], edits: [Edit], after: [[u8]]) -> Bool {
+  (every at, line in before {
+    after[at] == line or any change in edits { change.line == at + 1 }
+  })
+    and every one, change in edits {
+      after[change.line - 1] == change.applied_to(before[change.line - 1])
+        or any other in 0..edits.size { other != one and edits[other].line == change.line }
+    }
 }
 
 fn Edit.applied_to(self, line: [u8]) -> List<u8> {
