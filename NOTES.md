@@ -1,18 +1,21 @@
 # Notes
 
 ## Open questions about the spec
-- **Should the script rename on a disk that ignores case?** There the new name already leads to the
-  entry, so the script takes it as in use, and refuses. It would have to go by a third name, which
-  the report doesn't show.
+- **May a rename break a locked line that works today?** The ticket has a locked line count like any
+  other and never be edited, so the cheapest spelling can be one that breaks it. Rule 1 forbids that.
+  So every name in such a line is kept, however many edits that costs in other lists, and the report
+  says that a locked list rules the rename out. This is a new exception to rule 4.
 
 ## Rules that must always hold
 1. A reference that worked before the plan reaches the same file after it, even if that file has a
    backslash in its name.
 2. A reference that only worked with case ignored, or with its backslashes read as slashes, reaches
-   that same file after the plan, exactly.
+   that same file after the plan, exactly. If it's locked and that would take an edit, a person is
+   told the path that does.
 3. The plan never chooses between two files that differ only in case. A person does.
 4. Each name gets the spelling that needs the fewest edits, and a tie keeps it unchanged. The only
-   exceptions are those below, for twins, links outside and names of more than 255 bytes.
+   exceptions are those below, for twins, links outside, locked lines that work and names of more
+   than 255 bytes.
 5. No rename lands on another file or folder.
 6. The checker changes nothing on disk, and starts no program.
 7. An edit changes only case, and the backslashes of a line that found nothing with them. A rename
@@ -21,6 +24,8 @@
    rename replaces an entry, or moves one into another folder.
 9. Nothing in a name, a link or a list is ever run as a command or taken as an option.
 10. A script that refuses or is cut short changes nothing. One that fails loses no list's text.
+11. No plan edits a line of a locked list, and no script writes one, by any of its names.
+12. Without `--locked`, locking has no effect on a plan.
 
 ## Other rules
 Twins are names in one folder that differ only in case.
@@ -41,7 +46,7 @@ Twins are names in one folder that differ only in case.
 - A line that finds nothing as it's written, even with case ignored, is tried again with every
   backslash read as a slash. No other line is, and no link's target.
 - If it then means one file or folder, its names count like any others, and its slashes cost
-  nothing. It's always edited, and the totals count it only as "with backslashes".
+  nothing. It's edited unless it's locked, and the totals count it only as "with backslashes".
 - If it then could mean two files, it's unclear, even if it spells one exactly. One that's unclear,
   blocked or missing isn't edited, and is counted and holds up twins like any other of its kind.
 - The report quotes a line as it's written, without its byte-order marks.
@@ -52,6 +57,14 @@ Twins are names in one folder that differ only in case.
   of a name.
 - A zero byte in any list means no plan. Other bytes that aren't UTF-8 are allowed in a name.
 - A list that's named twice is read once. A line that's repeated counts each time.
+- A list's names include its hard links, the links to it, and `-` or /dev/stdin if it's standard
+  input. A copy of it, even one that's piped in, is another list.
+- A locked line that works keeps each name that's written in it. A link that it goes through may
+  still be edited, to follow a rename further on. A locked line that's broken holds up no more than
+  any other.
+- A locked line counts as mended just where any other line would need no edit. Otherwise it's shown
+  what any other would be edited to, even if a renamed twin happens to take it to its file too.
+- A lock is on a list's text. If the list is an asset too, it or its folder may be renamed.
 - The target of every link in the tree is a reference too, even if no list goes through it. A
   dangling link isn't reported, but a reference through one is.
 - A dangling link isn't a file, so it never makes a reference unclear.
@@ -73,6 +86,7 @@ Twins are names in one folder that differ only in case.
   does, even if a file is behind it. If that file is given by its own name too, it can be edited.
 - The script checks and edits a list under each name that it was given, even in a copy of the folder
   where those have become separate files.
+- The script refuses if a list that it would edit has since become the same file as a locked one.
 - If there's no script because of a list that can't be edited, there's no report either.
 - The script names only the first path that fails a check. It also refuses if the asset folder is
   gone, or if it can't prepare the edited lists in a temporary folder.
