@@ -1,8 +1,9 @@
 // Works out the renames and the edits that make the references work where case matters.
 import ./model { Place, are_twins, arrive, look_up, parent_of, start_of, target_of, through }
 import ./promises {
-  base_of, covers_all, has_true_verdicts, is_asset, is_in_doubt, is_linked_from_outside,
-  misspellings, new_name, reference_edits, respelled, carried_out, entries_named,
+  base_of, covers_all, has_true_verdicts, is_asset, is_in_doubt, is_in_working_locked_line,
+  is_linked_from_outside, misspellings, new_name, reference_edits, respelled, carried_out,
+  entries_named,
 }
 import ./resolve { Resolution, Resolver }
 import ./spelling { Name, cost }
@@ -14,7 +15,11 @@ part proofs/choosing, proofs/renaming
 // Where a reference is written. A link's target is one too, since a rename can break it.
 pub type Source = line(list: Text, number: Int) | link(Id)
 
-pub data Reference { source: Source, path: Text }
+pub data Reference {
+  source: Source,
+  path: Text,
+  is_locked: Bool = false,  // whether it's in a list that may not be edited
+}
 
 // Returns what to try next if a line finds nothing as it's written, since Windows takes a backslash
 // for a slash.
@@ -38,6 +43,7 @@ pub data Decision {
   rival: Text,  // its new name, or else the one that it came nearest to getting
   is_renamed: Bool,
   is_linked_from_outside: Bool,
+  is_in_working_locked_line: Bool,
   edits_to_keep: Int,
   edits_to_rename: Int,
 }
@@ -85,13 +91,14 @@ fn draft(tree: Tree, take references: List<Reference>) -> Plan {
   resolver = Resolver(tree)
   var findings = survey(tree, resolver, references)
   held = linked_from_outside(tree, resolver)
-  names = weigh(tree, findings, held)
+  locked = in_working_locked_lines(findings)
+  names = weigh(tree, findings, held.union(locked))
   chosen = choose_spellings(tree, names)
   proof chosen_names_fit(tree, resolver, findings, names.items, chosen.items)
   respell_all(edit findings, chosen)
-  plan = Plan { findings, decisions: decide(tree, names, chosen, held) }
+  plan = Plan { findings, decisions: decide(tree, names, chosen, held, locked) }
   proof verdicts_rule_out_guesses(tree, plan.findings)
-  proof choice_is_as_promised(tree.entries, names.items, chosen.items, held, plan)
+  proof choice_is_as_promised(tree.entries, names.items, chosen.items, held, locked, plan)
   proof plan_only_changes_case(tree, resolver, chosen.items, plan)
   proof carrying_out_renames(tree, old references, chosen.items, plan)
   proof carrying_out_keeps_routes(tree, old references, resolver, chosen.items, plan)
@@ -176,6 +183,22 @@ fn linked_from_outside(tree: Tree, resolver: Resolver) -> Set<Id> {
   }
 
   held
+}
+
+// A locked line can't follow a rename, so if it works, the names in it have to stay.
+fn in_working_locked_lines(findings: [Finding]) -> Set<Id> {
+  claim every id: Id { result.has(id) == is_in_working_locked_line(findings, id) }
+
+  var ids = Set<Id>()
+  for at, finding in findings {
+    invariant every id: Id { ids.has(id) == is_in_working_locked_line(findings[..at], id) }
+
+    if finding.reference.is_locked and finding.resolution.outcome is :works(route) {
+      ids.extend(route.named)
+    }
+  }
+
+  ids
 }
 
 // Collects how the references spell each entry's name.
@@ -303,13 +326,14 @@ fn decide(
   names: SideTable<Id, Name>,
   chosen: SideTable<Id, Text>,
   held: Set<Id>,
+  locked: Set<Id>,
 ) -> List<Decision> {
   proved require are_names_of(tree.entries, names.items) and chosen.items.size == tree.entries.size
-  claim are_decisions(tree.entries, names.items, chosen.items, held, 0, result)
+  claim are_decisions(tree.entries, names.items, chosen.items, held, locked, 0, result)
 
   var decisions = List<Decision>()
   for at, entry in reverse tree.entries {
-    invariant are_decisions(tree.entries, names.items, chosen.items, held, at, decisions)
+    invariant are_decisions(tree.entries, names.items, chosen.items, held, locked, at, decisions)
 
     if not entry.is_asset { continue }
     id = Id(at)
@@ -320,6 +344,7 @@ fn decide(
       entry: id,
       is_renamed,
       is_linked_from_outside: held.has(id),
+      is_in_working_locked_line: locked.has(id),
       edits_to_keep: name.edits(name.current),
       edits_to_rename: name.edits(rival),
       rival,

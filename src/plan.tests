@@ -1,9 +1,7 @@
 import system
-import ./samples { tree_of }
+import ./samples { references_of, tree_of }
 
-fn plan_for(tree: Tree, paths: Str) -> Plan {
-  make(tree, paths.words().map(path => Reference { source: :line("list", 1), path }))
-}
+fn plan_for(tree: Tree, paths: Str) -> Plan { make(tree, references_of(paths.words().list())) }
 
 // Gives the renames in order, and then what each reference says afterward.
 fn outline(entries: [Str], paths: Str) -> Text {
@@ -141,6 +139,21 @@ test "a second meaning isn't lost after a route that has used up its links" {
   path = "a/../".repeat(40) + "XY"
   finding = plan_for(tree_of(["A/", "a -> A", "xy", "z", "Xy -> z"]), path).findings[0]
   expect finding.resolution.outcome is :ambiguous and finding.new_path == path
+}
+
+test "a locked line that works keeps its names, and no others" {
+  expect outline(["art/a", "art/b"], "!art/a " + "Art/B ".repeat(3))
+    == "art/b to B, art/a art/B art/B art/B"
+}
+
+test "a locked line keeps a name that `..` then leaves, and a twin that it spells" {
+  expect outline(["art/", "a"], "!art/../a Art Art Art") == "art/../a art art art"
+  expect outline(["ab/a", "AB/a", "ab/b"], "!ab/a Ab/b Ab/b Ab/b") == "ab/a ab/b ab/b ab/b"
+}
+
+test "a locked line keeps a link's name, but the link follows a rename" {
+  expect outline(["art/a", "pics -> art"], "!pics/a " + "Pics Art ".repeat(3))
+    == "art to Art, pics/a " + "pics Art ".repeat(3) + "Art"
 }
 
 test "the rehearsal rejects a link that's left behind" {

@@ -298,9 +298,18 @@ pub spec fn is_in_doubt(findings: [Finding], id: Id) -> Bool {
   }
 }
 
-// Each name gets the spelling that needs the fewest edits, and a tie keeps it. Only four things
-// stand in the way: a link outside, an unclear reference, a twin that has or gets the spelling, and
-// the spelling's length.
+// Whether a locked line works today, and one of its names stands for `id`.
+pub spec fn is_in_working_locked_line(findings: [Finding], id: Id) -> Bool {
+  any finding in findings {
+    finding.reference.is_locked
+      and finding.resolution.outcome is :works(route)
+      and route.named.has(id)
+  }
+}
+
+// Each name gets the spelling that needs the fewest edits, and a tie keeps it. Only five things
+// stand in the way: a link outside, a locked line that works, an unclear reference, a twin that has
+// or gets the spelling, and the spelling's length.
 pub spec fn needs_fewest_edits(entries: [Entry], plan: Plan) -> Bool {
   every id: Id {
     was = old_name(entries, id)
@@ -308,6 +317,7 @@ pub spec fn needs_fewest_edits(entries: [Entry], plan: Plan) -> Bool {
     spent = edits(entries, plan.findings, id, now)
     if not is_asset(entries, id)
         or is_linked_from_outside(entries, id)
+        or is_in_working_locked_line(plan.findings, id)
         or is_in_doubt(plan.findings, id) {
       now == was
     } else {
@@ -333,6 +343,7 @@ pub spec fn reports_true_costs(entries: [Entry], plan: Plan) -> Bool {
       and decision.edits_to_keep == edits(entries, plan.findings, id, was)
       and decision.edits_to_rename == edits(entries, plan.findings, id, decision.rival)
       and decision.is_linked_from_outside == is_linked_from_outside(entries, id)
+      and decision.is_in_working_locked_line == is_in_working_locked_line(plan.findings, id)
       and (decision.is_renamed or every other: Text {
         other == was or decision.edits_to_rename <= edits(entries, plan.findings, id, other)
       })

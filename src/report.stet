@@ -134,6 +134,8 @@ fn kept_line(tree: Tree, decision: Decision) -> Text {
     ", which is too long a name"
   } else if decision.is_linked_from_outside {
     ", which a link outside the asset folder rules out"
+  } else if decision.is_in_working_locked_line {
+    ", which a locked list rules out"
   } else {
     ", which its twin rules out"
   }

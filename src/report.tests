@@ -1,11 +1,9 @@
-import ./plan { Reference }
-import ./samples { tree_of }
+import ./plan
+import ./samples { references_of, tree_of }
 
 fn report_for(entries: [Str], paths: [Str]) -> Text {
   tree = tree_of(entries)
-  references =
-    List.filled_by(paths.size, at => Reference { source: :line("cast", at + 1), path: paths[at] })
-  render(tree, plan.make(tree, references))
+  render(tree, plan.make(tree, references_of(paths)))
 }
 
 test "a report with every section" {
@@ -40,6 +38,9 @@ test "a report with every section" {
 test "a cheaper spelling that can't be had is explained" {
   expect report_for(["art/a", "Art/b"], ["Art/a", "Art/a"])
     .contains(`"art" (2 edits, against 1 to rename it "Art", which its twin rules out)`)
+
+  expect report_for(["art/a"], ["!art/a", "Art/a", "Art/a", "Art/a"])
+    .contains(`"art" (3 edits, against 2 to rename it "Art", which a locked list rules out)`)
 
   rest = "x".repeat(253)
   longer = "ẞ{rest}"

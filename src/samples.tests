@@ -1,4 +1,5 @@
-// Small trees for the tests.
+// Small trees and lists for the tests.
+import ./plan { Reference }
 import ./tree { Kind, Tree }
 
 // Makes the asset folder /game/assets from paths such as "art/hero.png", "art/" for a folder, or
@@ -18,4 +19,13 @@ pub fn tree_of(paths: [Str]) -> Tree {
   }
 
   tree
+}
+
+// Makes the lines of the list "cast". A path that starts with "!" is a locked line.
+pub fn references_of(paths: [Str]) -> List<Reference> {
+  List.filled_by(paths.size, at => Reference {
+    source: :line("cast", at + 1),
+    path: paths[at].trim_prefix("!"),
+    is_locked: paths[at].starts_with("!"),
+  })
 }
