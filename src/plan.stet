@@ -31,11 +31,23 @@ pub data Finding {
   reference: Reference,
   retried_as: Text? = none,  // the line with slashes, if it has backslashes and found nothing
   resolution: Resolution,
-  new_path: Text,  // what the reference says once the plan is carried out
+  right_path: Text,  // what the reference should say once the plan is carried out
 }
 
 // Returns the path that the resolution is about.
 pub fn Finding.meant(self) -> Str { @retried_as else @reference.path }
+
+// Returns what the reference says once the plan is carried out.
+pub fn Finding.new_path(self) -> Str {
+  if @reference.is_locked { @reference.path } else { @right_path }
+}
+
+// Whether the reference needs an edit that the plan may not make.
+pub fn Finding.needs_locked_edit(self) -> Bool {
+  @reference.is_locked and @right_path != @reference.path
+}
+
+pub fn Finding.needs_person(self) -> Bool { @resolution.needs_person() or @needs_locked_edit() }
 
 // What becomes of a name that some reference spells in another way.
 pub data Decision {
@@ -77,7 +89,7 @@ proof fn verdicts_rule_out_guesses(tree: Tree, findings: [Finding]) {
   require has_true_verdicts(tree, findings)
   require every finding in findings {
     finding.resolution.outcome is :works(_) | :mendable(_)
-      or finding.new_path == finding.reference.path
+      or finding.right_path == finding.reference.path
   }
 
   claim promises.never_guesses(tree, findings)
@@ -110,7 +122,7 @@ fn survey(tree: Tree, resolver: Resolver, take references: List<Reference>) -> L
   proved require resolver.is_for(tree.entries) and are_lines(references)
   claim covers_all(tree, references, result) and has_true_verdicts(tree, result)
   claim are_backed(tree, resolver, result) and promises.asks_only_when_needed(tree.entries, result)
-  claim every finding in result { finding.new_path == finding.reference.path }
+  claim every finding in result { finding.right_path == finding.reference.path }
 
   var findings = List<Finding>()
   for at, reference in take references {
@@ -128,6 +140,7 @@ fn survey(tree: Tree, resolver: Resolver, take references: List<Reference>) -> L
           and tree.links[..at].has(id)
           and is_asset(tree.entries, id)
           and finding.reference.path == target_of(tree.entries, id)
+          and not finding.reference.is_locked
           and every earlier in 0..done { findings[earlier].reference.source != :link(id) }
       }
     }
@@ -144,7 +157,7 @@ fn survey(tree: Tree, resolver: Resolver, take references: List<Reference>) -> L
     // A dangling link only matters to the references through it, and those are reported.
     if resolution.outcome is :missing { continue }
     reference = Reference { source: :link(link), path: tree.target(link) }
-    findings.push(Finding { new_path: reference.path, reference, resolution })
+    findings.push(Finding { right_path: reference.path, reference, resolution })
   }
 
   findings
@@ -152,14 +165,14 @@ fn survey(tree: Tree, resolver: Resolver, take references: List<Reference>) -> L
 
 fn survey_line(tree: Tree, resolver: Resolver, take reference: Reference) -> Finding {
   proved require resolver.is_for(tree.entries) and reference.source is :line(_, _)
-  claim result.reference == old reference and result.new_path == result.reference.path
+  claim result.reference == old reference and result.right_path == result.reference.path
   claim has_true_verdicts(tree, [result]) and are_backed(tree, resolver, [result])
   claim promises.asks_only_when_needed(tree.entries, [result])
 
   var resolution = resolver.resolve(tree, reference.path)
   retried_as = if resolution.outcome is :missing { with_slashes(reference.path) } else { none }
   if retried_as is some(path) { resolution = resolver.resolve_broken(tree, path) }
-  Finding { new_path: reference.path, reference, retried_as, resolution }
+  Finding { right_path: reference.path, reference, retried_as, resolution }
 }
 
 // The plan can't edit a link outside the asset folder, so the names that one relies on have to
@@ -362,12 +375,13 @@ fn respell_all(edit findings: [Finding], names: SideTable<Id, Text>) {
     finding.reference == was.reference
       and finding.retried_as == was.retried_as
       and finding.resolution == was.resolution
-      and (was.resolution.outcome is :works(_) | :mendable(_) or finding.new_path == was.new_path)
+      and (was.resolution.outcome is :works(_) | :mendable(_)
+        or finding.right_path == was.right_path)
   }
 
   for edit finding in findings {
     if finding.resolution.route() is some(route) {
-      finding.new_path = respell(names, finding.meant(), route)
+      finding.right_path = respell(names, finding.meant(), route)
     }
   }
 }
@@ -404,7 +418,7 @@ pub fn is_sound(tree: Tree, plan: Plan) -> Bool {
   }
 
   for finding in plan.findings {
-    if finding.reference.source is :link(link) { after.retarget(link, finding.new_path) }
+    if finding.reference.source is :link(link) { after.retarget(link, finding.new_path()) }
   }
 
   links = walk.landings(after, :exact)
@@ -412,9 +426,10 @@ pub fn is_sound(tree: Tree, plan: Plan) -> Bool {
 }
 
 fn is_honored(after: Tree, links: Landings, finding: Finding) -> Bool {
-  route = finding.resolution.route() else return finding.new_path == finding.reference.path
+  route = finding.resolution.route() else return finding.right_path == finding.reference.path
+  if finding.resolution.outcome is :works(_) and finding.needs_locked_edit() { return false }
   rehearsal = match finding.reference.source {
-    :line(_, _) => walk.follow(after, links, after.top, finding.new_path, :exact)
+    :line(_, _) => walk.follow(after, links, after.top, finding.right_path, :exact)
     :link(link) => walk.follow_link(after, links, link, :exact)
   }
 

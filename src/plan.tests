@@ -10,7 +10,7 @@ fn outline(entries: [Str], paths: Str) -> Text {
   renames = plan.decisions
     .filter(decision => decision.is_renamed)
     .map(decision => "{tree.path(decision.entry)} to {decision.rival}, ")
-  renames.join("") + plan.findings.map(finding => finding.new_path).join(" ")
+  renames.join("") + plan.findings.map(finding => finding.new_path()).join(" ")
 }
 
 test "one wrong reference is edited, since that ties with a rename" {
@@ -112,7 +112,7 @@ test "a line with backslashes holds up twins if it's unclear or blocked, but not
   expect outline(entries[..3], `art\gone ART/b ART/b`) == `Art to ART, art\gone ART/b ART/b`
 
   blocked = plan_for(tree_of(entries), `door\b`).findings[0]
-  expect blocked.resolution.outcome is :blocked and blocked.new_path == `door\b`
+  expect blocked.resolution.outcome is :blocked and blocked.new_path() == `door\b`
 }
 
 test "a line with backslashes that's unclear as it's written isn't tried again" {
@@ -132,13 +132,13 @@ test "a link whose second meaning is 40 links away is left alone, and so is a re
   others: [Str] = ["l0", "here -> .", "l1 -> here/here/l0", "ab", "Ab -> l38", "door -> AB"]
   plan = plan_for(tree_of(chain.map(link => link[..]) + others), "door")
   expect plan.findings[0].resolution.outcome is :blocked
-  expect plan.findings.all(finding => finding.new_path == finding.reference.path)
+  expect plan.findings.all(finding => finding.new_path() == finding.reference.path)
 }
 
 test "a second meaning isn't lost after a route that has used up its links" {
   path = "a/../".repeat(40) + "XY"
   finding = plan_for(tree_of(["A/", "a -> A", "xy", "z", "Xy -> z"]), path).findings[0]
-  expect finding.resolution.outcome is :ambiguous and finding.new_path == path
+  expect finding.resolution.outcome is :ambiguous and finding.new_path() == path
 }
 
 test "a locked line that works keeps its names, and no others" {
@@ -156,10 +156,22 @@ test "a locked line keeps a link's name, but the link follows a rename" {
     == "art to Art, pics/a " + "pics Art ".repeat(3) + "Art"
 }
 
+test "a locked line that's broken counts toward a spelling, and holds up no rename" {
+  expect outline(["art/a"], "!Art/a !Art/a !Art/a art/a") == "art to Art, Art/a Art/a Art/a Art/a"
+  expect outline(["art/a"], "!art/A Art/a Art/a Art/a") == "art to Art, art/A Art/a Art/a Art/a"
+}
+
+test "the rehearsal rejects a rename that would break a locked line" {
+  tree = tree_of(["art/a"])
+  var plan = plan_for(tree, "art/a Art/a Art/a Art/a")
+  plan.findings[0].reference.is_locked = true
+  expect not is_sound(tree, plan)
+}
+
 test "the rehearsal rejects a link that's left behind" {
   tree = tree_of(["art/a", "pics -> art"])
   var plan = plan_for(tree, "Art Art Art")
-  plan.findings[3].new_path = "art"
+  plan.findings[3].right_path = "art"
   expect not is_sound(tree, plan)
 }
 
@@ -169,8 +181,8 @@ test "the rehearsal rejects a lost edit, a lost rename, a guess and a collision"
   expect is_sound(tree, good)
 
   var no_edit = good, guess = good, collision = good
-  no_edit.findings[0].new_path = "art/a"
-  guess.findings[4].new_path = "x/ab"
+  no_edit.findings[0].right_path = "art/a"
+  guess.findings[4].right_path = "x/ab"
   collision.decisions.push(Decision {
     ..good.decisions[0],
     entry: good.findings[4].resolution.meanings[0],
@@ -185,7 +197,7 @@ test "the rehearsal rejects a lost edit, a lost rename, a guess and a collision"
 test "the rehearsal rejects a reference that would reach the other twin" {
   tree = tree_of(["a", "A"])
   var plan = plan_for(tree, "a")
-  plan.findings[0].new_path = "A"
+  plan.findings[0].right_path = "A"
   expect not is_sound(tree, plan)
 }
 
@@ -233,7 +245,8 @@ test "a plan follows the spec's rules" (entries: List<(Word, Word)>, uses: List<
 
   for at, path in paths {
     finding = plan.findings[at]
-    expect finding.new_path == if model_target(files, path) is some(n) { renamed[n] } else { path }
+    expect finding.new_path()
+      == if model_target(files, path) is some(n) { renamed[n] } else { path }
     expect finding.resolution.needs_person()
       == (files.count(file => file.equals_no_case_ascii(path)) != 1)
   }

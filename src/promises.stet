@@ -13,6 +13,7 @@ pub spec fn are_kept(tree: Tree, references: [Reference], plan: Plan) -> Bool {
     and keeps_what_works(tree, plan)
     and mends_the_rest(tree, plan)
     and overlooks_nothing(tree, plan)
+    and respects_locks(tree, plan)
     and only_respells(tree, plan)
     and only_changes_case(tree.entries, plan)
     and is_tree(carried_out(tree.entries, plan))  // No folder ends up with one name twice.
@@ -63,6 +64,7 @@ pub spec fn covers_all(tree: Tree, references: [Reference], findings: [Finding])
           and is_link(tree.entries, link)
           and is_asset(tree.entries, link)
           and finding.reference.path == target_of(tree.entries, link)
+          and not finding.reference.is_locked
           and every earlier in 0..at { findings[earlier].reference.source != :link(link) }
       }
     })
@@ -97,7 +99,7 @@ pub spec fn entry_after(entries: [Entry], plan: Plan, id: Id) -> Entry {
   renamed = Entry { ..entries[Int(id)], name: new_name(entries, plan.decisions, id) }
   edited =
     plan.findings.first_where(finding => finding.reference.source == :link(id)) else return renamed
-  Entry { ..renamed, kind: :link(edited.new_path) }
+  Entry { ..renamed, kind: :link(edited.new_path()) }
 }
 
 // A reference that worked reaches the same file afterward. So does a link, even one outside.
@@ -106,7 +108,7 @@ pub spec fn keeps_what_works(tree: Tree, plan: Plan) -> Bool {
   (every finding in plan.findings {
     from = base_of(tree, finding.reference)
     if opens(tree.entries, from, finding.reference.path) is some(file) {
-      opens(after, from, finding.new_path) == file
+      opens(after, from, finding.new_path()) == file
     }
   })
     and every link: Id {
@@ -123,24 +125,42 @@ pub spec fn mends_the_rest(tree: Tree, plan: Plan) -> Bool {
   every finding in plan.findings {
     from = base_of(tree, finding.reference)
     path = finding.reference.path
-    if opens(tree.entries, from, path) is none and not finding.resolution.needs_person() {
-      opens(carried_out(tree.entries, plan), from, finding.new_path) is some(file)
+    if opens(tree.entries, from, path) is none and not finding.needs_person() {
+      opens(carried_out(tree.entries, plan), from, finding.new_path()) is some(file)
         and could_mean(tree.entries, from, finding.meant(), file)
     }
   }
 }
 
 // No reference to a real file is overlooked. It reaches that file afterward, or else a person is
-// told that it could mean it.
+// told that it could mean it, or is given the path to it that a locked line should have.
 pub spec fn overlooks_nothing(tree: Tree, plan: Plan) -> Bool {
+  after = carried_out(tree.entries, plan)
   every finding in plan.findings {
     from = base_of(tree, finding.reference)
     every file: Id {
       if could_mean(tree.entries, from, meant_by(tree, finding.reference), file) {
-        opens(carried_out(tree.entries, plan), from, finding.new_path) == file
+        opens(after, from, finding.new_path()) == file
+          or (finding.needs_locked_edit() and opens(after, from, finding.right_path) == file)
           or (finding.resolution.needs_person() and finding.resolution.meanings.has(file))
       }
     }
+  }
+}
+
+// A locked line is never edited. It's only said to need an edit if it doesn't work today, and then
+// the path that it should have is another one, which reaches the one file that it meant.
+pub spec fn respects_locks(tree: Tree, plan: Plan) -> Bool {
+  every finding in plan.findings {
+    from = base_of(tree, finding.reference)
+    written = finding.reference.path
+    finding.new_path() == (if finding.reference.is_locked { written } else { finding.right_path })
+      and finding.needs_locked_edit() == (finding.new_path() != finding.right_path)
+      and if finding.needs_locked_edit() {
+        opens(tree.entries, from, written) is none
+          and opens(carried_out(tree.entries, plan), from, finding.right_path) is some(file)
+          and finding.resolution.meanings == [file]
+      }
   }
 }
 
@@ -150,9 +170,9 @@ pub spec fn only_respells(tree: Tree, plan: Plan) -> Bool {
   after = carried_out(tree.entries, plan)
   every finding in plan.findings {
     if finding.resolution.outcome is :works(route) | :mendable(route) {
-      finding.new_path.parts('/')
+      finding.right_path.parts('/')
           == respelled(after.map(entry => entry.name), finding.meant().parts('/'), route.named)
-        and look_up(after, base_of(tree, finding.reference), finding.new_path) == place_of(route)
+        and look_up(after, base_of(tree, finding.reference), finding.right_path) == place_of(route)
     }
   }
 }
@@ -165,9 +185,9 @@ pub spec fn only_changes_case(entries: [Entry], plan: Plan) -> Bool {
   })
     and every finding in plan.findings {
       if finding.resolution.outcome is :works(_) | :mendable(_) {
-        differ_only_in_case(finding.new_path.parts('/'), finding.meant().parts('/'))
+        differ_only_in_case(finding.right_path.parts('/'), finding.meant().parts('/'))
       } else {
-        finding.new_path == finding.reference.path
+        finding.right_path == finding.reference.path
       }
     }
 }
@@ -204,7 +224,7 @@ pub spec fn never_guesses(tree: Tree, findings: [Finding]) -> Bool {
     from = base_of(tree, finding.reference)
     written = finding.reference.path
     path = finding.meant()
-    is_left_alone = finding.new_path == written or opens(tree.entries, from, written) is not none
+    is_left_alone = finding.new_path() == written or opens(tree.entries, from, written) is not none
     (is_left_alone or any file: Id { could_mean(tree.entries, from, path, file) })
       and every one: Id {
         every other: Id {
@@ -218,13 +238,14 @@ pub spec fn never_guesses(tree: Tree, findings: [Finding]) -> Bool {
   }
 }
 
-// A person gets just the references that are missing, that could mean two files, or that are
-// blocked by a link. Which links can be mended is only tested.
+// A person gets just the references that are missing, that could mean two files, that are blocked
+// by a link, or that need an edit but are locked. Which links can be mended is only tested.
 pub spec fn asks_only_when_needed(entries: [Entry], findings: [Finding]) -> Bool {
   every finding in findings {
     resolution = finding.resolution
     resolution.needs_person()
         == (resolution.outcome is :missing | :blocked or resolution.meanings.size > 1)
+      and finding.needs_person() == (resolution.needs_person() or finding.needs_locked_edit())
       and (resolution.outcome is not :blocked or any link: Id { is_link(entries, link) })
   }
 }

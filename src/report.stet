@@ -32,24 +32,24 @@ pub fn render(tree: Tree, plan: Plan) -> Text {
 fn lines_of(tree: Tree, plan: Plan) -> Lines {
   claim result.edits
     == plan.findings
-      .filter(finding => finding.new_path != finding.reference.path)
+      .filter(finding => finding.new_path() != finding.reference.path)
       .map(finding => edit_line(tree, finding))
   claim result.renames == plan.decisions
     .filter(decision => decision.is_renamed)
     .map(decision => rename_line(tree, decision))
   claim result.for_person == plan.findings
-    .filter(finding => finding.resolution.needs_person())
+    .filter(finding => finding.needs_person())
     .map(finding => problem_line(tree, finding))
 
   var lines = Lines {}
   for finding in plan.findings {
-    if finding.new_path != finding.reference.path {
+    if finding.new_path() != finding.reference.path {
       lines.edits.push(edit_line(tree, finding))
-    } else if finding.resolution.outcome is :mendable(_) {
+    } else if finding.resolution.outcome is :mendable(_) and not finding.needs_locked_edit() {
       lines.mended.push(heading(tree, finding))
     }
 
-    if finding.resolution.needs_person() { lines.for_person.push(problem_line(tree, finding)) }
+    if finding.needs_person() { lines.for_person.push(problem_line(tree, finding)) }
   }
 
   for decision in plan.decisions {
@@ -104,14 +104,15 @@ fn edit_line(tree: Tree, finding: Finding) -> Text {
     else => ""
   }
 
-  "{heading(tree, finding)} -> {quote(finding.new_path)}{note}"
+  "{heading(tree, finding)} -> {quote(finding.new_path())}{note}"
 }
 
 fn problem_line(tree: Tree, finding: Finding) -> Text {
   meanings = finding.resolution.meanings.map(id => quote(tree.path(id))).sorted().join(" or ")
   problem = match finding.resolution.outcome {
     :works(_) => "works here, but with case ignored it could mean {meanings}"
-    :mendable(_) | :ambiguous => "could mean {meanings}"
+    :mendable(_) => "is locked, and should be {quote(finding.right_path)}"
+    :ambiguous => "could mean {meanings}"
     :blocked => "means {meanings}, but goes through a link that the plan can't mend"
     :missing => "wasn't found"
   }

@@ -35,6 +35,32 @@ test "a report with every section" {
     """
 }
 
+test "a locked line is mended by the renames, or else left for a person in its order" {
+  paths: [Str] = ["!Art/ann", "!Art/BO", "gone", `!Art\ann`, "!pics/ann", "Art/bo"]
+  expect report_for(["art/ann", "art/bo", "pics -> Art"], paths) == """
+    Rename, in this order:
+      "art" -> "Art" (1 edit, against 5 to keep it)
+
+    Keep these names:
+      "art/bo" (1 edit, against 2 to rename it "BO")
+
+    Mended with no edit of their own:
+      cast:1: "Art/ann"
+      cast:5: "pics/ann"
+      cast:6: "Art/bo"
+      link "pics": "Art"
+
+    Left for a person:
+      cast:2: "Art/BO" is locked, and should be "Art/bo"
+      cast:3: "gone" wasn't found
+      cast:4: "Art\\\\ann" is locked, and should be "Art/ann"
+
+    7 references, counting 1 link: 0 working, 5 in the wrong case, 0 unclear, 1 missing, 1 with backslashes.
+    Plan: 0 references to edit, 1 rename, 3 left for a person.
+
+    """
+}
+
 test "a cheaper spelling that can't be had is explained" {
   expect report_for(["art/a", "Art/b"], ["Art/a", "Art/a"])
     .contains(`"art" (2 edits, against 1 to rename it "Art", which its twin rules out)`)

@@ -32,7 +32,7 @@ pub fn render(assets: Str, tree: Tree, plan: Plan, origins: [Origin]) -> List<u8
   // It's refused just if the plan edits a line of a list that no script could find.
   claim fails == any list in origins { is_stuck(plan, list) }
 
-  edit_count = plan.findings.count(finding => finding.new_path != finding.reference.path)
+  edit_count = plan.findings.count(finding => finding.new_path() != finding.reference.path)
   renames = plan.decisions
     .filter(decision => decision.is_renamed)
     .map(decision => step_at([tree.path(decision.entry), decision.rival]))
@@ -56,7 +56,7 @@ spec fn is_stuck(plan: Plan, list: Origin) -> Bool {
   (list.text is none or list.paths.is_empty()) and any at, finding in plan.findings {
     list.start <= at < list.end
       and finding.reference.source is :line(_, _)
-      and finding.new_path != finding.reference.path
+      and finding.new_path() != finding.reference.path
   }
 }
 
@@ -89,11 +89,11 @@ fn list_functions(plan: Plan, origins: [Origin]) -> List<u8> {
 
 fn line_edit(finding: Finding) -> Edit? {
   :line(_, line) = finding.reference.source else return none
-  if finding.new_path == finding.reference.path { return none }
+  if finding.new_path() == finding.reference.path { return none }
   Edit {
     line,
     old_path: system.raw_name_bytes(finding.reference.path),
-    new_path: system.raw_name_bytes(finding.new_path),
+    new_path: system.raw_name_bytes(finding.new_path()),
   }
 }
 
@@ -104,8 +104,8 @@ fn edit_step(change: Edit) -> List<u8> {
 
 fn link_step(tree: Tree, finding: Finding) -> List<u8>? {
   :link(link) = finding.reference.source else return none
-  if finding.new_path == finding.reference.path { return none }
-  step_at([tree.path(link), finding.reference.path, finding.new_path])
+  if finding.new_path() == finding.reference.path { return none }
+  step_at([tree.path(link), finding.reference.path, finding.new_path()])
 }
 
 fn digest(text: [u8]) -> Text { codec.hex(sha256.sha256(text)) }

@@ -34,7 +34,7 @@ spec fn can_respell(names: [Text], finding: Finding) -> Bool {
 
 spec fn is_respelled(names: [Text], finding: Finding) -> Bool {
   if finding.resolution.outcome is :works(route) | :mendable(route) {
-    finding.new_path.parts('/') == respelled(names, finding.meant().parts('/'), route.named)
+    finding.right_path.parts('/') == respelled(names, finding.meant().parts('/'), route.named)
   } else {
     true
   }
@@ -173,14 +173,14 @@ proof fn plan_only_changes_case(tree: Tree, resolver: Resolver, names: [Text], p
   require every finding in plan.findings {
     is_respelled(names, finding)
       and (finding.resolution.outcome is :works(_) | :mendable(_)
-        or finding.new_path == finding.reference.path)
+        or finding.right_path == finding.reference.path)
   }
 
   claim promises.only_changes_case(tree.entries, plan)
 
   prove every finding in plan.findings {
     if finding.resolution.outcome is :works(_) | :mendable(_) {
-      promises.differ_only_in_case(finding.new_path.parts('/'), finding.meant().parts('/'))
+      promises.differ_only_in_case(finding.right_path.parts('/'), finding.meant().parts('/'))
     }
   } by {
     path = finding.meant()
@@ -485,7 +485,7 @@ proof fn crossed_link_is_retargeted(
     prove plan.findings.any(finding => finding.reference.source == :link(link))
     if plan.findings.first_where(finding => finding.reference.source == :link(link))
         is some(finding) {
-      prove finding.meant() == path and target_of(after, link) == finding.new_path
+      prove finding.meant() == path and target_of(after, link) == finding.right_path
       prove finding.resolution.outcome is :works(_) | :mendable(_)
       if finding.resolution.outcome is :works(route) | :mendable(route) {
         prove is_retargeted(entries, resolver.mended, names, after, link, landing, place_of(route))
@@ -559,7 +559,7 @@ proof fn carrying_out_keeps_routes(
   all_landings_hold(entries, links, names, after, 40)
   prove every finding in plan.findings {
     if finding.resolution.outcome is :works(route) | :mendable(route) {
-      look_up(after, base_of(tree, finding.reference), finding.new_path) == place_of(route)
+      look_up(after, base_of(tree, finding.reference), finding.right_path) == place_of(route)
     }
   } by {
     if finding.resolution.outcome is :works(route) | :mendable(route) {
@@ -570,7 +570,7 @@ proof fn carrying_out_keeps_routes(
         after,
         base_of(tree, finding.reference),
         finding.meant(),
-        finding.new_path,
+        finding.right_path,
         place_of(route),
         40,
       )
