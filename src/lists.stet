@@ -21,21 +21,29 @@ pub data Origin {
   end: Int,
   text: List<u8>?,         // all of its bytes, if they were asked for and it's a regular file
   paths: List<Text> = [],  // each path that it was given by, at which a script can find that text
+  is_locked: Bool = false,
 }
 
 pub data Input { references: List<Reference> = [], lists: List<Origin> = [] }
 
-// Reads standard input if there are no lists.
-pub fn read_all(lists: [cli.FileOrDash], keeps_texts: Bool) -> Input {
+// What a list is, whichever name it's given by.
+type Identity = file(device: Int, inode: Int) | standard_input
+
+// Reads the locked lists after the others, or standard input if there are none of either kind.
+pub fn read_all(lists: [cli.FileOrDash], locked: [cli.FileOrDash], keeps_texts: Bool) -> Input {
   claim if succeeds { are_lines(result.references) }
 
-  var input = Input {}, seen = Map<(Int, Int), Int>()
-  if lists.is_empty() { input.read_list(none, "-", keeps_texts) }
-  for list in lists {
+  var input = Input {}, seen = Map<Identity, Int>()
+  if lists.is_empty() and locked.is_empty() { input.read_list(none, "-", keeps_texts) }
+  for place, list in lists + locked {
     // Reading a list twice would count each of its edits twice.
     var at = input.lists.size
-    if stat_of(list) is some(stat) { at = seen.get_or_insert((stat.device, stat.inode), at) }
+    if identity_of(list, may_be_locked: not locked.is_empty()) is some(identity) {
+      at = seen.get_or_insert(identity, at)
+    }
+
     if at == input.lists.size { input.read_list(list.path(), list.text(), keeps_texts) }
+    if place >= lists.size { input.lock(at) }
     if input.lists[at].text is not none
         and list.path() is not none
         and not disk.is_descriptor(list.text()) {
@@ -46,10 +54,21 @@ pub fn read_all(lists: [cli.FileOrDash], keeps_texts: Bool) -> Input {
   input
 }
 
-// Standard input has none if it's a stream, which can only be read once anyway.
-fn stat_of(list: cli.FileOrDash) -> io.Stat? {
-  if list.path() is some(path) { return io.stat(path) }
-  if Stdin.stat_file() is :ok(stat) { stat } else { none }
+fn identity_of(list: cli.FileOrDash, may_be_locked: Bool) -> Identity? {
+  if list.path() is some(path) { return io.stat(path).map(file_identity) }
+  if Stdin.stat_file() is :ok(stat) { return file_identity(stat) }
+
+  // A stream gives each line once anyway, but a lock has to find the name that got them.
+  if not may_be_locked { return none }
+  io.stat("/dev/stdin").map(file_identity) else :standard_input
+}
+
+fn file_identity(stat: io.Stat) -> Identity { :file(stat.device, stat.inode) }
+
+fn Input.lock(edit self, at: Int) {
+  edit list = @lists[at]
+  list.is_locked = true
+  for edit reference in @references[list.start..list.end] { reference.is_locked = true }
 }
 
 fn Input.read_list(edit self, file: Path?, name: Str, keeps_text: Bool) {

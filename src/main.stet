@@ -1,4 +1,4 @@
-// casehunt ASSETS [LIST...]
+// casehunt ASSETS [LIST...] [--locked LIST]...
 import cli
 import io
 import ./disk
@@ -31,10 +31,13 @@ claim before script.render(_, tree, repairs, origins) {
 data Options {
   assets: cli.File,  // the folder that the references start from
   lists: List<cli.FileOrDash>,  // a file with one reference on each line, or else standard input
+  locked: List<cli.FileOrDash>,  // one more list, which is checked but never edited
   script: Bool,  // print a shell script that carries out the plan, and the report on standard error
 }
 
-Options is cli.Cli { assets as "ASSETS", lists as "LIST" }
+Options is cli.Cli {
+  assets as "ASSETS", lists as "LIST", locked as "--locked LIST"
+}
 
 // Returns whether all is well.
 fn run(options: Options) -> Bool {
@@ -52,7 +55,7 @@ fn run(options: Options) -> Bool {
   }
 
   var tree = disk.read_tree(options.assets.path())
-  input = lists.read_all(options.lists, keeps_texts: options.script)
+  input = lists.read_all(options.lists, options.locked, keeps_texts: options.script)
   disk.read_surroundings(edit tree, input.references)
   repairs = plan.make(tree, input.references)
   text = report.render(tree, repairs)

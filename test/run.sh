@@ -46,6 +46,26 @@ for first in typo alias - /dev/stdin; do
   done
 done
 
+# A lock holds under every name of a list, be it a file or a pipe.
+expect_locked() {
+  expect_exit 1 "$PROGRAM" assets "$1" --locked "$2"
+  expect_text out "  $1:1: \"art/Ann.png\" is locked"
+  expect_text out 'Plan: 0 references to edit, 0 renames, 1 left for a person.'
+}
+
+ln typo hard
+for first in typo alias hard - /dev/stdin; do
+  for second in typo alias hard - /dev/stdin; do
+    expect_locked "$first" "$second" < typo
+  done
+done
+
+for first in - /dev/stdin /dev/fd/0; do
+  for second in - /dev/stdin /dev/fd/0; do
+    cat typo | expect_locked "$first" "$second"
+  done
+done
+
 expect_exit 2 "$PROGRAM" assets missing
 expect_text err 'no such file or folder'
 
