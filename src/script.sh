@@ -46,7 +46,14 @@ has_edits() {
 check_list() {
   [ -f "$list" ] && [ -r "$list" ] || stop "the list \"$list\" can't be read"
   [ "$(digest_of "$list")" = "$old_digest" ] || stop "the list \"$list\" has changed"
-  ! has_edits || [ -w "$list" ] || stop "the list \"$list\" may not be written"
+  has_edits || return 0
+  each_locked check_apart
+  [ -w "$list" ] || stop "the list \"$list\" may not be written"
+}
+
+# Two lists with the same text may have been made one file since, as by a tool that links copies.
+check_apart() {
+  ! [ "$list" -ef "$1" ] || stop "the list \"$list\" is now the locked list \"$1\""
 }
 
 edit() {

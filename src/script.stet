@@ -41,10 +41,14 @@ pub fn render(assets: Str, tree: Tree, plan: Plan, origins: [Origin]) -> List<u8
   summary = "Done: {edit_count.with_noun("reference", "references")} edited, "
     + "{renames.size.with_noun("rename", "renames")}."
   links = plan.findings.filter_map(finding => link_step(tree, finding))
+  locked = origins
+    .filter(list => list.is_locked)
+    .flat_map(list => list.paths.map(path => command(`"$1"`, [as_operand(path)])))
   concat([
     opening,
     concat(["assets=", word(as_operand(assets)), "\nsummary=", word(summary), "\n\n"]),
     list_functions(plan, origins),
+    function("each_locked", "path", locked),
     function("each_link", "path, old target, new target", links),
     function("each_rename", "path, new name", renames),
     code,

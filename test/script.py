@@ -45,8 +45,8 @@ def casehunt(*args, **options):
     return subprocess.run([os.environ["PROGRAM"], *args], capture_output=True, **options)
 
 
-def script_for(*args, **options):
-    result = casehunt("--script", "--", *args, **options)
+def script_for(*args, locked=(), **options):
+    result = casehunt("--script", *(f"--locked={name}" for name in locked), "--", *args, **options)
     assert result.returncode == 1 and result.stdout, result
     return result.stdout
 
@@ -274,6 +274,46 @@ def leaves_a_list_with_no_edits_unwritten():
     os.utime("extras", (0, 0))
     finishes(script, COUNTS)
     assert os.stat("extras").st_mtime == 0
+
+
+def vendors_game():
+    """Makes a list and a vendor's, which have the same wrong line."""
+    write("assets/ann")
+    write("cast", "Ann\nann\n")
+    write("pack", "Ann\nann\n")
+
+
+@test([[], ["pack"]], [["pack"], ["hard"]], [["hard", "soft"], ["pack"]], [["soft"], ["-"]],
+      [["-"], ["soft"]], [[], ["/dev/stdin"]])
+def never_writes_a_locked_list(names, locked):
+    vendors_game()
+    os.link("pack", "hard")
+    os.symlink("pack", "soft")
+    os.utime("pack", (0, 0))
+    os.chmod("pack", 0o444)
+    script = script_for("assets", "cast", *names, locked=locked, stdin=open("pack"))
+    finishes(script, "1 reference edited, 0 renames", prefix=UNPRIVILEGED)
+    assert read("cast") == "ann\nann\n" and read("pack") == "Ann\nann\n"
+    assert os.stat("pack").st_mtime == 0
+
+
+@test(["echo >> pack", 'pack" has changed'],
+      ["rm pack", "pack\" can't be read"],
+      *([change, 'cast" is now the locked list "./pack"']
+        for change in ["ln -f pack cast", "ln -sf pack cast", "ln -sf cast pack"]))
+def refuses_for_a_locked_list_after(change, words):
+    vendors_game()
+    script = script_for("assets", "cast", locked=["pack"])
+    subprocess.run(change, shell=True, check=True)
+    refuses(script, words)
+
+
+@test(*([name] for name in HOSTILE))
+def takes_any_name_as_a_locked_list(name):
+    vendors_game()
+    os.rename("pack", name)
+    finishes(script_for("assets", "cast", locked=[name]), "1 reference edited, 0 renames")
+    assert read(name) == "Ann\nann\n" and len(snapshot()) == 5
 
 
 @test(["awk"], ["cat"], ["head"])
