@@ -3,6 +3,7 @@
 
 The trees have twins, links, loops of links, and paths that leave the asset folder and come back.
 Half of them have backslashes too, in lines, in links' targets and in names.
+A fifth have a locked list, whose lines are then edited as the report tells a person to.
 Each name's spelling and each printed count is then worked out again, from what Linux said.
 For some, the script then has to make the same changes to the same tree.
 An argument sets how many trees to try.
@@ -21,6 +22,7 @@ ASSETS = WORLD + "/assets"
 NAMES = ["ab", "Ab", "AB", "cd", "CD", "é", "É", "x"]
 EDIT = re.compile(r'(?:-:(\d+)|link "(.*?)"): "(.*?)" -> "(.*?)"( \(knock-on\)| \(backslashes\))?')
 RENAME = re.compile(r'"(.*?)" -> "(.*?)" \((\d+) edits?, against (\d+) to keep it\)')
+LOCKED = re.compile(r'pack:(\d+): "(.*?)" is locked, and should be "(.*?)"')
 KEEP = re.compile(r'"(.*?)" \((\d+) edits?, against (\d+) to rename it "(.*?)"(.*)\)')
 
 
@@ -158,9 +160,16 @@ def inode(path):
     return os.stat(path).st_ino if os.path.exists(path) else None
 
 
-def run(references):
+def write_pack(locked):
+    with open("pack", "w", encoding="utf-8") as file:
+        file.write("\n".join(locked))
+
+
+def run(references, locked=()):
     """Returns the lines of each section of the report, and the numbers in its last two lines."""
-    result = subprocess.run([os.environ["PROGRAM"], ASSETS], input="\n".join(references),
+    write_pack(locked)
+    lists = ["-", "--locked", "pack"] if locked else []
+    result = subprocess.run([os.environ["PROGRAM"], ASSETS, *lists], input="\n".join(references),
                             capture_output=True, encoding="utf-8")
     assert result.returncode in (0, 1) and not result.stderr, result
     sections = collections.defaultdict(list)
@@ -199,6 +208,18 @@ def carry_out(report, references, meant, seen):
     return edited, moves
 
 
+def ask_the_vendor(report, locked, seen):
+    """Returns the locked lines as the report says that they should be."""
+    edited = list(locked)
+    for number, old, new in (match.groups() for match in map(LOCKED.fullmatch, report["Left for a person"])
+                             if match):
+        assert edited[int(number) - 1] == old != new and as_meant(old).lower() == new.lower(), old
+        assert inode(old) is None, (old, "works, and needs no edit")
+        edited[int(number) - 1] = new
+        seen["locked" + ("" if as_meant(old) == old else " (backslashes)")] += 1
+    return edited
+
+
 def moved(path, moves):
     for old, new in moves:
         if path == old or path.startswith(old + "/"):
@@ -206,7 +227,7 @@ def moved(path, moves):
     return path
 
 
-def check_spellings(report, assets, moves, mentions, held, unclear, seen):
+def check_spellings(report, assets, moves, mentions, held, in_locked, unclear, seen):
     """Checks the spelling that each entry ended up with, and the costs that were printed for it."""
     was = {entry: os.path.basename(entry) for entry in assets}
     now = {entry: os.path.basename(moved(entry, moves)) for entry in assets}
@@ -228,13 +249,14 @@ def check_spellings(report, assets, moves, mentions, held, unclear, seen):
     for entry in assets:
         to_keep, spent = cost(entry, was[entry]), cost(entry, now[entry])
         assert now[entry] == was[entry] or spent < to_keep, (entry, "was renamed for nothing")
-        is_pinned = entry in held or entry in unclear
+        is_pinned = entry in held or entry in in_locked or entry in unclear
         assert now[entry] == was[entry] or not is_pinned, (entry, "had to keep its name")
         for cheaper in (other for other in NAMES + mentions[entry] if cost(entry, other) < spent):
             owners = [twin for twin in twins(entry, assets) if cheaper == was[twin]
                       or (cheaper == now[twin] and best_saving(twin) >= best_saving(entry))]
             assert is_pinned or owners, (entry, "would be cheaper as", cheaper)
-            seen["twin's" if owners else "held" if entry in held else "unclear"] += 1
+            seen["twin's" if owners else "held" if entry in held
+                 else "held by a lock" if entry in in_locked else "unclear"] += 1
 
         rivals = set(mentions[entry]) - {was[entry]}
         assert (entry in printed) == bool(rivals), entry
@@ -243,7 +265,8 @@ def check_spellings(report, assets, moves, mentions, held, unclear, seen):
             assert costs == [to_keep, cost(entry, rival)], (entry, "has the wrong costs")
             if now[entry] == was[entry]:
                 assert costs[1] == min(cost(entry, other) for other in rivals), entry
-                reason = "a link outside the asset folder" if entry in held else "its twin"
+                reason = ("a link outside the asset folder" if entry in held
+                          else "a locked list" if entry in in_locked else "its twin")
                 assert obstacle == (f", which {reason} rules out" if costs[1] < to_keep else "")
 
 
@@ -257,20 +280,25 @@ def snapshot():
     return {path: os.readlink(path) if os.path.islink(path) else os.stat(path).st_mode for path in paths}
 
 
-def check_script(seed, edited, totals):
+def check_script(seed, edited, locked, totals):
     """Makes the tree again, and expects the script to leave it as carrying out the report did."""
     by_hand = snapshot()
     with open("list", "w", encoding="utf-8") as file:
-        file.write("\n".join(world_for(seed)[0]))
-    result = subprocess.run('"$PROGRAM" --script world/assets list | sh', shell=True,
+        file.write("\n".join(world_for(seed)[0][:len(edited)]))
+    write_pack(locked)
+    lists = "list --locked pack" if locked else "list"
+    result = subprocess.run(f'"$PROGRAM" --script world/assets {lists} | sh', shell=True,
                             capture_output=True, encoding="utf-8")
     counts = totals[-3:-1] if any(totals[-3:-1]) else []
     assert result.returncode == 0 and [int(n) for n in re.findall(r"\d+", result.stdout)] == counts, result
     assert snapshot() == by_hand and open("list", encoding="utf-8").read() == "\n".join(edited)
+    assert open("pack", encoding="utf-8").read() == "\n".join(locked)
 
 
-def check(seed, seen):
+def check(seed, locked_count, seen):
     references, links, assets = world_for(seed)
+    own_count = len(references) - locked_count
+    own, locked = references[:own_count], references[own_count:]
     meanings.cache_clear()
     paths = references + links
     worked = [inode(path) for path in paths]
@@ -283,12 +311,14 @@ def check(seed, seen):
                   if not os.path.exists(link) or len(meanings(*target(link))) > 1}
                  for each in meant]
     held = linked_from_outside(written + meant, assets)
-    labels = [f"-:{n + 1}: " for n in range(len(references))]
+    in_locked = {entry for path in locked if inode(path) for entry in named(ASSETS, path)}
+    labels = [f"-:{n + 1}: " for n in range(own_count)] + [f"pack:{n + 1}: " for n in range(locked_count)]
     labels += [f'link "{os.path.relpath(link, ASSETS)}": ' for link in links]
 
-    report, totals = run(references)
-    edited, moves = carry_out(report, references, [path for _, path in meant], seen)
-    edited += [moved(link, moves) for link in links]
+    report, totals = run(own, locked)
+    by_vendor = ask_the_vendor(report, locked, seen)
+    edited, moves = carry_out(report, own, [path for _, path in meant], seen)
+    edited += by_vendor + [moved(link, moves) for link in links]
     rewritten = [(ASSETS, path) for path in edited[:len(references)]]
     rewritten += [target(link) for link in edited[len(references):]]
     origin = {moved(entry, moves): entry for entry in assets}
@@ -297,7 +327,8 @@ def check(seed, seen):
                     and not any(line.startswith(label) for line in report["Left for a person"])}
     mentions, unclear, census = collections.defaultdict(list), set(), collections.Counter()
     for at, (label, path, before, files) in enumerate(zip(labels, edited, worked, could_mean)):
-        left = [line for line in report["Left for a person"] if line.startswith(label)]
+        left = [line for line in report["Left for a person"] if line.startswith(label)
+                and not LOCKED.fullmatch(line)]
         if before is not None:
             assert inode(path) == before, (label, "no longer reaches its file")
             assert bool(left) == (len(files) > 1), label
@@ -308,6 +339,7 @@ def check(seed, seen):
         else:
             edits = report["Edit these references"]
             assert not any(line.startswith(label) for line in edits), label
+            assert written[at][1] == rewritten[at][1], label
             kind = ["wasn't found", "the plan can't mend", "could mean"][min(len(files), 2)]
             is_dangling_link = label.startswith("link") and not files
             assert (not left) if is_dangling_link else (kind in left[0]), (label, left)
@@ -320,37 +352,39 @@ def check(seed, seen):
         for entry, (_, name) in zip(named(*rewritten[at]), names_in(meant[at][1]), strict=True):
             mentions[origin.get(entry)].append(name)
 
-    check_spellings(report, assets, moves, mentions, held, unclear, seen)
+    check_spellings(report, assets, moves, mentions, held, in_locked, unclear, seen)
     listed_links = len(links) - census["dangling"]
     assert totals == [
         len(references) + listed_links,
         *([listed_links] if listed_links else []),
         *(census[kind] for kind in ["working", "wrong case", "unclear", "missing"]),
         *([census["backslashes"]] if census["backslashes"] else []),
-        sum(old[1] != new[1] for old, new in zip(written, rewritten)),
+        sum(old[1] != new[1] for old, new in zip(written, rewritten))
+        - sum(old != new for old, new in zip(locked, by_vendor)),
         len(moves),
         len(report["Left for a person"]),
     ], totals
 
-    # With nothing left for a person, the plan is the whole job.
-    if not report["Left for a person"]:
-        assert not any(run(edited[:len(references)])[0].values())
+    # With nothing else left for a person, the plan and the vendor's edits are the whole job.
+    if all(map(LOCKED.fullmatch, report["Left for a person"])):
+        assert not any(run(edited[:own_count], by_vendor)[0].values())
         seen["finished"] += 1
 
     if seed % 5 == 0:
-        check_script(seed, edited[:len(references)], totals)
+        check_script(seed, edited[:own_count], locked, totals)
 
 
 def main():
     seen = collections.Counter()
-    for seed in range(int(sys.argv[1]) if len(sys.argv) > 1 else 2000):
+    count = int(sys.argv[1]) if len(sys.argv) > 1 else 2500
+    for seed in range(count):
         try:
-            check(seed, seen)
+            check(seed, 1 + seed % 13 if seed >= count * 4 // 5 else 0, seen)
         except Exception:
             print("failed with seed", seed)
             raise
     print(dict(seen))
-    assert len(seen) == 15, "some kind of case never came up"
+    assert len(seen) == 18, "some kind of case never came up"
 
 
 main()

@@ -46,6 +46,12 @@ diff summary - <<'END'
 Plan: 200,200 references to edit, 200 renames, 0 left for a person.
 END
 
+# Locked, they decide the same renames, and each is left for a person.
+code=0
+"$PROGRAM" assets joined --locked joined > out || code=$?
+[ "$code" = 1 ]
+[ "$(tail -n 1 out)" = 'Plan: 200 references to edit, 200 renames, 200,000 left for a person.' ]
+
 # A script makes 50,000 edits in a list of a million lines.
 awk 'BEGIN { for (n = 0; n < 1000000; n++) print "art/zone" n % 200 "/npc" n % 199 ".png\r" }' > right
 awk 'NR % 20 == 0 { sub(/art/, "Art") } { print }' right > million
