@@ -26,12 +26,20 @@ pub data Origin {
 
 pub data Input { references: List<Reference> = [], lists: List<Origin> = [] }
 
+// Whether every line of each locked list is marked as locked.
+pub spec fn Input.has_locks_marked(self) -> Bool {
+  every list in @lists {
+    0 <= list.start <= list.end <= @references.size
+      and (not list.is_locked or every at in list.start..list.end { @references[at].is_locked })
+  }
+}
+
 // What a list is, whichever name it's given by.
 type Identity = file(device: Int, inode: Int) | standard_input
 
 // Reads the locked lists after the others, or standard input if there are none of either kind.
 pub fn read_all(lists: [cli.FileOrDash], locked: [cli.FileOrDash], keeps_texts: Bool) -> Input {
-  claim if succeeds { are_lines(result.references) }
+  claim if succeeds { are_lines(result.references) and result.has_locks_marked() }
 
   var input = Input {}, seen = Map<Identity, Int>()
   if lists.is_empty() and locked.is_empty() { input.read_list(none, "-", keeps_texts) }
@@ -66,14 +74,18 @@ fn identity_of(list: cli.FileOrDash, may_be_locked: Bool) -> Identity? {
 fn file_identity(stat: io.Stat) -> Identity { :file(stat.device, stat.inode) }
 
 fn Input.lock(edit self, at: Int) {
+  proved require are_lines(@references) and @has_locks_marked()
+  claim are_lines(@references) and @has_locks_marked()
+  claim @lists.size == (old @lists).size and @lists[at].is_locked
+
   edit list = @lists[at]
   list.is_locked = true
   for edit reference in @references[list.start..list.end] { reference.is_locked = true }
 }
 
 fn Input.read_list(edit self, file: Path?, name: Str, keeps_text: Bool) {
-  proved require are_lines(@references)
-  claim if succeeds { are_lines(@references) }
+  proved require are_lines(@references) and @has_locks_marked()
+  claim if succeeds { are_lines(@references) and @has_locks_marked() }
 
   // The text and the lines come from one reading, since a writer may be saving the list.
   var reader = io.reader_or_stdin(file), text: List<u8>? = none

@@ -17,6 +17,15 @@ claim before report.render(tree, repairs) {
   last lists.read_all returned input and promises.are_kept(tree, input.references, repairs)
 }
 
+// No plan edits a line of a locked list.
+claim before report.render(_, repairs) {
+  last lists.read_all returned input and every list in input.lists {
+    not list.is_locked or every at in list.start..list.end {
+      repairs.findings[at].new_path() == input.references[at].path
+    }
+  }
+}
+
 // A script is for the same plan as the report, and for the lists as they were read.
 claim before script.render(_, tree, repairs, origins) {
   (any report.render(reported_tree, reported) returned _ {

@@ -113,6 +113,7 @@ fn draft(tree: Tree, take references: List<Reference>) -> Plan {
   proof choice_is_as_promised(tree.entries, names.items, chosen.items, held, locked, plan)
   proof plan_only_changes_case(tree, resolver, chosen.items, plan)
   proof carrying_out_renames(tree, old references, chosen.items, plan)
+  proof locked_lines_keep_their_paths(tree, chosen.items, plan.findings)
   proof carrying_out_keeps_routes(tree, old references, resolver, chosen.items, plan)
   proof every_meaning_is_reached_or_listed(tree, plan)
   plan

@@ -507,6 +507,43 @@ proof fn named_entries_exist(entries: [Entry], start: Id, parts: [[u8]]) {
   if parts.size > 0 { named_entries_exist(entries, start, parts[..parts.size - 1]) }
 }
 
+// Whether a locked line only needs an edit if it's one that the plan would otherwise mend.
+spec fn are_locked_lines_kept(findings: [Finding]) -> Bool {
+  every finding in findings {
+    if finding.reference.is_locked and finding.resolution.outcome is not :mendable(_) {
+      finding.right_path == finding.reference.path
+    }
+  }
+}
+
+proof fn locked_lines_keep_their_paths(tree: Tree, names: [Text], findings: [Finding]) {
+  require has_true_verdicts(tree, findings), names.size == tree.entries.size
+  require every finding in findings {
+    is_respelled(names, finding)
+      and (finding.resolution.outcome is :works(_) | :mendable(_)
+        or finding.right_path == finding.reference.path)
+  }
+
+  require every id: Id, entry in tree.entries {
+    if is_in_working_locked_line(findings, id) { names[Int(id)] == entry.name }
+  }
+
+  claim are_locked_lines_kept(findings)
+
+  prove every finding in findings {
+    if finding.reference.is_locked and finding.resolution.outcome is :works(_) {
+      finding.right_path == finding.reference.path
+    }
+  } by {
+    path = finding.reference.path
+    start = start_of(base_of(tree, finding.reference), path)
+    named_entries_exist(tree.entries, start, path.parts('/'))
+    kept_names_need_no_edit(tree.entries, names, start, path.parts('/'))
+    parts_rejoin(path, path.parts('/'), "/")
+    parts_rejoin(finding.right_path, finding.right_path.parts('/'), "/")
+  }
+}
+
 proof fn carrying_out_keeps_routes(
   tree: Tree,
   references: [Reference],
@@ -527,8 +564,11 @@ proof fn carrying_out_keeps_routes(
     if is_linked_from_outside(entries, id) { names[Int(id)] == entry.name }
   }
 
+  require are_locked_lines_kept(plan.findings)
+
   claim promises.only_respells(tree, plan)
   claim promises.keeps_what_works(tree, plan)
+  claim promises.respects_locks(tree, plan)
   claim promises.mends_the_rest(tree, plan)
 
   links = resolver.mended
