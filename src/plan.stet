@@ -204,9 +204,7 @@ fn in_working_locked_lines(findings: [Finding]) -> Set<Id> {
   claim every id: Id { result.has(id) == is_in_working_locked_line(findings, id) }
 
   var ids = Set<Id>()
-  for at, finding in findings {
-    invariant every id: Id { ids.has(id) == is_in_working_locked_line(findings[..at], id) }
-
+  for finding in findings {
     if finding.reference.is_locked and finding.resolution.outcome is :works(route) {
       ids.extend(route.named)
     }
