@@ -50,6 +50,24 @@ shown. It exits with 0 if all is well, 1 if there's something to do, and 2 if it
 input or print the plan. A closed pipe, as after `| head`, gives 141. Two million references take
 about 4 seconds and 1 GB.
 
+## Lists that you may not edit
+`--locked LIST` reads one more list, such as a vendor's, and locks it. Give it once for each such
+list, with `-` for standard input. Locked lists are read after the others, and with one, standard
+input is only read if you name it. A list that's given both ways, by any of its names, is read once,
+at its first place, and is locked.
+
+Its lines count like any others, but the plan never edits one. If a line is in the wrong case and
+the renames don't put it right, or if it needs its backslashes turned, it's left for a person, with
+the path that works once the plan is carried out:
+
+```text
+Left for a person:
+  pack.txt:1: "faces/ANN.png" is locked, and should be "faces/ann.png"
+```
+
+A locked line that works today couldn't follow a rename, so the names in it are kept, even if that
+costs more edits elsewhere. The report says that a locked list rules the rename out.
+
 ## Carrying out the plan
 With `--script`, it prints a shell script, and the report goes to standard error. The plan and the
 exit code are the same. If there's nothing to edit or rename, the script is empty.
@@ -69,10 +87,10 @@ permissions and its other names, and only the edited references change.
 
 Before it changes anything, the script checks that every list file is as it was read, that each link
 to be edited has its old target, that each entry to be renamed is there and its new name is free,
-and that it may write what it has to. If not, it names the path and exits with 1, so a second run
-refuses. Print a new script then. One that's cut short does nothing. If a step fails all the same,
-the script names it and exits with 1. The steps before it stay done, and a list that was partly
-written gets its old text back.
+that no list to be edited has become the same file as a locked one, and that it may write what it
+has to. If not, it names the path and exits with 1, so a second run refuses. Print a new script
+then. One that's cut short does nothing. If a step fails all the same, the script names it and exits
+with 1. The steps before it stay done, and a list that was partly written gets its old text back.
 
 Standard input and pipes can't be edited. If the plan edits a line from one, there's no script, and
 the exit code is 2: give that list as a file.
@@ -91,6 +109,8 @@ the exit code is 2: give that list as a file.
   follows those renames, and an unclear one may load the twin that it spells after them. Both stay
   listed for a person.
 - A name never takes a spelling of more than 255 bytes, even if that would save edits.
+- A lock is on a file's text. A copy of the list, even one that's piped in, is another list. A file
+  that a locked list refers to may still be renamed, unless one of its working lines names it.
 - The script notices no other change to the tree, such as a new file, twin or link, nor any change
   to a list from standard input or a pipe. A rename can break a link that was added since, so run
   the checker again afterward.
@@ -113,13 +133,16 @@ src/model.stet, a plain model of how Linux follows a path that shares no code wi
 - A reference that could mean two files is left for a person. It's never edited, unless it works
   today: then it follows the renames on its way, and keeps its file. One that's missing, or blocked
   by a link, isn't edited.
+- No line of a list that was read as locked is edited, and one that works still reaches its file. If
+  one is left for a person just because it's locked, it doesn't work today, and the path that the
+  plan gives for it reaches the file that it meant. Which lists are locked is only tested.
 - A person gets nothing else but missing references, and those that are blocked by a link. In a
   tree with no links, none is blocked.
 - Each name in the asset folder gets the spelling that needs the fewest edits over all the
-  references and links, and a tie keeps it. There are just four exceptions. A name stays if a link
-  outside relies on it, or if it's a twin that an unclear reference could go through. It may pass
-  over a spelling that a twin has or gets, and it never takes one of more than 255 bytes. Nothing
-  outside the asset folder is renamed.
+  references and links, and a tie keeps it. There are just five exceptions. A name stays if a link
+  outside relies on it, if it's in a locked line that works, or if it's a twin that an unclear
+  reference could go through. It may pass over a spelling that a twin has or gets, and it never
+  takes one of more than 255 bytes. Nothing outside the asset folder is renamed.
 - A rename changes nothing but case, and no folder ends up with one name twice. An edit changes
   nothing but case, and the backslashes of a line that found nothing with them.
 - The plan has the true costs of keeping and of changing each name that's spelled in another way.
@@ -149,15 +172,16 @@ SHA-256 of the text that was worked out for it, both before and after it writes.
 **Only tested**
 - Reading the lists, with their byte-order marks and zero bytes. Reading the tree, and finding the
   names and links outside it. A disk that ignores case is only simulated.
+- That a lock covers every name of its list, and that no script writes that list.
 - That the model is true to Linux.
 - Which broken links can be mended, and so which references are blocked.
 - Which of several routes to one file is used, and who wins a tie between new spellings or twins.
 - The report's words, layout and totals, and the exit code.
 - The script's checks, steps and messages.
 
-test/kernel.py carries out the printed plan on 2,000 random real trees with twins, links and
-backslashes. It asks Linux which file each reference reaches before and after, and works out every
-spelling, cost and total again from the answers. For 400 of them, the script then has to make the
-same changes. test/script.py runs scripts in `sh` and bash, with hostile names, with changes made
-since the plan, cut short, and with tools that fail. test/large.sh has one make 50,000 edits in a
-list of a million lines.
+test/kernel.py carries out the printed plan on 2,500 random real trees with twins, links and
+backslashes, 500 of them with a locked list. It asks Linux which file each reference reaches before
+and after, and works out every spelling, cost and total again from the answers. For one in five, the
+script then has to make the same changes. test/script.py runs scripts in `sh` and bash, with hostile
+names, with locked lists, with changes made since the plan, cut short, and with tools that fail.
+test/large.sh has one make 50,000 edits in a list of a million lines.
