@@ -40,7 +40,7 @@ claim before script.render(_, tree, repairs, origins) {
 data Options {
   assets: cli.File,  // the folder that the references start from
   lists: List<cli.FileOrDash>,  // a file with one reference on each line, or else standard input
-  locked: List<cli.FileOrDash>,  // a list to check but never edit, or - for standard input
+  locked: List<cli.FileOrDash>,  // a list to check but never edit
   script: Bool,  // print a shell script that carries out the plan, and the report on standard error
 }
 
