@@ -121,46 +121,47 @@ the exit code is 2: give that list as a file.
 NOTES.md has the finer rules.
 
 ## How sure it is
-**Proved**, for any plan that it prints. src/promises.stet states each promise, in the terms of
-src/model.stet, a plain model of how Linux follows a path that shares no code with the program.
-- It changes no file, and starts no program.
-- Once the plan is carried out, every reference that worked reaches the same file. So does every
-  link that worked, in the tree or met outside it.
-- Every broken reference that isn't left for a person then reaches the one file that it meant. A
-  line that finds nothing as it's written, even with case ignored, means a slash by each backslash.
-- No reference to a real file is overlooked: it reaches that file, or is left for a person as one
-  that could mean it.
-- A reference that could mean two files is left for a person. It's never edited, unless it works
-  today: then it follows the renames on its way, and keeps its file. One that's missing, or blocked
-  by a link, isn't edited.
-- No line of a list that was read as locked is edited, and one that works still reaches its file. If
-  one is left for a person just because it's locked, it doesn't work today, and the path that the
-  plan gives for it reaches the file that it meant. Which lists are locked is only tested.
-- A person gets nothing else but missing references, and those that are blocked by a link. In a
-  tree with no links, none is blocked.
-- Each name in the asset folder gets the spelling that needs the fewest edits over all the
-  references and links, and a tie keeps it. There are just five exceptions. A name stays if a link
-  outside relies on it, if it's in a locked line that works, or if it's a twin that an unclear
-  reference could go through. It may pass over a spelling that a twin has or gets, and it never
-  takes one of more than 255 bytes. Nothing outside the asset folder is renamed.
-- A rename changes nothing but case, and no folder ends up with one name twice. An edit changes
-  nothing but case, and the backslashes of a line that found nothing with them.
-- The plan has the true costs of keeping and of changing each name that's spelled in another way.
-- The report's lists have one line for each edit, rename and problem in the plan, and no other.
+**Proved**, for any plan that it prints. The promises about plans are in src/promises.stet. They rest
+on src/model.stet, a plain model of how Linux follows a path that shares no code with the program.
+- The checker changes no file, and starts no program.
+- Once the plan is carried out, every reference and link that worked reaches the same file.
+- Every broken reference that isn't left for a person then reaches the one file that it meant. If a
+  line finds nothing as it's written, even with case ignored, its backslashes are taken as slashes.
+- A reference that could mean two files is left for a person, with all the files that it could mean.
+  It isn't edited, unless it works today and has to follow a rename to keep its file.
+- A locked line is never edited. If it's left for a person just because it's locked, it doesn't work
+  today, and the path that it "should be" reaches the file that it meant, after the plan.
+- The only other references that are left for a person are missing, or *blocked*: they mean one
+  file, but go through a link that the plan can't mend. Neither kind is edited. It's proved that a
+  blocked one is broken and means one file, and that none is blocked if there are no links. That a
+  link is really in its way is only tested.
+- Each name in the asset folder gets the spelling that needs the fewest edits, and a tie keeps it.
+  Links count as references, but missing, unclear and blocked ones have no say. There are just five
+  exceptions. A name stays if a link outside relies on it, if it's in a locked line that works, or
+  if it's a twin that an unclear or blocked reference could go through. It may pass over a spelling
+  that a twin has or gets, and it never takes one of more than 255 bytes.
+- A rename changes nothing but case, and no folder ends up with one name twice. Nothing outside the
+  asset folder is renamed. An edit changes nothing but case, and the backslashes of a line that
+  found nothing with them.
+- The costs that the plan gives, to keep a name and to rename it, are right.
+- One line of the report is made for each edit, each rename and each reference that's left for a
+  person. What the lines say, and that they're all printed, is only tested.
 
 **Proved** of `--script`, by the claims in src/main.stet, script.stet, lists.stet and shell.stet.
-What the script does when it's run is only tested.
-- The script is written from the same plan as the report, and is all that goes to standard output.
-- It's refused for a list just if the plan edits a line of it and no file is known for it, and then
-  nothing goes to standard output. Telling a file from a stream is only tested.
-- In the text that's worked out for a list, a line's edit puts the new path in the old one's place,
-  and every other byte stays. Matching the plan's edits to their lines is only tested.
-- Any bytes that are quoted make one word with just those bytes and nothing to run, in a small model
-  of `sh`. That every name is quoted, and stays so inside the script, is only tested.
+That the script has the plan's steps, and all that it does when it's run, is only tested.
+- The script and the report are made from one plan, and only the script goes to standard output.
+- If the plan edits a list that wasn't given as a file, there's no script, and nothing goes to
+  standard output. Telling a file from a stream is only tested.
+- In a list's new text, each edit puts the new path in the old one's place, and every other byte
+  stays. Matching the plan's edits to their lines is only tested.
+- A name that's quoted for the shell is read back as just that name, with nothing to run, in a small
+  model of `sh`. That every name is quoted, and stays so inside the script, is only tested.
 
 **Where the proofs stop**
-- They start from the lines that were read and a snapshot of the tree, and end before the report's
-  words. They don't say that a run ends with a plan, and not a panic.
+- They cover only the lines, files and links that the checker read. It doesn't read a link outside
+  the asset folder that no reference goes through, and it can't follow one in /proc, such as
+  /proc/self/cwd. A rename can break a path through either.
+- They don't say that a run ends with a plan, and not a panic.
 - The model has no permissions, and no limit on the length of a path. It makes all the renames at
   once. With case ignored, it follows links that nest up to 40 deep.
 
@@ -172,10 +173,11 @@ SHA-256 of the text that was worked out for it, both before and after it writes.
 **Only tested**
 - Reading the lists, with their byte-order marks and zero bytes. Reading the tree, and finding the
   names and links outside it. A disk that ignores case is only simulated.
-- That a lock covers every name of its list, and that no script writes that list.
+- That `--locked` locks the right lists, under all their names, and that no script writes one.
 - That the model is true to Linux.
 - Which broken links can be mended, and so which references are blocked.
-- Which of several routes to one file is used, and who wins a tie between new spellings or twins.
+- Which of several routes to one file is used, which of two new spellings wins a tie, and which twin
+  gets a spelling that both want. These can change how many edits a plan needs.
 - The report's words, layout and totals, and the exit code.
 - The script's checks, steps and messages.
 
