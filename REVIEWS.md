@@ -80,3 +80,80 @@ The script:
 - It edits a list in a `cp -al` backup too, where the folders keep their old names.
 - In a sticky folder, another user's entry passes the check of what it may write. The lists are
   edited and then the rename fails, so lines that worked are broken until a new script is run.
+
+## 2027-01-07, of 3802927
+Four more bugs: a slow script for a large game, and three on rare input. The code is as it was for
+the review above, so its three are still open, and the numbers go on from them.
+
+**Tried,** on the built program, where the review above didn't look:
+- Scripts, in dash and bash. 5,000 random trees had names made of odd bytes, some run in a UTF-8
+  locale, with `sh -e` or with POSIXLY_CORRECT. 280 runs were sent signals at random moments, or ran
+  twice at once, and no list was left torn. Others ran in a copy, or had large plans of mixed steps.
+- Lists that grow, are rewritten or are replaced while they're read, and one from a socket.
+- 2,500 random trees with chains of about 40 links, every pair of cases in Python's Unicode tables,
+  ties among spellings, paths with `/./`, and an outside folder that can't be listed.
+- Large inputs of other shapes, none of which took the checker over 9 s: 300,000 files in a folder,
+  100,000 outside, 50,000 pairs of twins, 90,000 wrong links with 30,000 loops, 30,000 lists, and a
+  line of 4 MB.
+
+A disk that ignores case still wasn't tried, nor a full one.
+
+### Bugs, worst first
+**4. A script takes minutes if a large plan also has many lists or renames.**
+```sh
+mkdir -p assets/art/faces lists; touch assets/art/faces/ann.png
+yes 'art\faces\ann.png' | head -1000000 | split -l 1000 -a 3 - lists/
+casehunt --script assets lists/* > fix.sh 2> report    # 4 s
+sh fix.sh                                              # 202 s
+```
+- Right: about 30 s. The same million edits in one list take 11 s, and 1,000 lists with one edit
+  each take 17 s. Lists from Windows need an edit on every line, and README.md speaks of two million.
+- Seen: the result is right, but it takes 202 s in dash, and prints nothing meanwhile. Half the
+  input takes 56 s, so the time grows with its square. In bash, that half takes 223 s. Renames do it
+  too: 5,000 take 13 s by themselves, and about 150 s beside a million edits in one list.
+
+**5. A script can write a locked list that was given as standard input.**
+```sh
+mkdir assets; touch assets/a; printf 'A\na\n' > pack; cp pack cast
+casehunt --script assets cast --locked - < pack > fix.sh
+ln -sf pack cast; sh fix.sh; cat pack
+```
+- Right: it refuses, as it does with `--locked pack`. By NOTES.md, it "refuses if a list that it
+  would edit has since become the same file as a locked one", and by rule 11 no script writes one.
+  README.md's limits excuse a change to a list from standard input, but what changed here is `cast`.
+- Seen: "Done: 1 reference edited", exit 0, and the first line of `pack` is now `a`.
+
+**6. In an outside folder that can't be listed, the plan chooses between twins.**
+```sh
+mkdir assets out; touch out/map out/Map; chmod 111 out
+printf '../out/MAP\n../out/map\n' | casehunt assets    # as root, under setpriv --bounding-set=-all
+```
+- Right: line 1 is left for a person. By NOTES.md, a name in such a folder "is only tried as it's
+  written", and by rule 3 the plan never chooses between twins. Without line 2, it "wasn't found".
+- Seen: `"../out/MAP" -> "../out/map"`, and nothing is left for a person. Once that edit is made, a
+  second run exits with 0.
+
+**7. `--script` can panic on a list that's saved just as it's read.**
+```sh
+mkdir assets; touch assets/a assets/linux list
+timeout 20 sh -c 'while :; do echo A > list; done' &
+for i in $(seq 10000); do casehunt --script assets list 2>&1 > /dev/null; done | grep Panic
+casehunt --script assets /proc/sys/kernel/ostype       # the same panic, every time
+```
+- Right: a plan for the text that was read, or a message and exit 2, as on the other runs.
+- Seen: `Panic at src/lists.stet:166 "a reference was read from its line"`, with exit 101 and no
+  script. That was 2 runs in 30,000, and none in 10,000 without `--script`.
+
+### For the owner to decide
+Each was seen, and is deliberate or within the rules, but could hurt a user.
+- **`cat ours/* | casehunt assets --locked pack` ignores the piped lists,** as the ticket asks, and
+  doesn't say so. Two wrong lines in `pack` then renamed a folder that nine piped lines relied on.
+- **A trial run in a copy of the game, which README.md allows, can break the real one.** If a list
+  is a link to `../shared/list`, the script edits the shared list but renames only the copy's
+  folders. And a working link to `/…/game/assets/art` is left dangling in the copy. Both say "Done".
+- If a script stops after its edits, a new one may not finish the job. With `art/map` and `art/Map`,
+  the working line `art/map` had been edited to `Art/map`, so the new plan calls it unclear.
+- A list whose lines end in CR alone is one missing line, so its references have no say, and a
+  rename breaks those that worked. The same goes for a last line that ends in CR alone.
+- A line that starts with a slash or a backslash starts from this machine's `/`, and not from the
+  asset folder. So `/art/x` is missing and has no say, and `/Media` is edited to the system's `/media`.
