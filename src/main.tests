@@ -711,3 +711,68 @@ test "a locked list that can't be read gives no plan" with scenarios {
     expect run_command("assets cast.txt --locked -", input: "a\u{0}") == refusal("-")
   })
 }
+
+test "a --locked after the asset folder locks every list of a wildcard" with scenarios {
+  with_faces(() => {
+    write_file("cast.txt", "Faces/ann.png\n")
+    write_file("vendor/a.txt", "faces/ANN.png\n")
+    write_file("vendor/b.txt", "faces/BO.png\n")
+    expect run_command("assets cast.txt --locked vendor/a.txt vendor/b.txt") == CommandResult {
+      exit_code: 1,
+      stdout: """
+        Edit these references:
+          cast.txt:1: "Faces/ann.png" -> "faces/ann.png"
+
+        Keep these names:
+          "faces" (1 edit, against 3 to rename it "Faces")
+          "faces/ann.png" (1 edit, against 2 to rename it "ANN.png")
+          "faces/bo.png" (1 edit, against 1 to rename it "BO.png")
+
+        Left for a person:
+          vendor/a.txt:1: "faces/ANN.png" is locked, and should be "faces/ann.png"
+          vendor/b.txt:1: "faces/BO.png" is locked, and should be "faces/bo.png"
+
+        3 references: 0 working, 3 in the wrong case, 0 unclear, 0 missing.
+        Plan: 1 reference to edit, 0 renames, 2 left for a person.
+
+        """,
+    }
+  })
+}
+
+test "a --locked after the asset folder reaches past other options" with scenarios {
+  with_faces(() => {
+    write_file("a.txt", "faces/ann.png\n")
+    write_file("b.txt", "faces/BO.png\n")
+    result = run_command("assets --locked a.txt --script -- b.txt")
+    expect result.exit_code == 1 and result.stdout == "" and result.stderr.contains("is locked")
+  })
+}
+
+test "a --locked before the asset folder takes one list, and locked lists keep their order"
+    with scenarios {
+  with_faces(() => {
+    write_file("a.txt", "faces\\ann.png\n")
+    write_file("b.txt", "faces\\bo.png\n")
+    write_file("c.txt", "gone.png\n")
+    write_file("cast.txt", "faces\\bo.png\n")
+    command = "--locked a.txt assets cast.txt --locked b.txt - --locked c.txt"
+    expect run_command(command, input: ".\\faces\\ann.png\n") == CommandResult {
+      exit_code: 1,
+      stdout: """
+        Edit these references:
+          cast.txt:1: "faces\\\\bo.png" -> "faces/bo.png" (backslashes)
+
+        Left for a person:
+          a.txt:1: "faces\\\\ann.png" is locked, and should be "faces/ann.png"
+          b.txt:1: "faces\\\\bo.png" is locked, and should be "faces/bo.png"
+          -:1: ".\\\\faces\\\\ann.png" is locked, and should be "./faces/ann.png"
+          c.txt:1: "gone.png" wasn't found
+
+        5 references: 0 working, 0 in the wrong case, 0 unclear, 1 missing, 4 with backslashes.
+        Plan: 1 reference to edit, 0 renames, 4 left for a person.
+
+        """,
+    }
+  })
+}
