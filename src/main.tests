@@ -776,3 +776,61 @@ test "a --locked before the asset folder takes one list, and locked lists keep t
     }
   })
 }
+
+// How a list is put on the command line.
+table Lead  | text: Str            | locks: Bool {
+  bare      | ""                   | false
+  scripted  | "--script "          | false
+  locked    | "--locked "          | true
+  joined    | "--locked="          | true
+  separated | "--locked --script " | true
+}
+
+// Every list has one line that needs an edit, so the report shows which are locked, and in what
+// order. One of the later lists may be standard input, and those from some point on follow `--`.
+test "any command line locks just the lists that it should, in their order" (
+  early: List<Bool>,
+  later: List<Lead>,
+  dash: u8,
+  operands: u8,
+) with scenarios {
+  var command = "", own = List<Text>(), locked = List<Text>()
+  for at, is_joined in early {
+    command.add("--locked{if is_joined { "=" } else { " " }}early{at} ")
+    locked.push("early{at}")
+  }
+
+  command.add("assets")
+  for at, lead in later {
+    name = if at == Int(dash % 8) { "-" } else { "later{at}" }
+    command.add(" {lead.text}{name}")
+    if later[..=at].any(each_lead => each_lead.locks) { locked.push(name) } else { own.push(name) }
+  }
+
+  is_locking = each(false, true)
+  command.add(if is_locking { " --locked --" } else { " --" })
+  for at in 0..=Int(operands % 3) {
+    command.add(" -last{at}")
+    if is_locking or later.any(lead => lead.locks) {
+      locked.push("-last{at}")
+    } else {
+      own.push("-last{at}")
+    }
+  }
+
+  with_faces(() => {
+    for name in own + locked { write_file("./{name}", `faces\bo.png`) }
+    result = run_command(command, input: `faces\bo.png`)
+    report = result.stdout + result.stderr
+    if command.contains("--script") and own.has("-") {
+      expect result.exit_code == 2 and report.contains("give it as a file")
+    } else {
+      expect lists_with(report, "(backslashes)") == own
+        and lists_with(report, "is locked,") == locked
+    }
+  })
+}
+
+fn lists_with(report: Str, words: Str) -> List<Text> {
+  report.lines().filter(line => line.contains(words)).map(line => "{line.trim().cut(':').0}")
+}
