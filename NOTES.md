@@ -57,6 +57,8 @@ Twins are names in one folder that differ only in case.
   of a name.
 - A zero byte in any list means no plan. Other bytes that aren't UTF-8 are allowed in a name.
 - A list that's named twice is read once. A line that's repeated counts each time.
+- After ASSETS, a `--locked` needs a list somewhere after it, and `--locked=LIST` locks the rest too.
+  Before ASSETS, its list has to come straight after it.
 - A list's names include its hard links, the links to it, and `-` or /dev/stdin if it's standard
   input. A copy of it, even one that's piped in, is another list.
 - A locked line that works keeps each name that's written in it. A link that it goes through may

@@ -51,12 +51,19 @@ input or print the plan. A closed pipe, as after `| head`, gives 141. Two millio
 about 4 seconds and 1 GB.
 
 ## Lists that you may not edit
-`--locked LIST` reads one more list, such as a vendor's, and locks it. Give it once for each such
-list, with `-` for standard input. Locked lists are read after the others, and with one, standard
-input is only read if you name it. A list that's given both ways, by any of its names, is read once,
-at its first place, and is locked.
+`--locked` marks lists that are checked but never edited, such as a vendor's. After ASSETS, it locks
+every list after it, to the end of the command line, so your own lists go first. That includes `-`,
+and lists after another option or `--`. Before ASSETS, each `--locked` takes one list.
 
-Its lines count like any others, but the plan never edits one. If a line is in the wrong case and
+```text
+casehunt assets cast.txt extras.txt --locked vendor/*.txt
+```
+
+Locked lists are read after the others, in the order given, and with one, standard input is only
+read if you name it. A list that's given both ways, by any of its names, is read once, at its first
+place, and is locked.
+
+Locked lines count like any others, but the plan never edits one. If a line is in the wrong case and
 the renames don't put it right, or if it needs its backslashes turned, it's left for a person, with
 the path that works once the plan is carried out:
 

@@ -1,6 +1,7 @@
-// casehunt ASSETS [LIST...] [--locked LIST]...
+// casehunt ASSETS [LIST...] [--locked LIST...]
 import cli
 import io
+import ./command { Options }
 import ./disk
 import ./lists
 import ./plan
@@ -35,19 +36,6 @@ claim before script.render(_, tree, repairs, origins) {
     and origins == input.lists
 }
 
-// Finds asset references that only work where letter case is ignored, and prints a repair plan.
-// Exits with 0 if all is well, 1 if there's something to do, and 2 if it couldn't tell.
-data Options {
-  assets: cli.File,  // the folder that the references start from
-  lists: List<cli.FileOrDash>,  // a file with one reference on each line, or else standard input
-  locked: List<cli.FileOrDash>,  // a list to check but never edit
-  script: Bool,  // print a shell script that carries out the plan, and the report on standard error
-}
-
-Options is cli.Cli {
-  assets as "ASSETS", lists as "LIST", locked as "--locked LIST"
-}
-
 // Returns whether all is well.
 fn run(options: Options) -> Bool {
   // It prints the report on one plan, or else the script for it, and nothing more.
@@ -80,7 +68,12 @@ fn run(options: Options) -> Bool {
 }
 
 fn main() -> u8 {
-  options = cli.read<Options>("casehunt") catch e { return cli.report(e) }
+  options = command.read() catch e {
+    if e.reason is not :help { return cli.report(e) }
+    Console.print(command.help)
+    return 0
+  }
+
   is_all_well = run(options) catch e { return io.report(2, "casehunt: {e}") }
   if is_all_well { 0 } else { 1 }
 }

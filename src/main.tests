@@ -834,3 +834,34 @@ test "any command line locks just the lists that it should, in their order" (
 fn lists_with(report: Str, words: Str) -> List<Text> {
   report.lines().filter(line => line.contains(words)).map(line => "{line.trim().cut(':').0}")
 }
+
+test "a --locked with no list of its own is refused" with scenarios {
+  with_faces(() => {
+    write_file("cast", "faces/bo.png\n")
+    command = each(
+      "assets cast --locked",
+      "assets cast --locked --script --",
+      "assets --locked cast --locked",
+      "--locked --script cast assets",
+      "--locked -- cast assets",
+    )
+    expect run_command(command) == CommandResult {
+      exit_code: 2,
+      stderr: "casehunt: --locked needs a value after it: LIST (see --help)\n",
+    }
+  })
+}
+
+test "a locked list or a dash isn't taken for the asset folder" with scenarios {
+  with_faces(() => {
+    result = run_command(each("--locked assets", "--locked=assets", "- assets"))
+    expect result.exit_code == 2 and result.stderr.contains("ASSETS")
+  })
+}
+
+test "the help says how far --locked reaches" with scenarios {
+  with_faces(() => {
+    result = run_command(each("--help", "-h", "assets --locked cast --help"))
+    expect result.exit_code == 0 and result.stdout.contains("locks every list after it")
+  })
+}
