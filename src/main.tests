@@ -1,5 +1,6 @@
 // These tests run the real main on a simulated machine.
 import file_details
+import system
 import server/scenarios { CommandResult, main_host, run_command, start_command, write_file }
 
 fn with_game(scene: fn()) {
@@ -863,5 +864,52 @@ test "the help says how far --locked reaches" with scenarios {
   with_faces(() => {
     result = run_command(each("--help", "-h", "assets --locked cast --help"))
     expect result.exit_code == 0 and result.stdout.contains("locks every list after it")
+  })
+}
+
+// In Shift-JIS, these are two different letters.
+fn a_in_katakana(ending: Str) -> List<u8> { concat([[0x83], "A", ending]) }
+fn di_in_katakana(ending: Str) -> List<u8> { concat([[0x83], "a", ending]) }
+
+fn write_asset(name: [u8]) { write_file("assets/{system.decode_file_name(name)}", "") }
+
+test "a Japanese letter isn't taken for another in a different case" with scenarios {
+  with_faces(() => {
+    write_asset(di_in_katakana(".png"))
+    count = each(1, 2)
+    report =
+      run_command("assets", input: List.filled(count, a_in_katakana(".png\n")).join([])).stdout
+    expect report.contains(`-:1: "\x83A.png" wasn't found`)
+    expect report.contains("Plan: 0 references to edit, 0 renames, {count} left for a person.")
+  })
+}
+
+test "two Japanese letters aren't twins, and the rest of their names has a case" with scenarios {
+  with_faces(() => {
+    write_asset(a_in_katakana(".png"))
+    write_asset(di_in_katakana(".png"))
+    expect run_command("assets", input: a_in_katakana(".png")) == CommandResult { stdout: all_well }
+    expect run_command("assets", input: a_in_katakana(".PNG")).stdout
+      .contains(`-:1: "\x83A.PNG" -> "\x83A.png"`)
+  })
+}
+
+test "a letter after a Japanese one in UTF-8 has a case" with scenarios {
+  with_faces(() => {
+    write_file("assets/アa.png", "")
+    expect run_command("assets", input: "アA.png\n") == CommandResult {
+      exit_code: 1,
+      stdout: """
+        Edit these references:
+          -:1: "アA.png" -> "アa.png"
+
+        Keep these names:
+          "アa.png" (1 edit, against 1 to rename it "アA.png")
+
+        1 reference: 0 working, 1 in the wrong case, 0 unclear, 0 missing.
+        Plan: 1 reference to edit, 0 renames, 0 left for a person.
+
+        """,
+    }
   })
 }
