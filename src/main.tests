@@ -913,3 +913,58 @@ test "a letter after a Japanese one in UTF-8 has a case" with scenarios {
     }
   })
 }
+
+// What can come before a letter. The program escapes a stray byte as a code point such as U+10FE83,
+// and a name can really hold one of those too.
+table Before     | bytes: [u8]                    | is_valid: Bool {
+  nothing        | []                             | true
+  katakana       | [0xe3, 0x82, 0xa2]             | true
+  escape         | [0xf4, 0x8f, 0xba, 0x83]       | true
+  last_escape    | [0xf4, 0x8f, 0xbb, 0xbf]       | true
+  stray_then_dot | [0x83, '.']                    | true
+  shift_jis      | [0x83]                         | false
+  latin          | [0xe9]                         | false
+  highest        | [0xff]                         | false
+  cut_katakana   | [0xe3, 0x82]                   | false
+  cut_escape     | [0xf4, 0x8f, 0xba]             | false
+  broken_escape  | [0xf4, 0x8f, 0xba, 0xe9]       | false
+  escape_and_one | [0xf4, 0x8f, 0xba, 0x83, 0x83] | false
+  surrogate      | [0xed, 0xa0, 0x80]             | false
+}
+
+table Letter | lower: Str | upper: Str {
+  ascii      | "a"        | "A"
+  accented   | "é"        | "É"
+  kelvin     | "k"        | "\u{212a}"
+}
+
+data Piece { before: Before, letter: Letter, is_upper: Bool, is_miswritten: Bool }
+
+fn Piece.bytes(self, is_upper: Bool) -> List<u8> {
+  concat([@before.bytes, if is_upper { @letter.upper } else { @letter.lower }])
+}
+
+test "a name is found in another case unless that's of a letter after a stray byte" (
+  pieces: [Piece; 3],
+) with scenarios {
+  name = system.decode_file_name(pieces.flat_map(piece => piece.bytes(piece.is_upper)))
+  written = pieces.flat_map(piece => piece.bytes(piece.is_upper != piece.is_miswritten))
+  is_found = pieces.all(piece => piece.before.is_valid or not piece.is_miswritten)
+  with_faces(() => {
+    write_file("assets/{name}/file", "")
+    write_file("outside/{name}", "")
+    make_link("assets/door", system.any_path(system.decode_file_name(written)))
+    lines = [
+      concat([written, "/FILE"]),
+      concat([written, `\file`]),
+      concat(["../outside/", written]),
+      concat(["door/file"]),
+    ]
+    report = run_command("assets", input: lines.join(['\n'])).stdout
+    if is_found {
+      expect report.contains(" 0 left for a person.")
+    } else {
+      expect report.contains("Plan: 0 references to edit, 0 renames, 4 left for a person.")
+    }
+  })
+}

@@ -4,7 +4,7 @@ import ./model {
   target_of, through,
 }
 import ./plan { Decision, Finding, Plan, Reference }
-import ./tree { Entry, Id, Tree, is_link, is_tree, key_of }
+import ./tree { Entry, Id, Tree, follows_stray_byte, is_link, is_tree, key_of }
 import ./walk { place_of }
 
 pub spec fn are_kept(tree: Tree, references: [Reference], plan: Plan) -> Bool {
@@ -16,6 +16,7 @@ pub spec fn are_kept(tree: Tree, references: [Reference], plan: Plan) -> Bool {
     and respects_locks(tree, plan)
     and only_respells(tree, plan)
     and only_changes_case(tree.entries, plan)
+    and spares_caseless_letters(tree.entries, plan)
     and is_tree(carried_out(tree.entries, plan))  // No folder ends up with one name twice.
     and only_gives_names_that_fit(tree.entries, plan)
     and never_guesses(tree, plan.findings)
@@ -194,6 +195,26 @@ pub spec fn only_changes_case(entries: [Entry], plan: Plan) -> Bool {
 
 pub spec fn differ_only_in_case(parts: [[u8]], others: [[u8]]) -> Bool {
   parts.size == others.size and every at, part in parts { key_of(part) == key_of(others[at]) }
+}
+
+// No rename or edit changes a letter that comes straight after a byte that isn't valid UTF-8.
+pub spec fn spares_caseless_letters(entries: [Entry], plan: Plan) -> Bool {
+  (every id: Id {
+    keeps_caseless_letters(old_name(entries, id), new_name(entries, plan.decisions, id))
+  })
+    and every finding in plan.findings {
+      was = finding.meant().parts('/')
+      now = finding.right_path.parts('/')
+      finding.right_path == finding.reference.path
+        or (now.size == was.size
+          and every at, part in was { keeps_caseless_letters(part, now[at]) })
+    }
+}
+
+pub spec fn keeps_caseless_letters(was: [u8], now: [u8]) -> Bool {
+  every at, char in utf8_chars(was) {
+    if follows_stray_byte(utf8_chars(was), at) { utf8_chars(now).get(at) == char }
+  }
 }
 
 // A path's parts, with each name replaced by that of the entry which it stands for.

@@ -70,6 +70,23 @@ pub spec fn is_rising(ids: [Id]) -> Bool {
   }
 }
 
+// Whether a name's character number `at` comes straight after a byte that isn't valid UTF-8. Such a
+// byte is held as an escape, and so are the four bytes of a valid character that looks like one.
+pub spec fn follows_stray_byte(chars: [Int], at: Int) -> Bool {
+  0x80 <= escaped_byte(chars, at - 1) <= 0xff
+    and not (escaped_byte(chars, at - 4) == 0xf4
+      and escaped_byte(chars, at - 3) == 0x8f
+      and 0xba <= escaped_byte(chars, at - 2) <= 0xbb
+      and escaped_byte(chars, at - 1) <= 0xbf)
+}
+
+// `system.decode_file_name` escapes a byte by adding this to it.
+const escape_base = 0x10_fe00
+
+spec fn escaped_byte(chars: [Int], at: Int) -> Int {
+  if 0 <= at < chars.size and chars[at] >= escape_base { chars[at] - escape_base } else { 0 }
+}
+
 // Two names have the same key if they differ only in case.
 pub spec fn key_of(name: [u8]) -> [u8] {
   opaque
