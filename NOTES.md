@@ -26,6 +26,7 @@
 10. A script that refuses or is cut short changes nothing. One that fails loses no list's text.
 11. No plan edits a line of a locked list, and no script writes one, by any of its names.
 12. Without `--locked`, locking has no effect on a plan.
+13. No edit or rename changes a letter that comes straight after a byte that isn't valid UTF-8.
 
 ## Other rules
 Twins are names in one folder that differ only in case.
@@ -43,6 +44,7 @@ Twins are names in one folder that differ only in case.
   the twin that it spells, it's still listed.
 - Case is ignored by Unicode's simple folding, so É matches é, but ß doesn't match ss. An accent
   that's encoded in another way makes a reference missing.
+- A backslash after a byte that isn't valid UTF-8, as in the Shift-JIS ソ, is like any other.
 - A line that finds nothing as it's written, even with case ignored, is tried again with every
   backslash read as a slash. No other line is, and no link's target.
 - If it then means one file or folder, its names count like any others, and its slashes cost

@@ -50,6 +50,16 @@ shown. It exits with 0 if all is well, 1 if there's something to do, and 2 if it
 input or print the plan. A closed pipe, as after `| head`, gives 141. Two million references take
 about 4 seconds and 1 GB.
 
+## Names that aren't UTF-8
+A name's encoding can't be known, so there's one rule, for lines, links' targets and names on disk:
+a letter that comes straight after a byte that isn't valid UTF-8 has no case. In Shift-JIS, `\x83A`
+is ア and `\x83a` is ヂ, and neither is taken for the other. Every other letter keeps its case, so
+`\x83A.PNG` is edited to the file `\x83A.png`.
+
+The rule can err both ways. In Latin-1, the `S` of `caf\xe9S` is a real capital, but that line
+"wasn't found" if the file is `caf\xe9s`. And where Shift-JIS bytes happen to be valid UTF-8, as
+`\xc3\x83` is in `\xc3\x83A` (ﾃア), the letter after them still has a case.
+
 ## Lists that you may not edit
 `--locked` marks lists that are checked but never edited, such as a vendor's. After ASSETS, it locks
 every list after it, to the end of the command line, so your own lists go first. That includes `-`,
@@ -150,6 +160,9 @@ on src/model.stet, a plain model of how Linux follows a path that shares no code
 - A rename changes nothing but case, and no folder ends up with one name twice. Nothing outside the
   asset folder is renamed. An edit changes nothing but case, and the backslashes of a line that
   found nothing with them.
+- No edit or rename changes a letter that comes straight after a byte that isn't valid UTF-8. The
+  proof is about names as they're decoded, and that the decoding marks just those bytes is only
+  tested.
 - The costs that the plan gives, to keep a name and to rename it, are right.
 - One line of the report is made for each edit, each rename and each reference that's left for a
   person. What the lines say, and that they're all printed, is only tested.

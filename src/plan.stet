@@ -7,7 +7,10 @@ import ./promises {
 }
 import ./resolve { Resolution, Resolver }
 import ./spelling { Name, cost }
-import ./tree { Entry, Id, Tree, has_key, is_entry_name, is_link, is_tree, key_of }
+import ./tree {
+  Entry, Id, Tree, has_key, is_entry_name, is_link, is_tree, keeps_caseless_letters, key_of,
+  same_key_keeps_caseless_letters,
+}
 import ./walk { Landings, Route, can_retrace, landings_of, place_of, retrace }
 
 part proofs/choosing, proofs/renaming
@@ -112,6 +115,7 @@ fn draft(tree: Tree, take references: List<Reference>) -> Plan {
   proof verdicts_rule_out_guesses(tree, plan.findings)
   proof choice_is_as_promised(tree.entries, names.items, chosen.items, held, locked, plan)
   proof plan_only_changes_case(tree, resolver, chosen.items, plan)
+  proof caseless_letters_are_spared(tree.entries, plan)
   proof carrying_out_renames(tree, old references, chosen.items, plan)
   proof locked_lines_keep_their_paths(tree, chosen.items, plan.findings)
   proof carrying_out_keeps_routes(tree, old references, resolver, chosen.items, plan)

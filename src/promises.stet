@@ -4,7 +4,7 @@ import ./model {
   target_of, through,
 }
 import ./plan { Decision, Finding, Plan, Reference }
-import ./tree { Entry, Id, Tree, follows_stray_byte, is_link, is_tree, key_of }
+import ./tree { Entry, Id, Tree, is_link, is_tree, keeps_caseless_letters, key_of }
 import ./walk { place_of }
 
 pub spec fn are_kept(tree: Tree, references: [Reference], plan: Plan) -> Bool {
@@ -209,12 +209,6 @@ pub spec fn spares_caseless_letters(entries: [Entry], plan: Plan) -> Bool {
         or (now.size == was.size
           and every at, part in was { keeps_caseless_letters(part, now[at]) })
     }
-}
-
-pub spec fn keeps_caseless_letters(was: [u8], now: [u8]) -> Bool {
-  every at, char in utf8_chars(was) {
-    if follows_stray_byte(utf8_chars(was), at) { utf8_chars(now).get(at) == char }
-  }
 }
 
 // A path's parts, with each name replaced by that of the entry which it stands for.

@@ -1,6 +1,8 @@
 // A snapshot of the asset folder, which can look a name up exactly or with its case ignored.
 import unicode
 
+part proofs/tree
+
 pub type Id = index of Tree.entries
 
 pub const root = Id(0)  // the folder /, which is its own parent
@@ -70,9 +72,15 @@ pub spec fn is_rising(ids: [Id]) -> Bool {
   }
 }
 
+pub spec fn keeps_caseless_letters(was: [u8], now: [u8]) -> Bool {
+  every at, char in utf8_chars(was) {
+    if follows_stray_byte(utf8_chars(was), at) { utf8_chars(now).get(at) == char }
+  }
+}
+
 // Whether a name's character number `at` comes straight after a byte that isn't valid UTF-8. Such a
 // byte is held as an escape, and so are the four bytes of a valid character that looks like one.
-pub spec fn follows_stray_byte(chars: [Int], at: Int) -> Bool {
+spec fn follows_stray_byte(chars: [Int], at: Int) -> Bool {
   0x80 <= escaped_byte(chars, at - 1) <= 0xff
     and not (escaped_byte(chars, at - 4) == 0xf4
       and escaped_byte(chars, at - 3) == 0x8f
@@ -91,7 +99,22 @@ spec fn escaped_byte(chars: [Int], at: Int) -> Int {
 pub spec fn key_of(name: [u8]) -> [u8] {
   opaque
 
-  if name.is_ascii() { name.lower_ascii() } else { unicode.folded(name) }
+  if name.is_ascii() { return name.lower_ascii() }
+  unicode.utf8_of_chars(key_chars(utf8_chars(name)))
+}
+
+// A letter after a stray byte has no case, since it may be half of a letter in another encoding.
+spec fn key_chars(chars: [Int]) -> [Int] {
+  range_list(0, chars.size)
+    .map(at => if follows_stray_byte(chars, at) { chars[at] } else { folded(chars[at]) })
+}
+
+spec fn folded(code: Int) -> Int {
+  if 0 <= code < 0x11_0000 and Char.of(u32(code)) is some(char) {
+    return Int(unicode.fold_char(char))
+  }
+
+  code
 }
 
 pub spec fn has_key(entries: [Entry], id: Id, folder: Id, key: [u8]) -> Bool {
@@ -103,7 +126,26 @@ pub spec fn has_key(entries: [Entry], id: Id, folder: Id, key: [u8]) -> Bool {
 pub fn case_key(name: Str) -> Text {
   claim result == key_of(name)
 
-  if name.is_ascii() { name.lower_ascii() } else { unicode.fold_simple(name) }
+  if name.is_ascii() { return name.lower_ascii() }
+  chars = name.char_list()
+  var key = ""
+  for at, char in chars {
+    invariant key == unicode.utf8_of_chars(key_chars(utf8_chars(name))[..at])
+
+    key.push_char(if ends_in_stray_byte(chars[..at]) { char } else { unicode.fold_char(char) })
+  }
+
+  key
+}
+
+fn ends_in_stray_byte(chars: [Char]) -> Bool {
+  match chars {
+    // These escapes are the four bytes of a valid character.
+    [.., '\u{10fef4}', '\u{10fe8f}', '\u{10feba}' | '\u{10febb}', '\u{10fe80}'..='\u{10febf}'] =>
+      false
+    [.., '\u{10fe80}'..='\u{10feff}'] => true
+    else => false
+  }
 }
 
 // Makes an empty asset folder at `location`, which is an absolute path with no links in it.

@@ -650,3 +650,34 @@ proof fn every_meaning_is_reached_or_listed(tree: Tree, plan: Plan) {
     exact_case_is_a_meaning(tree.entries, start, path.parts('/'), 40)
   }
 }
+
+proof fn caseless_letters_are_spared(entries: [Entry], plan: Plan) {
+  require promises.only_changes_case(entries, plan)
+  claim promises.spares_caseless_letters(entries, plan)
+
+  prove every id: Id {
+    keeps_caseless_letters(promises.old_name(entries, id), new_name(entries, plan.decisions, id))
+  } by {
+    same_key_keeps_caseless_letters(
+      promises.old_name(entries, id),
+      new_name(entries, plan.decisions, id),
+    )
+  }
+
+  prove every finding in plan.findings {
+    if finding.resolution.outcome is :works(_) | :mendable(_) {
+      every at, part in finding.meant().parts('/') {
+        keeps_caseless_letters(part, finding.right_path.parts('/')[at])
+      }
+    }
+  } by {
+    if finding.resolution.outcome is :works(_) | :mendable(_) {
+      now = finding.right_path.parts('/')
+      prove every at, part in finding.meant().parts('/') {
+        keeps_caseless_letters(part, now[at])
+      } by {
+        same_key_keeps_caseless_letters(part, now[at])
+      }
+    }
+  }
+}
