@@ -308,6 +308,14 @@ def refuses_for_a_locked_list_after(change, words):
     refuses(script, words)
 
 
+@test()
+def refuses_for_locked_standard_input_after_a_link_to_it():
+    vendors_game()
+    script = script_for("assets", "cast", locked=["-"], stdin=open("pack"))
+    subprocess.run("ln -sf pack cast", shell=True, check=True)
+    refuses(script, 'cast" is now the locked list "./pack"')
+
+
 @test(*([name] for name in HOSTILE))
 def takes_any_name_as_a_locked_list(name):
     vendors_game()
