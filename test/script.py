@@ -316,6 +316,60 @@ def refuses_for_locked_standard_input_after_a_link_to_it():
     refuses(script, 'cast" is now the locked list "./pack"')
 
 
+def script_from(command):
+    """Runs a command line, in which `hunt` prints a script for the list cast."""
+    os.symlink("/dev/stdin", "input")
+    result = subprocess.run('hunt() { "$PROGRAM" --script assets cast "$@"; }; ' + command,
+                            shell=True, capture_output=True)
+    assert result.returncode == 1 and result.stdout, result
+    return result.stdout
+
+
+WAYS_TO_LOCK = [
+    "hunt --locked pack",
+    *(f"hunt --locked {name} < pack"
+      for name in ["-", "/dev/stdin", "/dev/fd/0", "/proc/self/fd/0", "input"]),
+    "hunt --locked /dev/fd/3 3< pack",
+    "hunt --locked /dev/null - < pack",
+    "hunt - --locked - < pack",
+    "hunt --locked - <> pack",
+    "hunt - --locked pack <> pack",
+    "{ read -r first; hunt --locked /dev/stdin; } < pack",
+]
+
+WAYS_TO_JOIN = ["ln -sf pack cast", "ln -f pack cast", "ln -sf cast pack", "ln -f cast pack",
+                "cp pack new; mv new pack; ln -sf pack cast",
+                "cp -a . ../copy; cd ../copy; ln -sf pack cast"]
+
+
+@test(*itertools.product(WAYS_TO_LOCK, WAYS_TO_JOIN))
+def never_writes_a_locked_list_however_it_was_given(command, change):
+    vendors_game()
+    script = script_from(command)
+    os.chdir(subprocess.check_output(change + '; printf %s "$PWD"', shell=True))
+    refuses(script, '"./cast" is now the locked list "./pack"')
+
+
+@test(*itertools.product(WAYS_TO_LOCK, ["mv pack old; ln -sf old cast", "mv pack cast"]))
+def never_writes_a_locked_list_that_has_moved(command, change):
+    vendors_game()
+    script = script_from(command)
+    subprocess.run(change, shell=True, check=True)
+    is_named = command == WAYS_TO_LOCK[0]
+    refuses(script, "pack\" can't be read" if is_named else '"./cast" is now a locked list')
+
+
+@test(*itertools.product(WAYS_TO_LOCK, ["true"]),
+      *itertools.product(["hunt --locked - < pack"], ["rm pack", "echo >> pack"]),
+      *itertools.product(["cat pack | hunt --locked -"], ["ln -sf pack cast"]))
+def edits_a_list_that_is_not_the_locked_one(command, change):
+    vendors_game()
+    script = script_from(command)
+    subprocess.run(change, shell=True, check=True)
+    finishes(script, "1 reference edited, 0 renames")
+    assert read("cast") == "ann\nann\n"
+
+
 @test(*([name] for name in HOSTILE))
 def takes_any_name_as_a_locked_list(name):
     vendors_game()
