@@ -24,7 +24,7 @@
    rename replaces an entry, or moves one into another folder.
 9. Nothing in a name, a link or a list is ever run as a command or taken as an option.
 10. A script that refuses or is cut short changes nothing. One that fails loses no list's text.
-11. No plan edits a line of a locked list, and no script writes one, by any of its names.
+11. No plan edits a line of a locked list, and no script writes one, however it was given.
 12. Without `--locked`, locking has no effect on a plan.
 13. No edit or rename changes a letter that comes straight after a byte that isn't valid UTF-8.
 
@@ -91,6 +91,8 @@ Twins are names in one folder that differ only in case.
 - The script checks and edits a list under each name that it was given, even in a copy of the folder
   where those have become separate files.
 - The script refuses if a list that it would edit has since become the same file as a locked one.
+  A locked file that was read as a stream is known both by its device and inode, and by the path
+  that it had. That path starts from the working folder if it's below that, so it holds in a copy.
 - If there's no script because of a list that can't be edited, there's no report either.
 - The script names only the first path that fails a check. It also refuses if the asset folder is
   gone, or if it can't prepare the edited lists in a temporary folder.

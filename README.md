@@ -104,10 +104,11 @@ permissions and its other names, and only the edited references change.
 
 Before it changes anything, the script checks that every list file is as it was read, that each link
 to be edited has its old target, that each entry to be renamed is there and its new name is free,
-that no list to be edited has become the same file as a locked one, and that it may write what it
-has to. If not, it names the path and exits with 1, so a second run refuses. Print a new script
-then. One that's cut short does nothing. If a step fails all the same, the script names it and exits
-with 1. The steps before it stay done, and a list that was partly written gets its old text back.
+that no list to be edited has become the same file as a locked one, even one that came by standard
+input, and that it may write what it has to. If not, it names the path and exits with 1, so a second
+run refuses. Print a new script then. One that's cut short does nothing. If a step fails all the
+same, the script names it and exits with 1. The steps before it stay done, and a list that was
+partly written gets its old text back.
 
 Standard input and pipes can't be edited. If the plan edits a line from one, there's no script, and
 the exit code is 2: give that list as a file.
@@ -131,6 +132,8 @@ the exit code is 2: give that list as a file.
 - The script notices no other change to the tree, such as a new file, twin or link, nor any change
   to a list from standard input or a pipe. A rename can break a link that was added since, so run
   the checker again afterward.
+- A locked file that came by standard input is known by its inode as well as its path. If it's
+  deleted and Linux gives that inode to one of your lists, the script refuses. Print a new one.
 - The script takes no lock, so a list that's saved just as it's being written can lose that save. If
   the script is killed outright or the power fails then, the list may be left partly written.
 - On a disk that ignores case, the script finds each new name in use, and refuses to rename.

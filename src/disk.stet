@@ -131,6 +131,23 @@ pub fn is_descriptor(path: Str) -> Bool {
   fail io.Error { path, reason: :link }
 }
 
+// Returns the real path of the file that `path` leads to, from the working folder if it's below
+// that. The file behind a descriptor may have been deleted, or be where this user may not look.
+pub fn location_of(path: Str) -> Text? {
+  location = try real_path_of(path)
+  here = real_path_of(".") else return location
+  location.trim_prefix("{here.trim_suffix("/")}/")
+}
+
+fn real_path_of(path: Str) -> Text? {
+  io.real_path(system.any_path(path)) catch io.Error {
+    reason: :missing | :not_folder | :denied | :invalid,
+    ..,
+  } {
+    return none
+  }
+}
+
 // A pipe, a socket or a device counts as a file, and is never opened.
 fn kind_of(stat: io.Stat, read_link: fn() -> List<u8> fails io.Error) -> Kind {
   match stat.kind {

@@ -22,7 +22,12 @@ pub data Origin {
   text: List<u8>?,         // all of its bytes, if they were asked for and it's a regular file
   paths: List<Text> = [],  // each path that it was given by, at which a script can find that text
   is_locked: Bool = false,
+  traces: List<Trace> = [],  // one for each time that it was locked by a name that isn't in `paths`
 }
+
+// How a script can know a file that was read as a stream. Its numbers follow it if it moves, and
+// its path still holds if it's replaced, or in a copy of the folder.
+pub data Trace { device: Int, inode: Int, path: Text? }
 
 pub data Input { references: List<Reference> = [], lists: List<Origin> = [] }
 
@@ -35,7 +40,7 @@ pub spec fn Input.has_locks_marked(self) -> Bool {
 }
 
 // What a list is, whichever name it's given by.
-type Identity = file(device: Int, inode: Int) | standard_input
+type Identity = file(device: Int, inode: Int, is_regular: Bool) | standard_input
 
 // Reads the locked lists after the others, or standard input if there are none of either kind.
 pub fn read_all(lists: [cli.FileOrDash], locked: [cli.FileOrDash], keeps_texts: Bool) -> Input {
@@ -46,9 +51,8 @@ pub fn read_all(lists: [cli.FileOrDash], locked: [cli.FileOrDash], keeps_texts: 
   for place, list in lists + locked {
     // Reading a list twice would count each of its edits twice.
     var at = input.lists.size
-    if identity_of(list, may_be_locked: not locked.is_empty()) is some(identity) {
-      at = seen.get_or_insert(identity, at)
-    }
+    identity = identity_of(list, may_be_locked: not locked.is_empty())
+    if identity is some(known) { at = seen.get_or_insert(known, at) }
 
     if at == input.lists.size { input.read_list(list.path(), list.text(), keeps_texts) }
     if place >= lists.size { input.lock(at) }
@@ -56,6 +60,9 @@ pub fn read_all(lists: [cli.FileOrDash], locked: [cli.FileOrDash], keeps_texts: 
         and list.path() is not none
         and not disk.is_descriptor(list.text()) {
       input.lists[at].paths.push_unique(list.text())
+    } else if keeps_texts and place >= lists.size and identity is some(:file(device, inode, true)) {
+      path = disk.location_of(if list.path() is none { "/dev/stdin" } else { list.text() })
+      input.lists[at].traces.push(Trace { device, inode, path })
     }
   }
 
@@ -71,7 +78,7 @@ fn identity_of(list: cli.FileOrDash, may_be_locked: Bool) -> Identity? {
   io.stat("/dev/stdin").map(file_identity) else :standard_input
 }
 
-fn file_identity(stat: io.Stat) -> Identity { :file(stat.device, stat.inode) }
+fn file_identity(stat: io.Stat) -> Identity { :file(stat.device, stat.inode, stat.kind is :file) }
 
 fn Input.lock(edit self, at: Int) {
   proved require are_lines(@references) and @has_locks_marked()

@@ -48,12 +48,19 @@ check_list() {
   [ "$(digest_of "$list")" = "$old_digest" ] || stop "the list \"$list\" has changed"
   has_edits || return 0
   each_locked check_apart
+  check_unlocked
   [ -w "$list" ] || stop "the list \"$list\" may not be written"
 }
 
 # Two lists with the same text may have been made one file since, as by a tool that links copies.
 check_apart() {
   ! [ "$list" -ef "$1" ] || stop "the list \"$list\" is now the locked list \"$1\""
+}
+
+check_unlocked() {
+  [ "$locked_files" ] || return 0
+  file=$(stat -L -c %d:%i "$list") || stop "the list \"$list\" can't be read"
+  case $locked_files in *" $file "*) stop "the list \"$list\" is now a locked list" ;; esac
 }
 
 edit() {

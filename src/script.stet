@@ -41,14 +41,11 @@ pub fn render(assets: Str, tree: Tree, plan: Plan, origins: [Origin]) -> List<u8
   summary = "Done: {edit_count.with_noun("reference", "references")} edited, "
     + "{renames.size.with_noun("rename", "renames")}."
   links = plan.findings.filter_map(finding => link_step(tree, finding))
-  locked = origins
-    .filter(list => list.is_locked)
-    .flat_map(list => list.paths.map(path => command(`"$1"`, [as_operand(path)])))
   concat([
     opening,
     concat(["assets=", word(as_operand(assets)), "\nsummary=", word(summary), "\n\n"]),
     list_functions(plan, origins),
-    function("each_locked", "path", locked),
+    locks(origins),
     function("each_link", "path, old target, new target", links),
     function("each_rename", "path, new name", renames),
     code,
@@ -89,6 +86,16 @@ fn list_functions(plan: Plan, origins: [Origin]) -> List<u8> {
   }
 
   function("each_list", "path, old SHA-256, new SHA-256, new size, number", steps) + functions
+}
+
+// Returns each_locked, and the devices and inodes of the locked files that were read as streams.
+fn locks(origins: [Origin]) -> List<u8> {
+  locked = origins.filter(list => list.is_locked)
+  traces = locked.flat_map(list => list.traces)
+  paths = locked.flat_map(list => list.paths) + traces.filter_map(trace => trace.path)
+  files = traces.map(trace => " {u64.wrap(trace.device)}:{u64.wrap(trace.inode)} ").join("")
+  function("each_locked", "path", paths.map(path => command(`"$1"`, [as_operand(path)])))
+    + concat(["locked_files=", word(files), "\n\n"])
 }
 
 fn line_edit(finding: Finding) -> Edit? {
