@@ -96,6 +96,8 @@ Twins are names in one folder that differ only in case.
 - If there's no script because of a list that can't be edited, there's no report either.
 - The script names only the first path that fails a check. It also refuses if the asset folder is
   gone, or if it can't prepare the edited lists in a temporary folder.
+- A script that edits lists saves their edits in its temporary folder as it's read. If it's cut short
+  or refuses, it removes that folder.
 - A step that fails or is interrupted doesn't undo those before it. A list that was partly written
   gets its old text back. If that fails too, the script keeps a copy, and says where.
 - The script holds names byte for byte. Its messages show `?` for an ASCII control character other

@@ -110,6 +110,10 @@ run refuses. Print a new script then. One that's cut short does nothing. If a st
 same, the script names it and exits with 1. The steps before it stay done, and a list that was
 partly written gets its old text back.
 
+A script takes about as long as its parts do apart. In dash, that's about 5 seconds for 500,000
+edits, 9 for 500 lists with edits, and 6 for 2,500 renames. In bash it's up to twice that. Each
+rename gets slower once there are tens of thousands, so 20,000 take a minute in dash.
+
 Standard input and pipes can't be edited. If the plan edits a line from one, there's no script, and
 the exit code is 2: give that list as a file.
 
@@ -209,4 +213,5 @@ backslashes, 500 of them with a locked list. It asks Linux which file each refer
 and after, and works out every spelling, cost and total again from the answers. For one in five, the
 script then has to make the same changes. test/script.py runs scripts in `sh` and bash, with hostile
 names, with locked lists, with changes made since the plan, cut short, and with tools that fail.
-test/large.sh has one make 50,000 edits in a list of a million lines.
+test/large.sh has one make 50,000 edits in a list of a million lines. test/speed.py compares a script's
+time with that of its parts, and slow/speed.sh, which the gate doesn't run, does so for larger ones.

@@ -1,9 +1,9 @@
-# The rest is the same for every plan.
+# The rest of this part is the same for every plan.
 set -u
 export LC_ALL=C
 
 changed=  # whether the script has begun to change things
-work=     # the temporary folder, which has each edited list's old and new text
+work=     # the temporary folder, which has each edited list's edits, old text and new text
 torn=     # whether $list may be partly written
 
 # A name mustn't be able to steer the terminal.
@@ -13,6 +13,7 @@ say() {
 
 stop() {
   trap '' HUP INT QUIT PIPE TERM
+  trap - EXIT
   if [ "$changed" ]; then
     say "$1, so the script stopped there"
   else
@@ -24,6 +25,19 @@ stop() {
     remove_work
   fi
   exit 1
+}
+
+# If this or save_edits fails, prepare_list finds out, once the checks have had their say.
+make_work() {
+  work=$(mktemp -d) || work=
+  case $work in /* | '') ;; *) work=./$work ;; esac
+}
+
+# save_edits NUMBER LINE OLD NEW ... adds to the edits of that list.
+save_edits() {
+  number=$1
+  shift
+  [ -z "$work" ] || (printf '%s\n' "$@" >> "$work/$number.edits") || :
 }
 
 remove_work() {
@@ -47,24 +61,33 @@ check_list() {
   [ -f "$list" ] && [ -r "$list" ] || stop "the list \"$list\" can't be read"
   [ "$(digest_of "$list")" = "$old_digest" ] || stop "the list \"$list\" has changed"
   has_edits || return 0
-  each_locked check_apart
   check_unlocked
   [ -w "$list" ] || stop "the list \"$list\" may not be written"
 }
 
-# Two lists with the same text may have been made one file since, as by a tool that links copies.
-check_apart() {
-  ! [ "$list" -ef "$1" ] || stop "the list \"$list\" is now the locked list \"$1\""
+# Prints a file's device and inode, between spaces.
+file_of() {
+  stat -L -c ' %d:%i ' "$1"
 }
 
+print_locked_file() {
+  ! [ -e "$1" ] || file_of "$1" || exit 1
+}
+
+# Two lists with the same text may have been made one file since, as by a tool that links copies.
 check_unlocked() {
   [ "$locked_files" ] || return 0
-  file=$(stat -L -c %d:%i "$list") || stop "the list \"$list\" can't be read"
-  case $locked_files in *" $file "*) stop "the list \"$list\" is now a locked list" ;; esac
+  file=$(file_of "$list") || stop "the list \"$list\" can't be read"
+  case $locked_files in
+    *"$file"*)
+      each_locked check_apart
+      stop "the list \"$list\" is now a locked list"
+      ;;
+  esac
 }
 
-edit() {
-  printf '%s\n' "$@"
+check_apart() {
+  ! [ "$list" -ef "$1" ] || stop "the list \"$list\" is now the locked list \"$1\""
 }
 
 # Reads the edits, an empty line and a list. It ends every line with a newline, even the last.
@@ -87,13 +110,9 @@ apply_edits() {
 
 prepare_list() {
   has_edits || return 0
-  if [ -z "$work" ]; then
-    work=$(mktemp -d) || stop "making a temporary folder failed"
-    case $work in /*) ;; *) work=./$work ;; esac
-  fi
-
+  [ "$work" ] || stop "making a temporary folder failed"
   cat "$list" > "$work/$number.old" &&
-    { "edits_$number" && echo && cat "$work/$number.old"; } |
+    echo | cat "$work/$number.edits" - "$work/$number.old" |
       apply_edits | head -c "$new_size" > "$work/$number.new" &&
     [ "$(digest_of "$work/$number.new")" = "$new_digest" ] ||
     stop "preparing the edits to \"$list\" failed"
@@ -178,23 +197,30 @@ rename_entry() {
     stop "renaming \"$assets/$path\" to \"$1\" failed"
 }
 
-trap 'stop "a signal came"' HUP INT QUIT TERM
+carry_out() {
+  trap - EXIT
+  locked_files=$locked_files$(each_locked print_locked_file) ||
+    stop "looking up the locked lists failed"
+  each_list check_list
+  (
+    work=  # Its path may not hold in another folder.
+    enter_assets
+    each_link check_link
+    each_rename check_rename
+  ) || { remove_work; exit 1; }
+  each_list prepare_list
 
-each_list check_list
-(
+  changed=yes
+  each_list edit_list
+  remove_work || stop "removing \"$work\" failed"
+  work=
+
+  # The way to the asset folder may go through a link or a name that's about to change.
   enter_assets
-  each_link check_link
-  each_rename check_rename
-) || exit 1
-each_list prepare_list
+  each_link edit_link
+  each_rename rename_entry
+  echo "$summary"
+}
 
-changed=yes
-each_list edit_list
-remove_work || stop "removing \"$work\" failed"
-work=
-
-# The way to the asset folder may go through a link or a name that's about to change.
-enter_assets
-each_link edit_link
-each_rename rename_entry
-echo "$summary"
+trap 'stop "a signal came"' HUP INT QUIT TERM
+trap 'stop "the script was cut short"' EXIT

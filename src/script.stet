@@ -14,7 +14,7 @@ const opening = """
   #!/bin/sh
   \{
   # Carries out a plan from casehunt. Run it from the folder that casehunt was run from.
-  # It's all between two braces, so that none of it runs if it's cut short.
+  # Each part is between braces, and only the last changes the game, so it's safe to cut short.
 
 
   """
@@ -41,15 +41,19 @@ pub fn render(assets: Str, tree: Tree, plan: Plan, origins: [Origin]) -> List<u8
   summary = "Done: {edit_count.with_noun("reference", "references")} edited, "
     + "{renames.size.with_noun("rename", "renames")}."
   links = plan.findings.filter_map(finding => link_step(tree, finding))
+  (each_list, saved_edits) = list_parts(plan, origins)
   concat([
     opening,
     concat(["assets=", word(as_operand(assets)), "\nsummary=", word(summary), "\n\n"]),
-    list_functions(plan, origins),
+    each_list,
     locks(origins),
     function("each_link", "path, old target, new target", links),
     function("each_rename", "path, new name", renames),
     code,
-    "}",  // With a newline after it, the script could lose its last byte and still run.
+    "}\n\n",
+    saved_edits,
+    // With a newline after it, the script could lose its last byte and still run.
+    "\{ carry_out; }",
   ])
 }
 
@@ -61,11 +65,11 @@ spec fn is_stuck(plan: Plan, list: Origin) -> Bool {
   }
 }
 
-// Returns each_list, and a function with the edits of each list that has any.
-fn list_functions(plan: Plan, origins: [Origin]) -> List<u8> {
+// Returns each_list, and the parts that save the lists' edits.
+fn list_parts(plan: Plan, origins: [Origin]) -> (List<u8>, List<u8>) {
   claim fails == any list in origins { is_stuck(plan, list) }
 
-  var steps = List<List<u8>>(), functions = List<u8>()
+  var steps = List<List<u8>>(), saves = List<u8>()
   for at, list in origins {
     edits = plan.findings[list.start..list.end].filter_map(line_edit)
     if list.text is some(text) and not list.paths.is_empty() {
@@ -75,17 +79,16 @@ fn list_functions(plan: Plan, origins: [Origin]) -> List<u8> {
         steps.push(command(`on_list "$1"`, [as_operand(path)] + copy facts))
       }
 
-      if not edits.is_empty() {
-        functions.append(
-          function("edits_{at + 1}", "line, old path, new path", edits.map(edit_step))
-        )
-      }
+      for group in edits.chunks(edits_per_part) { saves.append(save_part(at + 1, group)) }
     } else if not edits.is_empty() {
       fail Uneditable { list: list.name }
     }
   }
 
-  function("each_list", "path, old SHA-256, new SHA-256, new size, number", steps) + functions
+  (
+    function("each_list", "path, old SHA-256, new SHA-256, new size, number", steps),
+    if saves.is_empty() { saves } else { concat(["\{ make_work; }\n", saves]) },
+  )
 }
 
 // Returns each_locked, and the devices and inodes of the locked files that were read as streams.
@@ -108,9 +111,17 @@ fn line_edit(finding: Finding) -> Edit? {
   }
 }
 
-fn edit_step(change: Edit) -> List<u8> {
-  paths = [shell.quote(change.old_path), shell.quote(change.new_path)]
-  concat(["  edit {change.line} ", paths.join([' ']), "\n"])
+// The more that a shell holds, the longer it takes to start each tool. So the edits aren't kept in
+// a function. They come in small parts, which the shell saves to a file and forgets one at a time.
+const edits_per_part = 1000
+
+fn save_part(list_number: Int, edits: [Edit]) -> List<u8> {
+  rows = edits.map(change => {
+    paths = [shell.quote(change.old_path), shell.quote(change.new_path)]
+    concat([" \\\n  {change.line} ", paths.join([' '])])
+  })
+
+  concat(["\{ save_edits {list_number}", rows.join([]), "\n}\n"])
 }
 
 fn link_step(tree: Tree, finding: Finding) -> List<u8>? {

@@ -2,6 +2,7 @@
 """Runs the scripts that --script prints, in real shells and on real folders."""
 import itertools
 import os
+import re
 import shutil
 import stat
 import subprocess
@@ -150,6 +151,41 @@ def does_nothing_if_it_is_cut_short():
     line_ends = [at + 1 for at, byte in enumerate(script) if byte == ord("\n")]
     for size in {*line_ends, *range(0, len(script), 37), *range(len(script) - 20, len(script))}:
         assert not sh(script[:size]).stdout and snapshot() == before, size
+
+
+@test([True], [False])
+def fails_if_it_is_cut_short_between_its_parts(piped):
+    write("assets/a/b")
+    write("cast", "a\\b\n" * 2500)
+    script = script_for("assets", "cast")
+    part_ends = [match.end() for match in re.finditer(rb"}(?=\n+{ [a-z])", script)]
+    assert len(part_ends) == 5
+    for size in part_ends:
+        refuses(script[:size], "the script was cut short", piped=piped)
+    finishes(script, "2,500 references edited, 0 renames", piped=piped)
+
+
+@test()
+def refuses_if_a_signal_comes_while_it_saves_its_edits():
+    script = game()
+    replace_tool("mktemp", 'kill -TERM "$SCRIPT"; exec $real "$@"')
+    refuses(script, "a signal came", prefix=["sh", "-c", 'SCRIPT=$$ exec "$@"', "sh"])
+
+
+@test()
+def refuses_if_it_has_no_room_for_its_edits():
+    write("assets/a/b")
+    write("cast", "a\\b\n" * 200)
+    refuses(script_for("assets", "cast"), 'preparing the edits to "./cast" failed',
+            prefix=["prlimit", "--fsize=1000", "--core=0"])
+
+
+@test()
+def names_a_failed_check_before_a_missing_temporary_folder():
+    script = game()
+    os.rmdir("tmp")
+    write("cast", "saved since")
+    refuses(script, 'cast" has changed')
 
 
 @test(["dd", 'editing the list "./cast" failed'],
@@ -314,6 +350,14 @@ def refuses_for_locked_standard_input_after_a_link_to_it():
     script = script_for("assets", "cast", locked=["-"], stdin=open("pack"))
     subprocess.run("ln -sf pack cast", shell=True, check=True)
     refuses(script, 'cast" is now the locked list "./pack"')
+
+
+@test(["pack", "looking up the locked lists failed"], ["cast", "cast\" can't be read"])
+def refuses_if_it_cannot_tell_a_list_from_a_locked_one(name, words):
+    vendors_game()
+    script = script_for("assets", "cast", locked=["pack"])
+    replace_tool("stat", f'case $* in *{name}) exit 1 ;; esac; exec $real "$@"')
+    refuses(script, words)
 
 
 def script_from(command):
