@@ -1,3 +1,4 @@
+import random
 import system
 import ./samples { references_of, tree_of }
 
@@ -290,6 +291,40 @@ test "a link that names an entry exactly goes through it, in whatever order they
     if tree.find(tree.top, finding.reference.path) is some(exact)
         and finding.resolution.route()?.named != [exact] {
       expect Resolver(tree).resolve_link(tree, exact).outcome is :missing
+    }
+  }
+}
+
+// Three twins each hold a file of their own, and compete for three free spellings.
+test "no twin loses a spelling to one that saves fewer edits by it" {
+  var rng = random.new(each(0..1000))
+  times = List.filled_by(3, _ => List.filled_by(6, _ => Int(rng.below(7))))
+  spellings: [Str] = ["art", "Art", "aRt", "ART", "ARt", "arT"]
+  var paths = ""
+  for twin, counts in times {
+    for at, count in counts { paths.add("{spellings[at]}/{twin} ".repeat(count)) }
+  }
+
+  tree = tree_of(["art/0", "Art/1", "aRt/2"])
+  renames = plan_for(tree, paths).decisions.filter(decision => decision.is_renamed)
+  chosen = List.filled_by(3, twin => {
+    rename = renames.first_where(decision => tree.path(decision.entry) == spellings[twin])
+    if rename is none { return twin }
+    spellings.find_where(spelling => spelling == rename?.rival) else panic("it was mentioned")
+  })
+
+  // What each twin would save by each spelling, after paying for the rename.
+  savings = List.filled_by(3, twin => List.filled_by(6, at => {
+    if at == twin { 0 } else { times[twin][at] - times[twin][twin] - 1 }
+  }))
+
+  for twin, own in chosen {
+    expect own == twin or (own >= 3 and savings[twin][own] > 0)
+    for wanted in 3..6 {
+      if savings[twin][wanted] > savings[twin][own] {
+        expect chosen.find(wanted) is some(winner)
+          and savings[winner][wanted] >= savings[twin][wanted]
+      }
     }
   }
 }

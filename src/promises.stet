@@ -311,6 +311,10 @@ pub spec fn edits(entries: [Entry], findings: [Finding], id: Id, spelling: [u8])
   reference_edits(findings, id, spelling) + if spelling == old_name(entries, id) { 0 } else { 1 }
 }
 
+pub spec fn edits_saved(entries: [Entry], findings: [Finding], id: Id, spelling: [u8]) -> Int {
+  edits(entries, findings, id, old_name(entries, id)) - edits(entries, findings, id, spelling)
+}
+
 // Whether a link goes through `id`. If it's broken, only the twins that it could go through count.
 pub spec fn relies_on(entries: [Entry], link: Id, id: Id) -> Bool {
   from = parent_of(entries, link)
@@ -345,7 +349,7 @@ pub spec fn is_in_working_locked_line(findings: [Finding], id: Id) -> Bool {
 
 // Each name gets the spelling that needs the fewest edits, and a tie keeps it. Only five things
 // stand in the way: a link outside, a locked line that works, an unclear reference, a twin that has
-// or gets the spelling, and the spelling's length.
+// the spelling or that gets it and saves at least as much by it, and the spelling's length.
 pub spec fn needs_fewest_edits(entries: [Entry], plan: Plan) -> Bool {
   every id: Id {
     was = old_name(entries, id)
@@ -361,7 +365,9 @@ pub spec fn needs_fewest_edits(entries: [Entry], plan: Plan) -> Bool {
         spent <= edits(entries, plan.findings, id, other) or is_too_long(other) or any twin: Id {
           are_twins(entries, id, twin)
             and (other == old_name(entries, twin)
-              or other == new_name(entries, plan.decisions, twin))
+              or (other == new_name(entries, plan.decisions, twin)
+                and edits_saved(entries, plan.findings, twin, other)
+                  >= edits_saved(entries, plan.findings, id, other)))
         }
       }
     }

@@ -243,8 +243,8 @@ def check_spellings(report, assets, moves, mentions, held, in_locked, unclear, s
     def cost(entry, spelling):
         return sum(written != spelling for written in mentions[entry] + [was[entry]])
 
-    def best_saving(entry):
-        return max(cost(entry, was[entry]) - cost(entry, other) for other in NAMES + mentions[entry])
+    def saving(entry, spelling):
+        return cost(entry, was[entry]) - cost(entry, spelling)
 
     for entry in assets:
         to_keep, spent = cost(entry, was[entry]), cost(entry, now[entry])
@@ -253,7 +253,7 @@ def check_spellings(report, assets, moves, mentions, held, in_locked, unclear, s
         assert now[entry] == was[entry] or not is_pinned, (entry, "had to keep its name")
         for cheaper in (other for other in NAMES + mentions[entry] if cost(entry, other) < spent):
             owners = [twin for twin in twins(entry, assets) if cheaper == was[twin]
-                      or (cheaper == now[twin] and best_saving(twin) >= best_saving(entry))]
+                      or (cheaper == now[twin] and saving(twin, cheaper) >= saving(entry, cheaper))]
             assert is_pinned or owners, (entry, "would be cheaper as", cheaper)
             seen["twin's" if owners else "held" if entry in held
                  else "held by a lock" if entry in in_locked else "unclear"] += 1
