@@ -27,6 +27,7 @@
 11. No plan edits a line of a locked list, and no script writes one, however it was given.
 12. Without `--locked`, locking has no effect on a plan.
 13. No edit or rename changes a letter that comes straight after a byte that isn't valid UTF-8.
+14. No twin loses a spelling to one that saves fewer edits by it.
 
 ## Other rules
 Twins are names in one folder that differ only in case.
@@ -35,8 +36,10 @@ Twins are names in one folder that differ only in case.
 - Only references that lead to a file count toward a spelling. Missing and unclear ones don't.
 - If two new spellings tie, and both beat the current one, the first one met wins.
 - A name never takes a spelling of more than 255 bytes.
-- A name never takes a spelling that its twin has today, even one that the twin gives up. If two
-  twins want the same new spelling, the one that saves more edits by a rename gets it.
+- A name never takes a spelling that its twin has today, even one that the twin gives up.
+- A new spelling that two twins want goes to the one that saves more edits by taking it, or in a tie
+  to the one whose name sorts first. The other gets the cheapest spelling that's left to it. What a
+  twin would save by a spelling that it can't have counts for nothing.
 - A reference that works and spells one twin exactly follows the renames above it. It stays listed
   for a person until one twin is gone.
 - An unclear reference holds up every twin that it could go through, even one that has none of the

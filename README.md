@@ -126,7 +126,8 @@ the exit code is 2: give that list as a file.
   plan may not touch the fewest lines.
 - Twins, which are names in one folder that differ only in case, can cost extra edits. A name never
   takes a spelling that its twin has today, and an unclear reference holds up every twin that it
-  could go through.
+  could go through. A spelling that two want goes to the one that saves more by it, even where the
+  other way round would need fewer edits in all.
 - Twins don't hold up the folders above them. A reference that works and spells one twin exactly
   follows those renames, and an unclear one may load the twin that it spells after them. Both stay
   listed for a person.
@@ -163,7 +164,8 @@ on src/model.stet, a plain model of how Linux follows a path that shares no code
   Links count as references, but missing, unclear and blocked ones have no say. There are just five
   exceptions. A name stays if a link outside relies on it, if it's in a locked line that works, or
   if it's a twin that an unclear or blocked reference could go through. It may pass over a spelling
-  that a twin has or gets, and it never takes one of more than 255 bytes.
+  that a twin has today, or that a twin gets and saves at least as many edits by. And it never takes
+  one of more than 255 bytes.
 - A rename changes nothing but case, and no folder ends up with one name twice. Nothing outside the
   asset folder is renamed. An edit changes nothing but case, and the backslashes of a line that
   found nothing with them.
@@ -204,7 +206,7 @@ SHA-256 of the text that was worked out for it, both before and after it writes.
 - That the model is true to Linux.
 - Which broken links can be mended, and so which references are blocked.
 - Which of several routes to one file is used, which of two new spellings wins a tie, and which twin
-  gets a spelling that both want. These can change how many edits a plan needs.
+  gets a spelling that both save the same by. These can change how many edits a plan needs.
 - The report's words, layout and totals, and the exit code.
 - The script's checks, steps and messages.
 

@@ -6,7 +6,7 @@ import ./promises {
   entries_named,
 }
 import ./resolve { Resolution, Resolver }
-import ./spelling { Name, cost }
+import ./spelling { Name, cost, saving }
 import ./tree {
   Entry, Id, Tree, has_key, is_entry_name, is_link, is_tree, keeps_caseless_letters, key_of,
   same_key_keeps_caseless_letters,
@@ -311,8 +311,7 @@ fn choose_for_twins(
     }
   }
 
-  // A spelling that two twins want goes to the one that saves more edits by a rename.
-  twins = tree.namesakes(first).sorted_by(twin => -best_saving(names[twin]))
+  twins = tree.namesakes(first)
   prove are_namesakes(tree.entries, first, twins)
   weighed = twins.map(twin => names[twin])
   spellings = spelling.choose(weighed)
@@ -329,11 +328,6 @@ fn choose_for_twins(
       tree.entries, names.items, chosen.items, first, twins, weighed, spellings, at,
     )
   }
-}
-
-fn best_saving(name: Name) -> Int {
-  rival = name.rival() else return 0
-  name.edits(name.current) - name.edits(rival)
 }
 
 // Records what becomes of each name that some reference spells in another way.

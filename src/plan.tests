@@ -62,6 +62,11 @@ test "a spelling that two twins want goes to the one that saves more" {
     == "Art to ART, art/a art/a ART/b ART/b ART/b"
 }
 
+test "if two twins save the same, the first by name gets the spelling, whatever the lines' order" {
+  paths = each("ART/a ART/a ART/b ART/b", "ART/b ART/b ART/a ART/a")
+  expect outline(["Art/b", "art/a"], paths).starts_with("Art to ART, ")
+}
+
 test "a twin's rename never settles an ambiguous reference" {
   expect outline(["art/a", "Art/a", "Art/b"], "ART/a ART/b ART/b") == "ART/a Art/b Art/b"
 }

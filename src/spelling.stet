@@ -17,6 +17,10 @@ pub spec fn cost(name: Name, spelling: Str) -> Int {
   name.mentions.size - name.mentions.count(mention => mention == spelling) + renames
 }
 
+pub spec fn saving(name: Name, spelling: Str) -> Int {
+  cost(name, name.current) - cost(name, spelling)
+}
+
 pub fn Name.edits(self, spelling: Str) -> Int {
   claim result == cost(self, spelling)
 
@@ -42,34 +46,6 @@ pub fn fits_on_disk(spelling: Str) -> Bool {
   system.raw_name_bytes(spelling).size <= max_name_bytes
 }
 
-// Returns the spelling that needs the fewest edits, of the current one and any free one that fits.
-pub fn Name.cheapest(self, taken: [Text]) -> Text {
-  claim result == @current or (not taken.has(result) and cost(self, result) < cost(self, @current))
-  claim result == @current or not is_too_long(result)
-  claim every other: Text {
-    taken.has(other) or is_too_long(other) or cost(self, result) <= cost(self, other)
-  }
-
-  counts = tally(@mentions)
-
-  // A new spelling has to make up for the rename too.
-  var best = @current, best_count = (counts.get(@current) else 0) + 1
-  for spelling, count in counts {
-    invariant cost(self, best) == @mentions.size + 1 - best_count
-    invariant best == @current or (not taken.has(best) and cost(self, best) < cost(self, @current))
-    invariant every other, times in counts {
-      _rest.has(other) or taken.has(other) or is_too_long(other) or times <= best_count
-    }
-
-    if count > best_count and not taken.has(spelling) and fits_on_disk(spelling) {
-      best = spelling
-      best_count = count
-    }
-  }
-
-  best
-}
-
 // Returns the commonest spelling other than the current one, if there's any.
 pub fn Name.rival(self) -> Text? {
   claim match result {
@@ -87,48 +63,119 @@ pub fn Name.rival(self) -> Text? {
   others.min_by(entry => -entry.value)?.key
 }
 
-// Whether twin number `at` has the spelling that it should, given those chosen before it.
-pub spec fn is_best(twins: [Name], at: Int, earlier: [Text], spelling: Str) -> Bool {
-  if not 0 <= at < twins.size { return false }
-  name = twins[at]
-  if name.is_pinned { return spelling == name.current }
-
-  taken = twins.map(twin => twin.current) + earlier
-  (spelling == name.current
-      or (not taken.has(spelling)
-        and not is_too_long(spelling)
-        and cost(name, spelling) < cost(name, name.current)))
-    and every other: Text {
-      taken.has(other) or is_too_long(other) or cost(name, spelling) <= cost(name, other)
-    }
+// Whether a rename to this spelling would be allowed and save edits, if it weren't for twins.
+pub spec fn wants(name: Name, spelling: Str) -> Bool {
+  not name.is_pinned and not is_too_long(spelling) and saving(name, spelling) > 0
 }
 
-// Chooses the spellings for all the entries of a folder that share a name, which is usually just
-// one. If two want the same spelling, the earlier gets it. None takes a name that another has
-// today, so the renames can't collide whatever their order.
-pub fn choose(twins: [Name]) -> List<Text> {
-  claim result.size == twins.size
-  claim every at in 0..twins.size { is_best(twins, at, result[..at], result[at]) }
+// A spelling that a twin wants, and the edits that it would save.
+data Bid { twin: Int, spelling: Text, saving: Int }
 
-  // No rename lands on another entry.
-  claim every at in 0..twins.size {
-    every other in 0..twins.size {
-      if other != at and result[at] != twins[at].current {
-        result[at] != twins[other].current and result[at] != result[other]
+spec fn is_bid(twins: [Name], bid: Bid) -> Bool {
+  0 <= bid.twin < twins.size
+    and wants(twins[bid.twin], bid.spelling)
+    and bid.saving == saving(twins[bid.twin], bid.spelling)
+}
+
+fn Name.bids(self, twin: Int) -> List<Bid> {
+  claim every bid in result {
+    bid.twin == twin and wants(self, bid.spelling) and bid.saving == saving(self, bid.spelling)
+  }
+
+  claim every spelling: Text {
+    if wants(self, spelling) {
+      any bid in result { bid.spelling == spelling }
+    }
+  }
+
+  if @is_pinned { return [] }
+  counts = tally(@mentions)
+
+  // A new spelling has to make up for the rename too.
+  to_beat = (counts.get(@current) else 0) + 1
+  var bids = List<Bid>()
+  for spelling, count in counts {
+    if count > to_beat and fits_on_disk(spelling) {
+      bids.push(Bid { twin, spelling, saving: count - to_beat })
+    }
+  }
+
+  bids
+}
+
+// Returns the bids that save the most first. A tie goes to the earlier twin, and then to the
+// spelling that was met first.
+fn ranked_bids(twins: [Name]) -> List<Bid> {
+  claim every bid in result { is_bid(twins, bid) }
+  claim every at, name in twins {
+    every spelling: Text {
+      if wants(name, spelling) {
+        any bid in result { bid.twin == at and bid.spelling == spelling }
       }
     }
   }
 
-  var taken = twins.map(twin => twin.current), chosen = List<Text>()
-  for done, name in twins {
-    invariant chosen.size == done and taken == twins.map(twin => twin.current) + chosen
+  claim every later in 0..result.size {
+    every earlier in 0..later { result[earlier].saving >= result[later].saving }
+  }
 
-    // A later choice never spoils an earlier one.
-    invariant every at in 0..done { is_best(twins, at, chosen[..at], chosen[at]) }
+  var bids = List<Bid>()
+  for at, name in twins { bids.append(name.bids(at)) }
+  bids.sort_by(bid => -bid.saving)
+  bids
+}
 
-    spelling = if name.is_pinned { name.current } else { name.cheapest(taken) }
-    taken.push(spelling)
-    chosen.push(spelling)
+// Whether twin number `at` keeps its name, or gets one that it wants and no other has or gets.
+pub spec fn is_fair(twins: [Name], chosen: [Text], at: Int) -> Bool {
+  if not 0 <= at < twins.size or chosen.size != twins.size { return false }
+  chosen[at] == twins[at].current
+    or (wants(twins[at], chosen[at]) and every other in 0..twins.size {
+      other == at or (chosen[at] != twins[other].current and chosen[at] != chosen[other])
+    })
+}
+
+// Whether twin number `at` does as well as it would by `spelling`, or else another has that today,
+// or gets it and saves at least as much by it.
+pub spec fn is_settled(twins: [Name], chosen: [Text], at: Int, spelling: Str) -> Bool {
+  if not 0 <= at < twins.size or chosen.size != twins.size { return false }
+  missed = saving(twins[at], spelling)
+  saving(twins[at], chosen[at]) >= missed or any other, twin in twins {
+    twin.current == spelling or (chosen[other] == spelling and saving(twin, spelling) >= missed)
+  }
+}
+
+// Chooses the spellings for all the entries of a folder that share a name, which is usually just
+// one. None takes a name that another has today, so the renames can't collide whatever their order.
+pub fn choose(twins: [Name]) -> List<Text> {
+  claim result.size == twins.size
+  claim every at in 0..twins.size { is_fair(twins, result, at) }
+  claim every at, name in twins {
+    every spelling: Text {
+      if wants(name, spelling) { is_settled(twins, result, at, spelling) }
+    }
+  }
+
+  var chosen = twins.map(twin => twin.current), taken = Set.of(chosen)
+  bids = ranked_bids(twins)
+  for done, bid in bids {
+    invariant chosen.size == twins.size and every at in 0..twins.size { is_fair(twins, chosen, at) }
+    invariant every spelling: Text {
+      taken.has(spelling)
+        == any at, twin in twins { twin.current == spelling or chosen[at] == spelling }
+    }
+
+    // What a twin has won saves at least as much as any bid that's left.
+    invariant every at, twin in twins {
+      chosen[at] == twin.current
+        or every later in done..bids.size { saving(twin, chosen[at]) >= bids[later].saving }
+    }
+
+    invariant every past in bids[..done] { is_settled(twins, chosen, past.twin, past.spelling) }
+
+    if chosen[bid.twin] == twins[bid.twin].current and not taken.has(bid.spelling) {
+      chosen[bid.twin] = bid.spelling
+      taken.add(bid.spelling)
+    }
   }
 
   chosen

@@ -26,8 +26,24 @@ test "a pinned name stays" {
 
 test "a name doesn't take a twin's spelling, old or new" {
   expect choose([name_of("art", "Art Art"), name_of("Art", "")]) == ["art", "Art"]
-  expect choose([name_of("art", "ART ART"), name_of("Art", "ART ART ART aRT aRT")])
+  expect choose([name_of("art", "ART ART ART ART"), name_of("Art", "ART ART ART aRT aRT")])
     == ["ART", "aRT"]
+  expect choose([name_of("art", "ART ART"), name_of("Art", "ART ART ART aRT aRT")])
+    == ["art", "ART"]
+}
+
+test "a pinned twin holds no spelling but its own" {
+  pinned = Name { ..name_of("art", "ART ART ART"), is_pinned: true }
+  expect choose([pinned, name_of("Art", "ART ART")]) == ["art", "ART"]
+}
+
+test "a twin's second choice has to beat the others' bids for it" {
+  twins = [
+    name_of("art", "ART ".repeat(6)),
+    name_of("Art", "ART ".repeat(5) + "aRT aRT"),
+    name_of("aRt", "aRT aRT aRT"),
+  ]
+  expect choose(twins) == ["ART", "Art", "aRT"]
 }
 
 test "the rival is the commonest other spelling" {

@@ -41,6 +41,18 @@ spec fn is_taken(entries: [Entry], chosen: [Text], id: Id, spelling: [u8]) -> Bo
   }
 }
 
+// Whether a twin of `id` has this spelling today, or gets it and saves at least as much by it.
+spec fn is_lost(entries: [Entry], names: [Name], chosen: [Text], id: Id, spelling: Str) -> Bool {
+  name = names.get(Int(id)) else return false
+  any twin: Id {
+    are_twins(entries, id, twin)
+      and (entries[Int(twin)].name == spelling
+        or (chosen.get(Int(twin)) == spelling
+          and names.get(Int(twin)) is some(winner)
+          and saving(winner, spelling) >= saving(name, spelling)))
+  }
+}
+
 spec fn is_well_chosen(entries: [Entry], names: [Name], chosen: [Text], id: Id) -> Bool {
   name = names.get(Int(id)) else return false
   now = chosen.get(Int(id)) else return false
@@ -51,7 +63,7 @@ spec fn is_well_chosen(entries: [Entry], names: [Name], chosen: [Text], id: Id) 
         and not model.is_too_long(now)))
     and every other: Text {
       cost(name, now) <= cost(name, other)
-        or is_taken(entries, chosen, id, other)
+        or is_lost(entries, names, chosen, id, other)
         or model.is_too_long(other)
     }
 }
@@ -92,11 +104,9 @@ proof fn twin_is_well_chosen(
     names.get(Int(twin)) == weighed[n] and chosen.get(Int(twin)) == spellings[n]
   }
 
-  require spelling.is_best(weighed, at, spellings[..at], spellings[at])
-  require every other in 0..twins.size {
-    if other != at and spellings[at] != weighed[at].current {
-      spellings[at] != weighed[other].current and spellings[at] != spellings[other]
-    }
+  require spelling.is_fair(weighed, spellings, at)
+  require every other: Text {
+    if spelling.wants(weighed[at], other) { spelling.is_settled(weighed, spellings, at, other) }
   }
 
   claim is_well_chosen(entries, names, chosen, twins[at])
