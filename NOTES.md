@@ -1,14 +1,11 @@
 # Notes
 
 ## Open questions about the spec
-- **May a rename break a locked line that works today?** The ticket has a locked line count like any
-  other and never be edited, so the cheapest spelling can be one that breaks it. Rule 1 forbids that.
-  So every name in such a line is kept, however many edits that costs in other lists, and the report
-  says that a locked list rules the rename out. This is a new exception to rule 4.
+None.
 
 ## Rules that must always hold
 1. A reference that worked before the plan reaches the same file after it, even if that file has a
-   backslash in its name.
+   backslash in its name. So no rename breaks a locked line that works today.
 2. A reference that only worked with case ignored, or with its backslashes read as slashes, reaches
    that same file after the plan, exactly. If it's locked and that would take an edit, a person is
    told the path that does.
