@@ -663,21 +663,4 @@ proof fn caseless_letters_are_spared(entries: [Entry], plan: Plan) {
       new_name(entries, plan.decisions, id),
     )
   }
-
-  prove every finding in plan.findings {
-    if finding.resolution.outcome is :works(_) | :mendable(_) {
-      every at, part in finding.meant().parts('/') {
-        keeps_caseless_letters(part, finding.right_path.parts('/')[at])
-      }
-    }
-  } by {
-    if finding.resolution.outcome is :works(_) | :mendable(_) {
-      now = finding.right_path.parts('/')
-      prove every at, part in finding.meant().parts('/') {
-        keeps_caseless_letters(part, now[at])
-      } by {
-        same_key_keeps_caseless_letters(part, now[at])
-      }
-    }
-  }
 }

@@ -19,9 +19,6 @@ proof fn key_keeps_stray_byte(chars: [Int], at: Int) {
   claim follows_stray_byte(key_chars(chars), at) == follows_stray_byte(chars, at)
 
   key_keeps_escape(chars, at - 1)
-  key_keeps_escape(chars, at - 2)
-  key_keeps_escape(chars, at - 3)
-  key_keeps_escape(chars, at - 4)
 }
 
 proof fn key_decodes(name: [u8]) {
@@ -60,13 +57,9 @@ proof fn same_key_keeps_letter(was: [u8], now: [u8], at: Int) {
   key_decodes(was)
   key_keeps_stray_byte(utf8_chars(was), at)
   prove not now.is_ascii() by {
-    if now.is_ascii() {
-      prove key_of(now).is_ascii() by { unfold key_of(now) }
-      ascii_has_no_escapes(key_of(now))
-    }
+    if now.is_ascii() { prove key_of(now).is_ascii() }
   }
 
-  key_decodes(now)
   key_keeps_stray_byte(utf8_chars(now), at)
   prove key_chars(utf8_chars(was))[at] == key_chars(utf8_chars(now))[at]
 }
