@@ -127,12 +127,15 @@ pub fn case_key(name: Str) -> Text {
   claim result == key_of(name)
 
   if name.is_ascii() { return name.lower_ascii() }
-  chars = name.char_list()
-  var key = ""
-  for at, char in chars {
-    invariant key == unicode.utf8_of_chars(key_chars(utf8_chars(name))[..at])
+  var key = "", before = List<Char>()
+  key.reserve(name.size)
+  before.reserve(name.size)
+  for char in name.chars {
+    invariant before.map(each_char => Int(each_char)) + utf8_chars(_rest) == utf8_chars(name)
+    invariant key == unicode.utf8_of_chars(key_chars(utf8_chars(name))[..before.size])
 
-    key.push_char(if ends_in_stray_byte(chars[..at]) { char } else { unicode.fold_char(char) })
+    key.push_char(if ends_in_stray_byte(before) { char } else { unicode.fold_char(char) })
+    before.push(char)
   }
 
   key
