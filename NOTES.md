@@ -59,8 +59,8 @@ Twins are names in one folder that differ only in case.
   of a name.
 - A zero byte in any list means no plan. Other bytes that aren't UTF-8 are allowed in a name.
 - A list that's named twice is read once. A line that's repeated counts each time.
-- After ASSETS, a `--locked` needs a list somewhere after it, and `--locked=LIST` locks the rest too.
-  Before ASSETS, its list has to come straight after it.
+- After ASSETS, a `--locked` needs a list somewhere after it, and `--locked=LIST` locks the rest
+  too. Before ASSETS, its list has to come straight after it.
 - A list's names include its hard links, the links to it, and `-` or /dev/stdin if it's standard
   input. A copy of it, even one that's piped in, is another list.
 - A locked line that works keeps each name that's written in it. A link that it goes through may
@@ -96,8 +96,8 @@ Twins are names in one folder that differ only in case.
 - If there's no script because of a list that can't be edited, there's no report either.
 - The script names only the first path that fails a check. It also refuses if the asset folder is
   gone, or if it can't prepare the edited lists in a temporary folder.
-- A script that edits lists saves their edits in its temporary folder as it's read. If it's cut short
-  or refuses, it removes that folder.
+- A script that edits lists saves their edits in its temporary folder as it's read. If it's cut
+  short or refuses, it removes that folder.
 - A step that fails or is interrupted doesn't undo those before it. A list that was partly written
   gets its old text back. If that fails too, the script keeps a copy, and says where.
 - The script holds names byte for byte. Its messages show `?` for an ASCII control character other

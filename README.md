@@ -215,5 +215,6 @@ backslashes, 500 of them with a locked list. It asks Linux which file each refer
 and after, and works out every spelling, cost and total again from the answers. For one in five, the
 script then has to make the same changes. test/script.py runs scripts in `sh` and bash, with hostile
 names, with locked lists, with changes made since the plan, cut short, and with tools that fail.
-test/large.sh has one make 50,000 edits in a list of a million lines. test/speed.py compares a script's
-time with that of its parts, and slow/speed.sh, which the gate doesn't run, does so for larger ones.
+test/large.sh has one make 50,000 edits in a list of a million lines. test/speed.py compares a
+script's time with that of its parts, and slow/speed.sh, which the gate doesn't run, does so for
+larger ones.
