@@ -3,11 +3,20 @@ import file_details
 import system
 import server/scenarios { CommandResult, main_host, run_command, start_command, write_file }
 
-fn with_game(scene: fn()) {
+// The games that tests start from, as each file's path and text.
+const art: [(Str, Str)] = [
+  ("assets/art/ann.png", ""),
+  ("assets/art/bo.png", ""),
+  ("good", "art/ann.png\n"),
+  ("bad", "Art/bo.png\n"),
+]
+
+const faces: [(Str, Str)] = [("assets/faces/ann.png", ""), ("assets/faces/bo.png", "")]
+const twins: [(Str, Str)] = [("assets/art/a", ""), ("assets/Art/b", "")]
+
+fn with_game(files: [(Str, Str)], scene: fn()) {
   scenarios.run(main, autostart: false, () => {
-    for path in ["art/ann.png", "art/bo.png"] { write_file("assets/{path}", "") }
-    write_file("good", "art/ann.png\n")
-    write_file("bad", "Art/bo.png\n")
+    for (path, text) in files { write_file(path, text) }
     scene()
   })
 }
@@ -16,21 +25,30 @@ fn make_link(at: Path, target: Path) {
   main_host().run_function(() => file_details.make_symlink(target, at) catch e { panic("{e}") })
 }
 
+const ann_twice = "Faces/ann.png\nFaces/ann.png\n"
+
 const all_well = """
   1 reference: 1 working, 0 in the wrong case, 0 unclear, 0 missing.
   Plan: 0 references to edit, 0 renames, 0 left for a person.
 
   """
 
+fn zero_byte_refusal(list: Str) -> CommandResult {
+  CommandResult {
+    exit_code: 2,
+    stderr: "casehunt: \"{list}\": it has a zero byte, as UTF-16 does, so save it as UTF-8\n",
+  }
+}
+
 test "working references exit with 0, from a list or standard input" with scenarios {
-  with_game(() => {
+  with_game(art, () => {
     expect run_command("assets good") == CommandResult { stdout: all_well }
     expect run_command("assets", input: "art/bo.png") == CommandResult { stdout: all_well }
   })
 }
 
 test "several lists are weighed together" with scenarios {
-  with_game(() => {
+  with_game(art, () => {
     expect run_command("assets good bad -", input: "Art/ann.png\nArt/bo.png\n") == CommandResult {
       exit_code: 1,
       stdout: """
@@ -54,7 +72,7 @@ test "several lists are weighed together" with scenarios {
 }
 
 test "a rename's knock-on edits include the links that it would break" with scenarios {
-  with_game(() => {
+  with_game(art, () => {
     make_link("assets/hero.png", "art/ann.png")
     expect run_command("assets", input: "Art/bo.png\n".repeat(3) + "hero.png") == CommandResult {
       exit_code: 1,
@@ -79,7 +97,7 @@ test "a rename's knock-on edits include the links that it would break" with scen
 }
 
 test "a path that leaves the asset folder is followed in any case" with scenarios {
-  with_game(() => {
+  with_game(art, () => {
     write_file("common/fonts/serif.ttf", "")
     make_link("assets/shared", "../common")
     report = run_command("assets", input: "Shared/fonts/serif.ttf\nshared/Fonts/serif.ttf").stdout
@@ -89,7 +107,7 @@ test "a path that leaves the asset folder is followed in any case" with scenario
 }
 
 test "a wrong name in a linked folder is found, and its references are edited" with scenarios {
-  with_game(() => {
+  with_game(art, () => {
     write_file("common/serif.ttf", "")
     make_link("assets/fonts", "../common")
     report = run_command("assets", input: "fonts/Serif.ttf\n".repeat(3)).stdout
@@ -99,7 +117,7 @@ test "a wrong name in a linked folder is found, and its references are edited" w
 }
 
 test "twins in a linked folder are left for a person" with scenarios {
-  with_game(() => {
+  with_game(art, () => {
     for name in ["serif.ttf", "Serif.ttf"] { write_file("common/{name}", "") }
     make_link("assets/fonts", "../common")
     report = run_command("assets", input: "Fonts/serif.ttf\nfonts/serif.ttf").stdout
@@ -108,7 +126,7 @@ test "twins in a linked folder are left for a person" with scenarios {
 }
 
 test "a link with a wrong name outside doesn't lose its references to its twin" with scenarios {
-  with_game(() => {
+  with_game(art, () => {
     write_file("common/ann.png", "")
     make_link("assets/art/Ann.png", "../../Common/ann.png")
     expect run_command("assets", input: "art/Ann.png").stdout
@@ -117,7 +135,7 @@ test "a link with a wrong name outside doesn't lose its references to its twin" 
 }
 
 test "a reference that comes back through a link outside keeps its folder's name" with scenarios {
-  with_game(() => {
+  with_game(art, () => {
     make_link("pictures", "assets/art")
     report = run_command("assets", input: "../pictures/ann.png\n" + "Art/bo.png\n".repeat(3)).stdout
     expect report.contains(`"art" (3 edits, against 1 to rename it "Art", which a link outside`)
@@ -126,7 +144,7 @@ test "a reference that comes back through a link outside keeps its folder's name
 }
 
 test "a link outside that's in the wrong case is left for a person" with scenarios {
-  with_game(() => {
+  with_game(art, () => {
     make_link("pictures", "assets/Art")
     expect run_command("assets", input: "../pictures/ann.png").stdout
       .contains(`means "art/ann.png", but goes through a link that the plan can't mend`)
@@ -134,15 +152,15 @@ test "a link outside that's in the wrong case is left for a person" with scenari
 }
 
 test "a name that Linux would refuse is missing, unless it has a zero byte" with scenarios {
-  with_game(() => {
+  with_game(art, () => {
     expect run_command("assets", input: "/{"x".repeat(5000)}").stdout
       .contains("1 reference: 0 working, 0 in the wrong case, 0 unclear, 1 missing.")
-    expect run_command("assets", input: each("/a\u{0}b", "a\u{0}b")) == refusal("-")
+    expect run_command("assets", input: each("/a\u{0}b", "a\u{0}b")) == zero_byte_refusal("-")
   })
 }
 
 test "what this user may not reach outside the asset folder is missing" with scenarios {
-  with_game(() => {
+  with_game(art, () => {
     write_file("common/serif.ttf", "")
     expect run_command("assets", input: "../common/serif.ttf") == CommandResult { stdout: all_well }
 
@@ -157,7 +175,7 @@ test "what this user may not reach outside the asset folder is missing" with sce
 }
 
 test "a missing file or a twin is something to do" with scenarios {
-  with_game(() => {
+  with_game(art, () => {
     expect run_command("assets", input: "art/cy.png").exit_code == 1
     write_file("assets/art/Ann.png", "")
     expect run_command("assets good").exit_code == 1
@@ -165,30 +183,21 @@ test "a missing file or a twin is something to do" with scenarios {
 }
 
 test "a list that's named twice counts once" with scenarios {
-  with_game(() => {
+  with_game(art, () => {
     expect run_command("assets bad ./bad") == run_command("assets bad")
   })
 }
 
 test "a list from Windows is read, and its blank lines are counted" with scenarios {
-  with_game(() => {
+  with_game(art, () => {
     report = run_command("assets", input: "\u{feff}art/ann.png\r\n\r\n \r\nart/Bo.png\r\n").stdout
     expect report.contains(`-:4: "art/Bo.png" -> "art/bo.png"`)
     expect report.contains("2 references: 1 working, 1 in the wrong case")
   })
 }
 
-fn with_faces(scene: fn()) {
-  scenarios.run(main, autostart: false, () => {
-    for path in ["faces/ann.png", "faces/bo.png"] { write_file("assets/{path}", "") }
-    scene()
-  })
-}
-
-const ann_twice = "Faces/ann.png\nFaces/ann.png\n"
-
 test "with no edits, the renames' heading has no Then" with scenarios {
-  with_faces(() => {
+  with_game(faces, () => {
     write_file("cast.txt", "Faces/ann.png\nFaces/bo.png\n")
     expect run_command("assets cast.txt") == CommandResult {
       exit_code: 1,
@@ -209,7 +218,7 @@ test "with no edits, the renames' heading has no Then" with scenarios {
 }
 
 test "lists that are joined without a newline make one line" with scenarios {
-  with_faces(() => {
+  with_game(faces, () => {
     expect run_command("assets", input: "faces/ann.png\u{feff}faces/bo.png\n") == CommandResult {
       exit_code: 1,
       stdout: """
@@ -225,14 +234,14 @@ test "lists that are joined without a newline make one line" with scenarios {
 }
 
 test "a reference after a joined list's byte-order mark has its say" with scenarios {
-  with_faces(() => {
+  with_game(faces, () => {
     report = run_command("assets", input: ann_twice + "\u{feff}faces/bo.png\n").stdout
     expect report.contains("Plan: 2 references to edit, 0 renames, 0 left for a person.")
   })
 }
 
 test "any number of byte-order marks are skipped, and a line of them is blank" with scenarios {
-  with_faces(() => {
+  with_game(faces, () => {
     input = "\u{feff}{ann_twice}Faces/ann.png\n\u{feff}\r\n\u{feff}\u{feff}faces/bo.png\r\n"
     expect run_command("assets", input) == CommandResult {
       exit_code: 1,
@@ -276,7 +285,7 @@ test "lists that are joined give the plan for their lines, however each was save
   saved: List<SavedList>,
 ) with scenarios {
   plain = saved.flat_map(list => list.lines.map(line => "{line.text}\n")).join("")
-  with_faces(() => {
+  with_game(faces, () => {
     write_file("assets/faces/\u{feff}cy.png", "")
     joined = run_command("assets", input: saved.map(list => list.text()).join(""))
     expect joined == run_command("assets", input: plain)
@@ -287,21 +296,14 @@ test "lists that are joined give the plan for their lines, however each was save
   })
 }
 
-fn refusal(list: Str) -> CommandResult {
-  CommandResult {
-    exit_code: 2,
-    stderr: "casehunt: \"{list}\": it has a zero byte, as UTF-16 does, so save it as UTF-8\n",
-  }
-}
-
 test "a list in UTF-16 gives no plan" with scenarios {
   utf16 = "faces/bo.png\r\n".chars.map(char => "{char}\u{0}").join("")
-  with_faces(() => {
+  with_game(faces, () => {
     write_file("cast.txt", ann_twice)
     write_file("extras.txt", utf16)
-    expect run_command("assets cast.txt extras.txt") == refusal("extras.txt")
-    expect run_command("--script assets cast.txt extras.txt") == refusal("extras.txt")
-    expect run_command("assets", input: ann_twice + utf16) == refusal("-")
+    expect run_command("assets cast.txt extras.txt") == zero_byte_refusal("extras.txt")
+    expect run_command("--script assets cast.txt extras.txt") == zero_byte_refusal("extras.txt")
+    expect run_command("assets", input: ann_twice + utf16) == zero_byte_refusal("-")
   })
 }
 
@@ -312,21 +314,21 @@ test "a list is refused just if it has a zero byte, wherever that is" (
 ) with scenarios {
   text = saved.text()
   at = Int(position) % (text.size + 1)
-  with_faces(() => {
+  with_game(faces, () => {
     write_file("cast", ann_twice)
     for byte in [0, other] {
       input = concat([text.bytes[..at], [byte], text.bytes[at..]])
       write_file("odd", input)
       for (lists, odd) in [("odd cast", "odd"), ("cast odd", "odd"), ("cast -", "-"), ("", "-")] {
         result = run_command("assets {lists}", input)
-        expect if byte == 0 { result == refusal(odd) } else { result.exit_code <= 1 }
+        expect if byte == 0 { result == zero_byte_refusal(odd) } else { result.exit_code <= 1 }
       }
     }
   })
 }
 
 test "a line with backslashes has its say, and is edited" with scenarios {
-  with_faces(() => {
+  with_game(faces, () => {
     input = ann_twice + "faces\\bo.png\n"
     expect run_command("assets", input) == CommandResult {
       exit_code: 1,
@@ -349,7 +351,7 @@ test "a line with backslashes has its say, and is edited" with scenarios {
 
 test "a line with backslashes takes the plan's spellings, and its slashes cost nothing"
     with scenarios {
-  with_faces(() => {
+  with_game(faces, () => {
     input = ann_twice + "Faces\\Bo.png\r\n.\\faces/bo.png\r\n"
     expect run_command("assets", input) == CommandResult {
       exit_code: 1,
@@ -377,7 +379,7 @@ test "a line with backslashes takes the plan's spellings, and its slashes cost n
 }
 
 test "backslashes alone are something to do" with scenarios {
-  with_faces(() => {
+  with_game(faces, () => {
     input = "faces/ann.png\nfaces\\bo.png\n"
     expect run_command("assets", input) == CommandResult {
       exit_code: 1,
@@ -394,7 +396,7 @@ test "backslashes alone are something to do" with scenarios {
 }
 
 test "a line that finds a name with a backslash in it keeps that file" with scenarios {
-  with_faces(() => {
+  with_game(faces, () => {
     for path in [`ui\ok.png`, "ui/ok.png"] { write_file("assets/{path}", "") }
     input = "ui\\ok.png\nUI\\ok.png\n"
     expect run_command("assets", input) == CommandResult {
@@ -415,7 +417,7 @@ test "a line that finds a name with a backslash in it keeps that file" with scen
 }
 
 test "a line with backslashes is unclear among twins, even if it spells one" with scenarios {
-  with_faces(() => {
+  with_game(faces, () => {
     for name in ["map.png", "Map.png"] { write_file("assets/art/{name}", "") }
     input = "art\\map.png\nart\\gone.png\n"
     expect run_command("assets", input) == CommandResult {
@@ -434,7 +436,7 @@ test "a line with backslashes is unclear among twins, even if it spells one" wit
 }
 
 test "a line with backslashes is followed out of the asset folder and back" with scenarios {
-  with_game(() => {
+  with_game(art, () => {
     make_link("common", "elsewhere")
     write_file("elsewhere/serif.ttf", "")
     make_link("elsewhere/pictures", "../assets/art")
@@ -446,7 +448,7 @@ test "a line with backslashes is followed out of the asset folder and back" with
 }
 
 test "a line that's found as it's written isn't followed with slashes too" with scenarios {
-  with_game(() => {
+  with_game(art, () => {
     // It's two links outside before the name is found. With slashes, it would hold up a rename.
     make_link("common", "near")
     make_link("near", "far")
@@ -459,7 +461,7 @@ test "a line that's found as it's written isn't followed with slashes too" with 
 }
 
 test "the answer is the same on a disk that ignores case" with scenarios {
-  with_game(() => {
+  with_game(art, () => {
     strict = run_command("assets good bad")
     main_host().edit_disk(disk => disk.ignores_case = true)
     expect run_command("assets good bad") == strict
@@ -474,7 +476,7 @@ test "no short path, in the tree or out of it, gets another answer on a disk tha
     paths += paths.flat_map(path => names.map(name => "{path}/{name}"))
   }
 
-  with_game(() => {
+  with_game(art, () => {
     write_file("common/art", "")
     make_link("assets/fonts", each("../common", "../Common"))
     make_link("common/back", "../assets")
@@ -485,7 +487,7 @@ test "no short path, in the tree or out of it, gets another answer on a disk tha
 }
 
 test "a disk that ignores case doesn't hide a wrong name beyond a link" with scenarios {
-  with_game(() => {
+  with_game(art, () => {
     write_file("common/serif.ttf", "")
     make_link("assets/fonts", "../common")
     main_host().edit_disk(disk => disk.ignores_case = true)
@@ -494,7 +496,7 @@ test "a disk that ignores case doesn't hide a wrong name beyond a link" with sce
 }
 
 test "what can't be read gives exit code 2 and no plan" with scenarios {
-  with_game(() => {
+  with_game(art, () => {
     expect run_command("gone good")
       == CommandResult { exit_code: 2, stderr: "casehunt: \"gone\": no such file or folder\n" }
     expect run_command("assets good gone")
@@ -509,7 +511,7 @@ test "what can't be read gives exit code 2 and no plan" with scenarios {
 }
 
 test "a reader that goes away ends the tool with 141" with scenarios {
-  with_game(() => {
+  with_game(art, () => {
     process = start_command("assets good")
     process.close_output()
     expect process.wait_for_exit(1m) == 141
@@ -517,7 +519,7 @@ test "a reader that goes away ends the tool with 141" with scenarios {
 }
 
 test "with nothing to edit or rename, the script is empty" with scenarios {
-  with_faces(() => {
+  with_game(faces, () => {
     for name in ["map.png", "Map.png"] { write_file("assets/{name}", "") }
     (text, exit_code, total) = each(
       ("faces/ann.png\r\nfaces/bo.png", 0, "2 references: 2 working"),
@@ -531,7 +533,7 @@ test "with nothing to edit or rename, the script is empty" with scenarios {
 }
 
 test "with a script, the same report goes to standard error" with scenarios {
-  with_faces(() => {
+  with_game(faces, () => {
     result = run_command("--script assets", input: ann_twice)
     expect result.exit_code == 1 and result.stdout.starts_with("#!/bin/sh\n")
     expect result.stderr == run_command("assets", input: ann_twice).stdout
@@ -544,7 +546,7 @@ test "there's no script if the plan edits standard input, even as a knock-on" wi
     stderr: "casehunt: \"-\": a script can't edit this list, so give it as a file\n",
   }
 
-  with_faces(() => {
+  with_game(faces, () => {
     write_file("cast.txt", "Faces/ann.png\n".repeat(3))
     expect run_command("--script assets", input: "Faces/ann.png\n") == no_script
     expect run_command(
@@ -555,7 +557,7 @@ test "there's no script if the plan edits standard input, even as a knock-on" wi
 }
 
 test "a locked line in the wrong case is left for a person" with scenarios {
-  with_faces(() => {
+  with_game(faces, () => {
     write_file("cast.txt", "faces/Bo.png\n")
     write_file("pack.txt", "faces/ANN.png\n")
     expect run_command("assets cast.txt --locked pack.txt") == CommandResult {
@@ -580,7 +582,7 @@ test "a locked line in the wrong case is left for a person" with scenarios {
 }
 
 test "locked lists are read last, and have their say" with scenarios {
-  with_faces(() => {
+  with_game(faces, () => {
     write_file("cast.txt", "faces/bo.png\nFaces/bo.png\n")
     write_file("pack.txt", "Faces/ann.png\n")
     write_file("more.txt", "Faces/Ann.png\n")
@@ -613,7 +615,7 @@ test "locked lists are read last, and have their say" with scenarios {
 
 test "a locked list alone leaves standard input unread, and its problems keep their order"
     with scenarios {
-  with_faces(() => {
+  with_game(faces, () => {
     write_file("assets/map.png", "")
     write_file("assets/Map.png", "")
     write_file("pack.txt", "gone.png\r\nfaces\\bo.png\r\nMAP.png\r\n")
@@ -634,7 +636,7 @@ test "a locked list alone leaves standard input unread, and its problems keep th
 }
 
 test "a list that's given both ways is read at its first place, and locked" with scenarios {
-  with_faces(() => {
+  with_game(faces, () => {
     write_file("cast.txt", "gone.png\n")
     write_file("pack.txt", "Faces/ann.png\n")
     expect run_command("assets pack.txt cast.txt --locked ./pack.txt") == CommandResult {
@@ -656,7 +658,7 @@ test "a list that's given both ways is read at its first place, and locked" with
 }
 
 test "a locked list that works is all well" with scenarios {
-  with_faces(() => {
+  with_game(faces, () => {
     write_file("cast.txt", "faces/bo.png\n")
     write_file("pack.txt", "faces/ann.png\n")
     expect run_command("assets cast.txt --locked pack.txt") == CommandResult {
@@ -670,7 +672,7 @@ test "a locked list that works is all well" with scenarios {
 }
 
 test "a locked line that works rules out the rename that would break it" with scenarios {
-  with_faces(() => {
+  with_game(faces, () => {
     write_file("pack.txt", "faces/bo.png\n")
     input = "Faces/ann.png\n".repeat(3)
     expect run_command("assets - --locked pack.txt", input) == CommandResult {
@@ -693,7 +695,7 @@ test "a locked line that works rules out the rename that would break it" with sc
 }
 
 test "locked standard input needs no edit, so it doesn't stop a script" with scenarios {
-  with_faces(() => {
+  with_game(faces, () => {
     lists = each("--locked -", "- --locked -", "--locked - --locked -")
     result = run_command("--script assets {lists}", input: "Faces/ann.png\n")
     expect result.exit_code == 1 and result.stdout == ""
@@ -702,19 +704,19 @@ test "locked standard input needs no edit, so it doesn't stop a script" with sce
 }
 
 test "a locked list that can't be read gives no plan" with scenarios {
-  with_faces(() => {
+  with_game(faces, () => {
     write_file("cast.txt", "faces/bo.png\n")
     expect run_command("assets cast.txt --locked nowhere.txt") == CommandResult {
       exit_code: 2,
       stderr: "casehunt: \"nowhere.txt\": no such file or folder\n",
     }
 
-    expect run_command("assets cast.txt --locked -", input: "a\u{0}") == refusal("-")
+    expect run_command("assets cast.txt --locked -", input: "a\u{0}") == zero_byte_refusal("-")
   })
 }
 
 test "a --locked after the asset folder locks every list of a wildcard" with scenarios {
-  with_faces(() => {
+  with_game(faces, () => {
     write_file("cast.txt", "Faces/ann.png\n")
     write_file("vendor/a.txt", "faces/ANN.png\n")
     write_file("vendor/b.txt", "faces/BO.png\n")
@@ -742,7 +744,7 @@ test "a --locked after the asset folder locks every list of a wildcard" with sce
 }
 
 test "a --locked after the asset folder reaches past other options" with scenarios {
-  with_faces(() => {
+  with_game(faces, () => {
     write_file("a.txt", "faces/ann.png\n")
     write_file("b.txt", "faces/BO.png\n")
     result = run_command("assets --locked a.txt --script -- b.txt")
@@ -752,7 +754,7 @@ test "a --locked after the asset folder reaches past other options" with scenari
 
 test "a --locked before the asset folder takes one list, and locked lists keep their order"
     with scenarios {
-  with_faces(() => {
+  with_game(faces, () => {
     write_file("a.txt", "faces\\ann.png\n")
     write_file("b.txt", "faces\\bo.png\n")
     write_file("c.txt", "gone.png\n")
@@ -819,7 +821,7 @@ test "any command line locks just the lists that it should, in their order" (
     }
   }
 
-  with_faces(() => {
+  with_game(faces, () => {
     for name in own + locked { write_file("./{name}", `faces\bo.png`) }
     result = run_command(command, input: `faces\bo.png`)
     report = result.stdout + result.stderr
@@ -837,7 +839,7 @@ fn lists_with(report: Str, words: Str) -> List<Text> {
 }
 
 test "a --locked with no list of its own is refused" with scenarios {
-  with_faces(() => {
+  with_game(faces, () => {
     write_file("cast", "faces/bo.png\n")
     command = each(
       "assets cast --locked",
@@ -854,14 +856,14 @@ test "a --locked with no list of its own is refused" with scenarios {
 }
 
 test "a locked list or a dash isn't taken for the asset folder" with scenarios {
-  with_faces(() => {
+  with_game(faces, () => {
     result = run_command(each("--locked assets", "--locked=assets", "- assets"))
     expect result.exit_code == 2 and result.stderr.contains("ASSETS")
   })
 }
 
 test "the help says how far --locked reaches" with scenarios {
-  with_faces(() => {
+  with_game(faces, () => {
     result = run_command(each("--help", "-h", "assets --locked cast --help"))
     expect result.exit_code == 0 and result.stdout.contains("locks every list after it")
   })
@@ -874,7 +876,7 @@ fn di_in_katakana(ending: Str) -> List<u8> { concat([[0x83], "a", ending]) }
 fn write_asset(name: [u8]) { write_file("assets/{system.decode_file_name(name)}", "") }
 
 test "a Japanese letter isn't taken for another in a different case" with scenarios {
-  with_faces(() => {
+  with_game(faces, () => {
     write_asset(di_in_katakana(".png"))
     count = each(1, 2)
     report =
@@ -885,7 +887,7 @@ test "a Japanese letter isn't taken for another in a different case" with scenar
 }
 
 test "two Japanese letters aren't twins, and the rest of their names has a case" with scenarios {
-  with_faces(() => {
+  with_game(faces, () => {
     write_asset(a_in_katakana(".png"))
     write_asset(di_in_katakana(".png"))
     expect run_command("assets", input: a_in_katakana(".png")) == CommandResult { stdout: all_well }
@@ -895,7 +897,7 @@ test "two Japanese letters aren't twins, and the rest of their names has a case"
 }
 
 test "a letter after a Japanese one in UTF-8 has a case" with scenarios {
-  with_faces(() => {
+  with_game(faces, () => {
     write_file("assets/アa.png", "")
     expect run_command("assets", input: "アA.png\n") == CommandResult {
       exit_code: 1,
@@ -950,7 +952,7 @@ test "a name is found in another case unless that's of a letter after a stray by
   name = system.decode_file_name(pieces.flat_map(piece => piece.bytes(piece.is_upper)))
   written = pieces.flat_map(piece => piece.bytes(piece.is_upper != piece.is_miswritten))
   is_found = pieces.all(piece => piece.before.is_valid or not piece.is_miswritten)
-  with_faces(() => {
+  with_game(faces, () => {
     write_file("assets/{name}/file", "")
     write_file("outside/{name}", "")
     make_link("assets/door", system.any_path(system.decode_file_name(written)))
@@ -969,15 +971,8 @@ test "a name is found in another case unless that's of a letter after a stray by
   })
 }
 
-fn with_twins(scene: fn()) {
-  scenarios.run(main, autostart: false, () => {
-    for path in ["art/a", "Art/b"] { write_file("assets/{path}", "") }
-    scene()
-  })
-}
-
 test "what a twin would save by a spelling that it can't have counts for nothing" with scenarios {
-  with_twins(() => {
+  with_game(twins, () => {
     input = "Art/a\n".repeat(4) + "ART/a\n".repeat(2) + "ART/b\n".repeat(3)
     expect run_command("assets", input) == CommandResult {
       exit_code: 1,
@@ -1010,7 +1005,7 @@ test "what a twin would save by a spelling that it can't have counts for nothing
 }
 
 test "a twin that loses a spelling gets the cheapest that's left" with scenarios {
-  with_twins(() => {
+  with_game(twins, () => {
     input = "Art/a\n".repeat(5) + "ART/a\n".repeat(3) + "aRT/a\n".repeat(2) + "ART/b\n".repeat(4)
     expect run_command("assets", input) == CommandResult {
       exit_code: 1,
