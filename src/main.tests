@@ -117,6 +117,54 @@ test "with no edits, the renames' heading has no Then" with scenarios {
   })
 }
 
+test "a file is renamed before its folder" with scenarios {
+  files: [(Str, Str)] = [("assets/art/ann.png", "")]
+  with_game(files, () => {
+    input = "ART/Ann.png\nART/Ann.png\n"
+    expect run_command("assets", input) == CommandResult {
+      exit_code: 1,
+      stdout: """
+        Rename, in this order:
+          "art/ann.png" -> "art/Ann.png" (1 edit, against 2 to keep it)
+          "art" -> "ART" (1 edit, against 2 to keep it)
+
+        Mended with no edit of their own:
+          -:1: "ART/Ann.png"
+          -:2: "ART/Ann.png"
+
+        2 references: 0 working, 2 in the wrong case, 0 unclear, 0 missing.
+        Plan: 0 references to edit, 2 renames, 0 left for a person.
+
+        """,
+    }
+  })
+}
+
+test "accented letters have a case, ß isn't ss, and odd bytes are escaped" with scenarios {
+  files: [(Str, Str)] = [("assets/élodie.png", ""), ("assets/straße.png", "")]
+  with_game(files, () => {
+    input = "ÉLODIE.png\nSTRASSE.png\nsay \"hi\"\u{1b}.png\n"
+    expect run_command("assets", input) == CommandResult {
+      exit_code: 1,
+      stdout: """
+        Edit these references:
+          -:1: "ÉLODIE.png" -> "élodie.png"
+
+        Keep these names:
+          "élodie.png" (1 edit, against 1 to rename it "ÉLODIE.png")
+
+        Left for a person:
+          -:2: "STRASSE.png" wasn't found
+          -:3: "say \\"hi\\"\\x1b.png" wasn't found
+
+        3 references: 0 working, 1 in the wrong case, 0 unclear, 2 missing.
+        Plan: 1 reference to edit, 0 renames, 2 left for a person.
+
+        """,
+    }
+  })
+}
+
 test "a missing file or a twin is something to do" with scenarios {
   with_game(art, () => {
     expect run_command("assets", input: "art/cy.png").exit_code == 1

@@ -39,6 +39,31 @@ test "a --locked after the asset folder reaches past other options" with scenari
   })
 }
 
+test "a --locked that's joined to its list locks the rest too" with scenarios {
+  with_game(faces, () => {
+    write_file("cast.txt", "faces/Ann.png\n")
+    write_file("pack.txt", "faces/\n")
+    write_file("more.txt", "faces\\bo.png\n")
+    expect run_command("assets cast.txt ./cast.txt --locked=pack.txt more.txt") == CommandResult {
+      exit_code: 1,
+      stdout: """
+        Edit these references:
+          cast.txt:1: "faces/Ann.png" -> "faces/ann.png"
+
+        Keep these names:
+          "faces/ann.png" (1 edit, against 1 to rename it "Ann.png")
+
+        Left for a person:
+          more.txt:1: "faces\\\\bo.png" is locked, and should be "faces/bo.png"
+
+        3 references: 1 working, 1 in the wrong case, 0 unclear, 0 missing, 1 with backslashes.
+        Plan: 1 reference to edit, 0 renames, 1 left for a person.
+
+        """,
+    }
+  })
+}
+
 test "a --locked before the asset folder takes one list, and locked lists keep their order"
     with scenarios {
   with_game(faces, () => {

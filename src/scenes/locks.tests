@@ -160,3 +160,31 @@ test "a locked list that can't be read gives no plan" with scenarios {
     expect run_command("assets cast.txt --locked -", input: "a\u{0}") == zero_byte_refusal("-")
   })
 }
+
+test "a twin and a locked list are each named as what rules out a rename" with scenarios {
+  with_game(faces, () => {
+    write_file("assets/art/a", "")
+    write_file("assets/Art/b", "")
+    write_file("cast.txt", "Faces/ann.png\nFaces/ann.png\nFaces/ann.png\nArt/a\nArt/a\n")
+    write_file("pack.txt", "faces/bo.png\n")
+    expect run_command("assets cast.txt --locked pack.txt") == CommandResult {
+      exit_code: 1,
+      stdout: """
+        Edit these references:
+          cast.txt:1: "Faces/ann.png" -> "faces/ann.png"
+          cast.txt:2: "Faces/ann.png" -> "faces/ann.png"
+          cast.txt:3: "Faces/ann.png" -> "faces/ann.png"
+          cast.txt:4: "Art/a" -> "art/a"
+          cast.txt:5: "Art/a" -> "art/a"
+
+        Keep these names:
+          "art" (2 edits, against 1 to rename it "Art", which its twin rules out)
+          "faces" (3 edits, against 2 to rename it "Faces", which a locked list rules out)
+
+        6 references: 1 working, 5 in the wrong case, 0 unclear, 0 missing.
+        Plan: 5 references to edit, 0 renames, 0 left for a person.
+
+        """,
+    }
+  })
+}

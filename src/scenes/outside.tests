@@ -72,3 +72,26 @@ test "what this user may not reach outside the asset folder is missing" with sce
     expect result.exit_code == 1 and result.stdout.contains(`"../common/serif.ttf" wasn't found`)
   })
 }
+
+test "a name outside is kept, and has no line in the report" with scenarios {
+  files: [(Str, Str)] = [("assets/ann.png", ""), ("common/serif.ttf", "")]
+  with_game(files, () => {
+    input = "../Common/Serif.ttf\n../Common/Serif.ttf\n.//Ann.png\n"
+    expect run_command("assets", input) == CommandResult {
+      exit_code: 1,
+      stdout: """
+        Edit these references:
+          -:1: "../Common/Serif.ttf" -> "../common/serif.ttf"
+          -:2: "../Common/Serif.ttf" -> "../common/serif.ttf"
+          -:3: ".//Ann.png" -> ".//ann.png"
+
+        Keep these names:
+          "ann.png" (1 edit, against 1 to rename it "Ann.png")
+
+        3 references: 0 working, 3 in the wrong case, 0 unclear, 0 missing.
+        Plan: 3 references to edit, 0 renames, 0 left for a person.
+
+        """,
+    }
+  })
+}
