@@ -3,7 +3,8 @@
 import codec
 import sha256
 import system
-import ./lists { Edit, Origin }
+import ./editing { Edit }
+import ./lists { Origin }
 import ./plan { Finding, Plan }
 import ./shell
 import ./tree { Tree }
@@ -73,7 +74,7 @@ fn list_parts(plan: Plan, origins: [Origin]) -> (List<u8>, List<u8>) {
   for at, list in origins {
     edits = plan.findings[list.start..list.end].filter_map(line_edit)
     if list.text is some(text) and not list.paths.is_empty() {
-      new_text = lists.edited(text, edits)
+      new_text = editing.edited(text, edits)
       facts: List<Text> = [digest(text), digest(new_text), "{new_text.size}", "{at + 1}"]
       for path in list.paths {
         steps.push(command(`on_list "$1"`, [as_operand(path)] + copy facts))
