@@ -4,4 +4,4 @@ stet 55 sha384:26ddffcae810c9e652173bd82c143449b901fbec22662ef3d37be99e9c436ea6b
 limits src/main.stet
   // A reference or a link can lead anywhere, and is followed there by name.
   may read anything
-  only src/disk may use system.any_path
+  only src/disk, src/whereabouts may use system.any_path

@@ -106,44 +106,12 @@ fn look_up(edit tree: Tree, edit asked: Asked, walked: Walk) -> Bool {
 }
 
 // Linux would refuse a path that's denied or invalid, so such a reference doesn't work.
-fn kind_at(location: Str) -> Kind? {
+pub fn kind_at(location: Str) -> Kind? {
   path = system.any_path(location)
   {
     stat = try io.stat_no_follow(path)
     kind_of(stat, () => file_details.link_target(path))
   } catch io.Error { reason: :denied | :invalid, .. } {
-    return none
-  }
-}
-
-// Whether a path such as /dev/stdin or /dev/fd/3 leads to one of this program's descriptors. To
-// another program, it would be another file.
-pub fn is_descriptor(path: Str) -> Bool {
-  var location: Text = if path.has('/') { path } else { "./{path}" }
-  for _ in 0..=walk.max_links {
-    (written_folder, _) = location.cut_last('/')
-    folder = io.real_path(system.any_path("{written_folder}/"))
-    if folder.starts_with("/proc/") and folder.ends_with("/fd") { return true }
-    some(:link(target)) = kind_at(location) else return false
-    location = if target.starts_with("/") { target } else { "{folder}/{target}" }
-  }
-
-  fail io.Error { path, reason: :link }
-}
-
-// Returns the real path of the file that `path` leads to, from the working folder if it's below
-// that. The file behind a descriptor may have been deleted, or be where this user may not look.
-pub fn location_of(path: Str) -> Text? {
-  location = try real_path_of(path)
-  here = real_path_of(".") else return location
-  location.trim_prefix("{here.trim_suffix("/")}/")
-}
-
-fn real_path_of(path: Str) -> Text? {
-  io.real_path(system.any_path(path)) catch io.Error {
-    reason: :missing | :not_folder | :denied | :invalid,
-    ..,
-  } {
     return none
   }
 }

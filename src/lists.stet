@@ -2,8 +2,8 @@
 import cli
 import io
 import system
-import ./disk
 import ./plan { Reference, are_lines }
+import ./whereabouts { Trace, Whereabouts }
 
 // No path has a zero byte, but a list in UTF-16 does, and a plan would overlook all its references.
 type ZeroByte { list: Text }
@@ -19,15 +19,11 @@ pub data Origin {
   name: Text,
   start: Int,  // Its references are those in start..end.
   end: Int,
-  text: List<u8>?,         // all of its bytes, if they were asked for and it's a regular file
-  paths: List<Text> = [],  // each path that it was given by, at which a script can find that text
+  whereabouts: Whereabouts,
   is_locked: Bool = false,
-  traces: List<Trace> = [],  // one for each time that it was locked by a name that isn't in `paths`
+  // one for each time that it was locked by a name that a script can't use
+  traces: List<Trace> = [],
 }
-
-// How a script can know a file that was read as a stream. Its numbers follow it if it moves, and
-// its path still holds if it's replaced, or in a copy of the folder.
-pub data Trace { device: Int, inode: Int, path: Text? }
 
 pub data Input { references: List<Reference> = [], lists: List<Origin> = [] }
 
@@ -56,13 +52,12 @@ pub fn read_all(lists: [cli.FileOrDash], locked: [cli.FileOrDash], keeps_texts: 
 
     if at == input.lists.size { input.read_list(list.path(), list.text(), keeps_texts) }
     if place >= lists.size { input.lock(at) }
-    if input.lists[at].text is not none
-        and list.path() is not none
-        and not disk.is_descriptor(list.text()) {
-      input.lists[at].paths.push_unique(list.text())
-    } else if keeps_texts and place >= lists.size and identity is some(:file(device, inode, true)) {
-      path = disk.location_of(if list.path() is none { "/dev/stdin" } else { list.text() })
-      input.lists[at].traces.push(Trace { device, inode, path })
+    is_named = input.lists[at].whereabouts.add_name(list)
+    if not is_named
+        and keeps_texts
+        and place >= lists.size
+        and identity is some(:file(device, inode, true)) {
+      input.lists[at].traces.push(Trace(list, device, inode))
     }
   }
 
@@ -95,15 +90,15 @@ fn Input.read_list(edit self, file: Path?, name: Str, keeps_text: Bool) {
   claim if succeeds { are_lines(@references) and @has_locks_marked() }
 
   // The text and the lines come from one reading, since a writer may be saving the list.
-  var reader = io.reader_or_stdin(file), text: List<u8>? = none
+  var reader = io.reader_or_stdin(file), whereabouts = Whereabouts.unknown
   if keeps_text and reader.size() is some(size) {
     _ = reader.fill(size)
-    text = reader.buffered()
+    whereabouts = :unnamed(reader.buffered())
   }
 
   start = @references.size
   @references.append(references_in(reader, name))
-  @lists.push(Origin { name, start, end: @references.size, text })
+  @lists.push(Origin { name, start, end: @references.size, whereabouts })
 }
 
 fn references_in(take reader: io.Reader, name: Str) -> List<Reference> {

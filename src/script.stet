@@ -59,7 +59,7 @@ pub fn render(assets: Str, tree: Tree, plan: Plan, origins: [Origin]) -> List<u8
 }
 
 spec fn is_stuck(plan: Plan, list: Origin) -> Bool {
-  (list.text is none or list.paths.is_empty()) and any at, finding in plan.findings {
+  list.whereabouts is not :known(_) and any at, finding in plan.findings {
     list.start <= at < list.end
       and finding.reference.source is :line(_, _)
       and finding.new_path() != finding.reference.path
@@ -73,10 +73,10 @@ fn list_parts(plan: Plan, origins: [Origin]) -> (List<u8>, List<u8>) {
   var steps = List<List<u8>>(), saves = List<u8>()
   for at, list in origins {
     edits = plan.findings[list.start..list.end].filter_map(line_edit)
-    if list.text is some(text) and not list.paths.is_empty() {
-      new_text = editing.edited(text, edits)
-      facts: List<Text> = [digest(text), digest(new_text), "{new_text.size}", "{at + 1}"]
-      for path in list.paths {
+    if list.whereabouts is :known(file) {
+      new_text = editing.edited(file.text, edits)
+      facts: List<Text> = [digest(file.text), digest(new_text), "{new_text.size}", "{at + 1}"]
+      for path in file.paths {
         steps.push(command(`on_list "$1"`, [as_operand(path)] + copy facts))
       }
 
@@ -96,7 +96,7 @@ fn list_parts(plan: Plan, origins: [Origin]) -> (List<u8>, List<u8>) {
 fn locks(origins: [Origin]) -> List<u8> {
   locked = origins.filter(list => list.is_locked)
   traces = locked.flat_map(list => list.traces)
-  paths = locked.flat_map(list => list.paths) + traces.filter_map(trace => trace.path)
+  paths = locked.flat_map(list => list.whereabouts.paths()) + traces.filter_map(trace => trace.path)
   files = traces.map(trace => " {u64.wrap(trace.device)}:{u64.wrap(trace.inode)} ").join("")
   function("each_locked", "path", paths.map(path => command(`"$1"`, [as_operand(path)])))
     + concat(["locked_files=", word(files), "\n\n"])
