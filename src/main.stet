@@ -52,7 +52,7 @@ fn run(options: Options) -> Bool {
   }
 
   var tree = disk.read_tree(options.assets.path())
-  input = lists.read_all(options.lists, options.locked, keeps_texts: options.script)
+  input = lists.read_all(options.lists, options.locked, is_for_script: options.script)
   disk.read_surroundings(edit tree, input.references)
   repairs = plan.make(tree, input.references)
   text = report.render(tree, repairs)
