@@ -1,5 +1,12 @@
-// Writes a shell script that carries out a plan. The plan goes in as quoted words, and script.sh
-// has the code that acts on them.
+// Writes a shell script that carries out a plan. After its first line, the script is made of parts:
+//
+//   { settings, tables, code }  sets $assets and $summary, and defines the functions
+//   { make_work }               makes the temporary folder, if any list has edits
+//   { save_edits ... }          saves some of a list's edits there, and is repeated for the rest
+//   { carry_out }               checks everything, and then changes the game
+//
+// The shell runs no part until it has read the closing brace, so a script that's cut short changes
+// nothing. The plan goes in as quoted words, and script.sh has the code that acts on them.
 import codec
 import sha256
 import system
@@ -8,15 +15,13 @@ import ./lists { Origin }
 import ./plan { Finding, Plan }
 import ./shell
 import ./tree { Tree }
+import ./whereabouts { ListFile }
 
 const code: [u8] = embed "script.sh"
 
-const opening = """
-  #!/bin/sh
-  \{
+const preface = """
   # Carries out a plan from casehunt. Run it from the folder that casehunt was run from.
   # Each part is between braces, and only the last changes the game, so it's safe to cut short.
-
 
   """
 
@@ -27,6 +32,9 @@ Uneditable is Shown {
     "\"{system.unquoted_line(@list)}\": a script can't edit this list, so give it as a file"
   }
 }
+
+// A list that the script can find, and the plan's edits to it.
+data FoundList { number: Int, file: read ListFile, edits: List<Edit> }
 
 // `assets` is the asset folder's path, as it was typed.
 pub fn render(assets: Str, tree: Tree, plan: Plan, origins: [Origin]) -> List<u8> {
@@ -42,21 +50,22 @@ pub fn render(assets: Str, tree: Tree, plan: Plan, origins: [Origin]) -> List<u8
   summary = "Done: {edit_count.with_noun("reference", "references")} edited, "
     + "{renames.size.with_noun("rename", "renames")}."
   links = plan.findings.filter_map(finding => link_step(tree, finding))
-  (each_list, saved_edits) = list_parts(plan, origins)
-  concat([
-    opening,
+  found = found_lists(plan, origins)
+  definitions = concat([
+    preface,
     concat(["assets=", word(as_operand(assets)), "\nsummary=", word(summary), "\n\n"]),
-    each_list,
+    list_table(found),
     locks(origins),
     function("each_link", "path, old target, new target", links),
     function("each_rename", "path, new name", renames),
     code,
-    "}\n\n",
-    saved_edits,
-    // With a newline after it, the script could lose its last byte and still run.
-    "\{ carry_out; }",
   ])
+
+  concat(["#!/bin/sh", script_part(definitions), saving_parts(found), script_part("carry_out")])
 }
+
+// No newline follows the brace, or the script could lose its last byte and still run.
+fn script_part(commands: [u8]) -> List<u8> { concat(["\n\{ ", commands, "\n}"]) }
 
 spec fn is_stuck(plan: Plan, list: Origin) -> Bool {
   list.whereabouts is not :known(_) and any at, finding in plan.findings {
@@ -66,30 +75,36 @@ spec fn is_stuck(plan: Plan, list: Origin) -> Bool {
   }
 }
 
-// Returns each_list, and the parts that save the lists' edits.
-fn list_parts(plan: Plan, origins: [Origin]) -> (List<u8>, List<u8>) {
+fn found_lists(plan: Plan, origins: [Origin]) -> List<FoundList> {
   claim fails == any list in origins { is_stuck(plan, list) }
 
-  var steps = List<List<u8>>(), saves = List<u8>()
+  var found = List<FoundList>()
   for at, list in origins {
     edits = plan.findings[list.start..list.end].filter_map(line_edit)
     if list.whereabouts is :known(file) {
-      new_text = editing.edited(file.text, edits)
-      facts: List<Text> = [digest(file.text), digest(new_text), "{new_text.size}", "{at + 1}"]
-      for path in file.paths {
-        steps.push(command(`on_list "$1"`, [as_operand(path)] + copy facts))
-      }
-
-      for group in edits.chunks(edits_per_part) { saves.append(save_part(at + 1, group)) }
+      found.push(FoundList { number: at + 1, file, edits })
     } else if not edits.is_empty() {
       fail Uneditable { list: list.name }
     }
   }
 
-  (
-    function("each_list", "path, old SHA-256, new SHA-256, new size, number", steps),
-    if saves.is_empty() { saves } else { concat(["\{ make_work; }\n", saves]) },
-  )
+  found
+}
+
+// A list has a row for each of its paths, since they may be separate files in a copy of the folder.
+fn list_table(found: [FoundList]) -> List<u8> {
+  rows = found.flat_map(list => {
+    new_text = editing.edited(list.file.text, list.edits)
+    facts: List<Text> = [
+      digest(list.file.text),
+      digest(new_text),
+      "{new_text.size}",
+      "{list.number}",
+    ]
+    list.file.paths.map(path => command(`on_list "$1"`, [as_operand(path)] + copy facts))
+  })
+
+  function("each_list", "path, old SHA-256, new SHA-256, new size, number", rows)
 }
 
 // Returns each_locked, and the devices and inodes of the locked files that were read as streams.
@@ -116,13 +131,25 @@ fn line_edit(finding: Finding) -> Edit? {
 // a function. They come in small parts, which the shell saves to a file and forgets one at a time.
 const edits_per_part = 1000
 
-fn save_part(list_number: Int, edits: [Edit]) -> List<u8> {
+fn saving_parts(found: [FoundList]) -> List<u8> {
+  if found.all(list => list.edits.is_empty()) { return [] }
+  var parts = script_part("make_work")
+  for list in found {
+    for group in list.edits.chunks(edits_per_part) {
+      parts.append(script_part(save_command(list.number, group)))
+    }
+  }
+
+  parts
+}
+
+fn save_command(list_number: Int, edits: [Edit]) -> List<u8> {
   rows = edits.map(change => {
     paths = [shell.quote(change.old_path), shell.quote(change.new_path)]
     concat([" \\\n  {change.line} ", paths.join([' '])])
   })
 
-  concat(["\{ save_edits {list_number}", rows.join([]), "\n}\n"])
+  concat(["save_edits {list_number}", rows.join([])])
 }
 
 fn link_step(tree: Tree, finding: Finding) -> List<u8>? {
