@@ -2,9 +2,10 @@
 set -u
 export LC_ALL=C
 
-changed=  # whether the script has begun to change things
-work=     # the temporary folder, which has each edited list's edits, old text and new text
-torn=     # whether $list may be partly written
+changed=        # whether the script has begun to change things
+work=           # the temporary folder, which has each edited list's edits, old text and new text
+torn=           # whether $list may be partly written
+locked_inodes=  # the device and inode of every locked file, each between spaces
 
 # A name mustn't be able to steer the terminal.
 say() {
@@ -66,20 +67,28 @@ check_list() {
 }
 
 # Prints a file's device and inode, between spaces.
-file_of() {
+inode_of() {
   stat -L -c ' %d:%i ' "$1"
 }
 
-print_locked_file() {
-  ! [ -e "$1" ] || file_of "$1" || exit 1
+# A locked file is the one that's at its path now, and also the one that was read, if that's known.
+print_locked_inodes() {
+  [ -z "$2" ] || printf ' %s ' "$2"
+  ! [ -e "$1" ] || inode_of "$1" || exit 1
+}
+
+look_up_locked_lists() {
+  locked_inodes=$(each_locked print_locked_inodes) || stop "looking up the locked lists failed"
 }
 
 # Two lists with the same text may have been made one file since, as by a tool that links copies.
+# $locked_inodes decides that, since it's quick and knows a locked file that has moved. each_locked
+# is only gone through to name the file, if it's still at its path.
 check_unlocked() {
-  [ "$locked_files" ] || return 0
-  file=$(file_of "$list") || stop "the list \"$list\" can't be read"
-  case $locked_files in
-    *"$file"*)
+  [ "$locked_inodes" ] || return 0
+  inode=$(inode_of "$list") || stop "the list \"$list\" can't be read"
+  case $locked_inodes in
+    *"$inode"*)
       each_locked check_apart
       stop "the list \"$list\" is now a locked list"
       ;;
@@ -199,8 +208,7 @@ rename_entry() {
 
 carry_out() {
   trap - EXIT
-  locked_files=$locked_files$(each_locked print_locked_file) ||
-    stop "looking up the locked lists failed"
+  look_up_locked_lists
   each_list check_list
   (
     work=  # Its path may not hold in another folder.

@@ -55,7 +55,7 @@ pub fn render(assets: Str, tree: Tree, plan: Plan, origins: [Origin]) -> List<u8
     preface,
     concat(["assets=", word(as_operand(assets)), "\nsummary=", word(summary), "\n\n"]),
     list_table(found),
-    locks(origins),
+    locked_table(origins),
     function("each_link", "path, old target, new target", links),
     function("each_rename", "path, new name", renames),
     code,
@@ -107,14 +107,23 @@ fn list_table(found: [FoundList]) -> List<u8> {
   function("each_list", "path, old SHA-256, new SHA-256, new size, number", rows)
 }
 
-// Returns each_locked, and the devices and inodes of the locked files that were read as streams.
-fn locks(origins: [Origin]) -> List<u8> {
+// A locked file has a row for each way that it was given. Only a trace's row has an inode.
+fn locked_table(origins: [Origin]) -> List<u8> {
   locked = origins.filter(list => list.is_locked)
-  traces = locked.flat_map(list => list.traces)
-  paths = locked.flat_map(list => list.whereabouts.paths()) + traces.filter_map(trace => trace.path)
-  files = traces.map(trace => " {u64.wrap(trace.device)}:{u64.wrap(trace.inode)} ").join("")
-  function("each_locked", "path", paths.map(path => command(`"$1"`, [as_operand(path)])))
-    + concat(["locked_files=", word(files), "\n\n"])
+  by_path = locked.flat_map(list => list.whereabouts.paths().map(path => locked_row(path, "")))
+  by_trace = locked.flat_map(list => list.traces.map(trace => {
+    locked_row(trace.path, "{u64.wrap(trace.device)}:{u64.wrap(trace.inode)}")
+  }))
+
+  function(
+    "each_locked",
+    "path, device:inode when it was read. Either may be empty.",
+    by_path + by_trace,
+  )
+}
+
+fn locked_row(path: Str?, inode: Str) -> List<u8> {
+  command(`"$1"`, [path.map(as_operand) else "", inode])
 }
 
 fn line_edit(finding: Finding) -> Edit? {
