@@ -1,4 +1,5 @@
-# The rest of this part is the same for every plan.
+# The rest of this part is the same for every plan. Each table above is a function that runs a step
+# once for each of its rows, as in `each_list check_list`. carry_out has the order of the steps.
 set -u
 export LC_ALL=C
 
@@ -6,6 +7,8 @@ changed=        # whether the script has begun to change things
 work=           # the temporary folder, which has each edited list's edits, old text and new text
 torn=           # whether $list may be partly written
 locked_inodes=  # the device and inode of every locked file, each between spaces
+
+# --- Stopping ---
 
 # A name mustn't be able to steer the terminal.
 say() {
@@ -28,6 +31,8 @@ stop() {
   exit 1
 }
 
+# --- The temporary folder ---
+
 # If this or save_edits fails, prepare_list finds out, once the checks have had their say.
 make_work() {
   work=$(mktemp -d) || work=
@@ -36,19 +41,24 @@ make_work() {
 
 # save_edits NUMBER LINE OLD NEW ... adds to the edits of that list.
 save_edits() {
-  number=$1
-  shift
-  [ -z "$work" ] || (printf '%s\n' "$@" >> "$work/$number.edits") || :
+  [ -z "$work" ] || (
+    edits=$work/$1.edits
+    shift
+    printf '%s\n' "$@" >> "$edits"
+  ) || :
 }
 
 remove_work() {
   [ -z "$work" ] || rm -rf "$work"
 }
 
+# --- Checking the lists ---
+
 digest_of() {
   sha256sum < "$1" | cut -c 1-64
 }
 
+# on_list STEP ... runs STEP with a row of each_list in these variables, which nothing else sets.
 on_list() {
   list=$2 old_digest=$3 new_digest=$4 new_size=$5 number=$6
   "$1"
@@ -65,6 +75,8 @@ check_list() {
   check_unlocked
   [ -w "$list" ] || stop "the list \"$list\" may not be written"
 }
+
+# --- Keeping locked lists unwritten ---
 
 # Prints a file's device and inode, between spaces.
 inode_of() {
@@ -98,6 +110,8 @@ check_unlocked() {
 check_apart() {
   ! [ "$list" -ef "$1" ] || stop "the list \"$list\" is now the locked list \"$1\""
 }
+
+# --- Editing the lists ---
 
 # Reads the edits, an empty line and a list. It ends every line with a newline, even the last.
 apply_edits() {
@@ -157,6 +171,8 @@ edit_list() {
     stop "keeping the permissions of \"$list\" failed"
 }
 
+# --- Links and renames ---
+
 exists() {
   [ -e "$1" ] || [ -L "$1" ]
 }
@@ -205,6 +221,8 @@ rename_entry() {
   mv -nT "./$name" "./$1" && ! exists "./$name" ||
     stop "renaming \"$assets/$path\" to \"$1\" failed"
 }
+
+# --- The whole job ---
 
 carry_out() {
   trap - EXIT
