@@ -45,12 +45,47 @@ pub fn Finding.new_path(self) -> Str {
   if @reference.is_locked { @reference.path } else { @right_path }
 }
 
+pub fn Finding.is_edited(self) -> Bool { @new_path() != @reference.path }
+
 // Whether the reference needs an edit that the plan may not make.
 pub fn Finding.needs_locked_edit(self) -> Bool {
   @reference.is_locked and @right_path != @reference.path
 }
 
 pub fn Finding.needs_person(self) -> Bool { @resolution.needs_person() or @needs_locked_edit() }
+
+// Whether it's broken today, and the renames or a link's edit put it right as it's written.
+pub fn Finding.is_mended_without_edit(self) -> Bool {
+  @resolution.outcome is :mendable(_) and @right_path == @reference.path
+}
+
+// How a reference stands today.
+pub type Status = working | wrong_case | backslashes | unclear | missing
+
+pub fn Finding.status(self) -> Status {
+  match @resolution.outcome {
+    :works(_) => :working
+    :mendable(_) => if @retried_as is none { :wrong_case } else { :backslashes }
+    :ambiguous | :blocked => :unclear
+    :missing => :missing
+  }
+}
+
+// Why a reference is left for a person.
+pub type Problem = second_meaning | locked | ambiguous | blocked | missing
+
+pub fn Finding.problem(self) -> Problem? {
+  claim (result is not none) == @needs_person()
+
+  match @resolution.outcome {
+    :works(_) | :mendable(_) if @resolution.meanings.size > 1 => :second_meaning
+    :works(_) | :mendable(_) if @needs_locked_edit() => :locked
+    :works(_) | :mendable(_) => none
+    :ambiguous => :ambiguous
+    :blocked => :blocked
+    :missing => :missing
+  }
+}
 
 // What becomes of a name that some reference spells in another way.
 pub data Decision {

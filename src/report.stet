@@ -37,19 +37,17 @@ fn lines_of(tree: Tree, plan: Plan) -> Lines {
   claim result.renames == plan.decisions
     .filter(decision => decision.is_renamed)
     .map(decision => rename_line(tree, decision))
-  claim result.for_person == plan.findings
-    .filter(finding => finding.needs_person())
-    .map(finding => problem_line(tree, finding))
+  claim result.for_person == plan.findings.filter_map(finding => problem_line(tree, finding))
 
   var lines = Lines {}
   for finding in plan.findings {
-    if finding.new_path() != finding.reference.path {
+    if finding.is_edited() {
       lines.edits.push(edit_line(tree, finding))
-    } else if finding.resolution.outcome is :mendable(_) and not finding.needs_locked_edit() {
+    } else if finding.is_mended_without_edit() {
       lines.mended.push(heading(tree, finding))
     }
 
-    if finding.needs_person() { lines.for_person.push(problem_line(tree, finding)) }
+    if problem_line(tree, finding) is some(line) { lines.for_person.push(line) }
   }
 
   for decision in plan.decisions {
@@ -73,11 +71,11 @@ fn section(title: Str, lines: [Text]) -> Text {
 fn census(findings: [Finding]) -> Text {
   var working = 0, wrong_case = 0, unclear = 0, missing = 0, backslashes = 0
   for finding in findings {
-    match finding.resolution.outcome {
-      :works(_) => working += 1
-      :mendable(_) if finding.retried_as is not none => backslashes += 1
-      :mendable(_) => wrong_case += 1
-      :ambiguous | :blocked => unclear += 1
+    match finding.status() {
+      :working => working += 1
+      :wrong_case => wrong_case += 1
+      :backslashes => backslashes += 1
+      :unclear => unclear += 1
       :missing => missing += 1
     }
   }
@@ -98,26 +96,29 @@ fn heading(tree: Tree, finding: Finding) -> Text {
 }
 
 fn edit_line(tree: Tree, finding: Finding) -> Text {
-  note = match finding.resolution.outcome {
-    :works(_) => " (knock-on)"
-    :mendable(_) if finding.retried_as is not none => " (backslashes)"
+  note = match finding.status() {
+    :working => " (knock-on)"
+    :backslashes => " (backslashes)"
     else => ""
   }
 
   "{heading(tree, finding)} -> {quote(finding.new_path())}{note}"
 }
 
-fn problem_line(tree: Tree, finding: Finding) -> Text {
+fn problem_line(tree: Tree, finding: Finding) -> Text? {
+  claim (result is not none) == finding.needs_person()
+
+  problem = try finding.problem()
   meanings = finding.resolution.meanings.map(id => quote(tree.path(id))).sorted().join(" or ")
-  problem = match finding.resolution.outcome {
-    :works(_) => "works here, but with case ignored it could mean {meanings}"
-    :mendable(_) => "is locked, and should be {quote(finding.right_path)}"
+  explanation = match problem {
+    :second_meaning => "works here, but with case ignored it could mean {meanings}"
+    :locked => "is locked, and should be {quote(finding.right_path)}"
     :ambiguous => "could mean {meanings}"
     :blocked => "means {meanings}, but goes through a link that the plan can't mend"
     :missing => "wasn't found"
   }
 
-  "{heading(tree, finding)} {problem}"
+  "{heading(tree, finding)} {explanation}"
 }
 
 fn rename_line(tree: Tree, decision: Decision) -> Text {

@@ -41,7 +41,7 @@ pub fn render(assets: Str, tree: Tree, plan: Plan, origins: [Origin]) -> List<u8
   // It's refused just if the plan edits a line of a list that no script could find.
   claim fails == any list in origins { is_stuck(plan, list) }
 
-  edit_count = plan.findings.count(finding => finding.new_path() != finding.reference.path)
+  edit_count = plan.findings.count(finding => finding.is_edited())
   renames = plan.decisions
     .filter(decision => decision.is_renamed)
     .map(decision => step_at([tree.path(decision.entry), decision.rival]))
@@ -128,7 +128,7 @@ fn locked_row(path: Str?, inode: Str) -> List<u8> {
 
 fn line_edit(finding: Finding) -> Edit? {
   :line(_, line) = finding.reference.source else return none
-  if finding.new_path() == finding.reference.path { return none }
+  if not finding.is_edited() { return none }
   Edit {
     line,
     old_path: system.raw_name_bytes(finding.reference.path),
@@ -163,7 +163,7 @@ fn save_command(list_number: Int, edits: [Edit]) -> List<u8> {
 
 fn link_step(tree: Tree, finding: Finding) -> List<u8>? {
   :link(link) = finding.reference.source else return none
-  if finding.new_path() == finding.reference.path { return none }
+  if not finding.is_edited() { return none }
   step_at([tree.path(link), finding.reference.path, finding.new_path()])
 }
 
