@@ -140,15 +140,18 @@ fn draft(tree: Tree, take references: List<Reference>) -> Plan {
 
   resolver = Resolver(tree)
   var findings = survey(tree, resolver, references)
-  held = linked_from_outside(tree, resolver)
-  locked = in_working_locked_lines(findings)
-  names = weigh(tree, findings, held.union(locked))
+  held = Held {
+    by_outside_links: linked_from_outside(tree, resolver),
+    by_locked_lines: in_working_locked_lines(findings),
+  }
+
+  names = weigh(tree, findings, held)
   chosen = choose_spellings(tree, names)
   proof chosen_names_fit(tree, resolver, findings, names.items, chosen.items)
   respell_all(edit findings, chosen)
-  plan = Plan { findings, decisions: decide(tree, names, chosen, held, locked) }
+  plan = Plan { findings, decisions: decide(tree, names, chosen, held) }
   proof verdicts_rule_out_guesses(tree, plan.findings)
-  proof choice_is_as_promised(tree.entries, names.items, chosen.items, held, locked, plan)
+  proof choice_is_as_promised(tree.entries, names.items, chosen.items, held, plan)
   proof plan_only_changes_case(tree, resolver, chosen.items, plan)
   proof caseless_letters_are_spared(tree.entries, plan)
   proof carrying_out_renames(tree, old references, chosen.items, plan)
@@ -215,6 +218,11 @@ fn survey_line(tree: Tree, resolver: Resolver, take reference: Reference) -> Fin
   Finding { right_path: reference.path, reference, retried_as, resolution }
 }
 
+// The entries that have to keep their names, for the sake of a reference that the plan can't edit.
+data Held { by_outside_links: Set<Id>, by_locked_lines: Set<Id> }
+
+spec fn Held.has(self, id: Id) -> Bool { @by_outside_links.has(id) or @by_locked_lines.has(id) }
+
 // The plan can't edit a link outside the asset folder, so the names that one relies on have to
 // stay.
 fn linked_from_outside(tree: Tree, resolver: Resolver) -> Set<Id> {
@@ -222,20 +230,20 @@ fn linked_from_outside(tree: Tree, resolver: Resolver) -> Set<Id> {
 
   claim every id: Id { result.has(id) == is_linked_from_outside(tree.entries, id) }
 
-  var held = Set<Id>()
+  var ids = Set<Id>()
   for at, link in tree.links {
     invariant every id: Id {
-      held.has(id) == any done in tree.links[..at] {
+      ids.has(id) == any done in tree.links[..at] {
         not is_asset(tree.entries, done) and promises.relies_on(tree.entries, done, id)
       }
     }
 
     if tree.entries[link].is_asset { continue }
     resolution = resolver.resolve_link(tree, link)
-    held.extend(if resolution.route() is some(route) { route.named } else { resolution.forks })
+    ids.extend(if resolution.route() is some(route) { route.named } else { resolution.forks })
   }
 
-  held
+  ids
 }
 
 // A locked line can't follow a rename, so if it works, the names in it have to stay.
@@ -253,7 +261,7 @@ fn in_working_locked_lines(findings: [Finding]) -> Set<Id> {
 }
 
 // Collects how the references spell each entry's name.
-fn weigh(tree: Tree, findings: [Finding], held: Set<Id>) -> SideTable<Id, Name> {
+fn weigh(tree: Tree, findings: [Finding], held: Held) -> SideTable<Id, Name> {
   claim are_names_of(tree.entries, result.items) and has_every_mention(findings, result.items)
   claim every id: Id, _ in tree.entries {
     result[id].is_pinned == (held.has(id) or is_in_doubt(findings, id))
@@ -261,7 +269,7 @@ fn weigh(tree: Tree, findings: [Finding], held: Set<Id>) -> SideTable<Id, Name> 
 
   var names =
     SideTable<Id, Name>.filled_by(tree.entries, entry => Name { current: entry.name, mentions: [] })
-  pin(edit names, held.keys())
+  pin(edit names, held.by_outside_links.union(held.by_locked_lines).keys())
   for at, finding in findings {
     invariant are_names_of(tree.entries, names.items)
       and has_every_mention(findings[..at], names.items)
@@ -370,15 +378,14 @@ fn decide(
   tree: Tree,
   names: SideTable<Id, Name>,
   chosen: SideTable<Id, Text>,
-  held: Set<Id>,
-  locked: Set<Id>,
+  held: Held,
 ) -> List<Decision> {
   proved require are_names_of(tree.entries, names.items) and chosen.items.size == tree.entries.size
-  claim are_decisions(tree.entries, names.items, chosen.items, held, locked, 0, result)
+  claim are_decisions(tree.entries, names.items, chosen.items, held, 0, result)
 
   var decisions = List<Decision>()
   for at, entry in reverse tree.entries {
-    invariant are_decisions(tree.entries, names.items, chosen.items, held, locked, at, decisions)
+    invariant are_decisions(tree.entries, names.items, chosen.items, held, at, decisions)
 
     if not entry.is_asset { continue }
     id = Id(at)
@@ -388,8 +395,8 @@ fn decide(
     decisions.push(Decision {
       entry: id,
       is_renamed,
-      is_linked_from_outside: held.has(id),
-      is_in_working_locked_line: locked.has(id),
+      is_linked_from_outside: held.by_outside_links.has(id),
+      is_in_working_locked_line: held.by_locked_lines.has(id),
       edits_to_keep: name.edits(name.current),
       edits_to_rename: name.edits(rival),
       rival,

@@ -119,8 +119,7 @@ spec fn is_decision(
   entries: [Entry],
   names: [Name],
   chosen: [Text],
-  held: Set<Id>,
-  locked: Set<Id>,
+  held: Held,
   decision: Decision,
 ) -> Bool {
   name = names.get(Int(decision.entry)) else return false
@@ -128,8 +127,8 @@ spec fn is_decision(
   is_asset(entries, decision.entry)
     and decision.rival != name.current
     and now == (if decision.is_renamed { decision.rival } else { name.current })
-    and decision.is_linked_from_outside == held.has(decision.entry)
-    and decision.is_in_working_locked_line == locked.has(decision.entry)
+    and decision.is_linked_from_outside == held.by_outside_links.has(decision.entry)
+    and decision.is_in_working_locked_line == held.by_locked_lines.has(decision.entry)
     and decision.edits_to_keep == cost(name, name.current)
     and decision.edits_to_rename == cost(name, decision.rival)
     and (decision.is_renamed or every other: Text {
@@ -142,13 +141,12 @@ spec fn are_decisions(
   entries: [Entry],
   names: [Name],
   chosen: [Text],
-  held: Set<Id>,
-  locked: Set<Id>,
+  held: Held,
   first: Int,
   decisions: [Decision],
 ) -> Bool {
   (every decision in decisions {
-    Int(decision.entry) >= first and is_decision(entries, names, chosen, held, locked, decision)
+    Int(decision.entry) >= first and is_decision(entries, names, chosen, held, decision)
   })
     and (every later in 0..decisions.size {
       every earlier in 0..later { decisions[earlier].entry > decisions[later].entry }
@@ -180,12 +178,11 @@ proof fn renames_give_the_chosen_names(
   entries: [Entry],
   names: [Name],
   chosen: [Text],
-  held: Set<Id>,
-  locked: Set<Id>,
+  held: Held,
   decisions: [Decision],
 ) {
   require are_names_of(entries, names), are_well_chosen(entries, names, chosen)
-  require are_decisions(entries, names, chosen, held, locked, 0, decisions)
+  require are_decisions(entries, names, chosen, held, 0, decisions)
   claim every id: Id {
     new_name(entries, decisions, id) == (chosen.get(Int(id)) else "")
   }
@@ -195,29 +192,31 @@ proof fn choice_is_as_promised(
   entries: [Entry],
   names: [Name],
   chosen: [Text],
-  held: Set<Id>,
-  locked: Set<Id>,
+  held: Held,
   plan: Plan,
 ) {
   require are_names_of(entries, names), has_every_mention(plan.findings, names)
-  require every id: Id { held.has(id) == is_linked_from_outside(entries, id) }
   require every id: Id {
-    locked.has(id) == is_in_working_locked_line(plan.findings, id)
+    held.by_outside_links.has(id) == is_linked_from_outside(entries, id)
+  }
+
+  require every id: Id {
+    held.by_locked_lines.has(id) == is_in_working_locked_line(plan.findings, id)
   }
 
   require every id: Id {
     if names.get(Int(id)) is some(name) {
-      name.is_pinned == (held.has(id) or locked.has(id) or is_in_doubt(plan.findings, id))
+      name.is_pinned == (held.has(id) or is_in_doubt(plan.findings, id))
     }
   }
 
   require are_well_chosen(entries, names, chosen),
-    are_decisions(entries, names, chosen, held, locked, 0, plan.decisions)
+    are_decisions(entries, names, chosen, held, 0, plan.decisions)
   claim promises.needs_fewest_edits(entries, plan)
   claim promises.reports_true_costs(entries, plan)
   claim promises.only_gives_names_that_fit(entries, plan)
 
-  renames_give_the_chosen_names(entries, names, chosen, held, locked, plan.decisions)
+  renames_give_the_chosen_names(entries, names, chosen, held, plan.decisions)
   prove every id: Id {
     if names.get(Int(id)) is some(name) {
       every spelling: Text {
