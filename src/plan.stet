@@ -147,7 +147,7 @@ fn draft(tree: Tree, take references: List<Reference>) -> Plan {
 
   names = weigh(tree, findings, held)
   chosen = choose_spellings(tree, names)
-  proof chosen_names_fit(tree, resolver, findings, names.items, chosen.items)
+  proof chosen_names_only_change_case(tree, resolver, findings, names.items, chosen.items)
   respell_all(edit findings, chosen)
   plan = Plan { findings, decisions: decide(tree, names, chosen, held) }
   proof verdicts_rule_out_guesses(tree, plan.findings)

@@ -126,7 +126,7 @@ fn ranked_bids(twins: [Name]) -> List<Bid> {
 }
 
 // Whether twin number `at` keeps its name, or gets one that it wants and no other has or gets.
-pub spec fn is_fair(twins: [Name], chosen: [Text], at: Int) -> Bool {
+pub spec fn is_allowed_choice(twins: [Name], chosen: [Text], at: Int) -> Bool {
   if not 0 <= at < twins.size or chosen.size != twins.size { return false }
   chosen[at] == twins[at].current
     or (wants(twins[at], chosen[at]) and every other in 0..twins.size {
@@ -136,7 +136,7 @@ pub spec fn is_fair(twins: [Name], chosen: [Text], at: Int) -> Bool {
 
 // Whether twin number `at` does as well as it would by `spelling`, or else another has that today,
 // or gets it and saves at least as much by it.
-pub spec fn is_settled(twins: [Name], chosen: [Text], at: Int, spelling: Str) -> Bool {
+pub spec fn is_treated_fairly(twins: [Name], chosen: [Text], at: Int, spelling: Str) -> Bool {
   if not 0 <= at < twins.size or chosen.size != twins.size { return false }
   missed = saving(twins[at], spelling)
   saving(twins[at], chosen[at]) >= missed or any other, twin in twins {
@@ -148,17 +148,18 @@ pub spec fn is_settled(twins: [Name], chosen: [Text], at: Int, spelling: Str) ->
 // one. None takes a name that another has today, so the renames can't collide whatever their order.
 pub fn choose(twins: [Name]) -> List<Text> {
   claim result.size == twins.size
-  claim every at in 0..twins.size { is_fair(twins, result, at) }
+  claim every at in 0..twins.size { is_allowed_choice(twins, result, at) }
   claim every at, name in twins {
     every spelling: Text {
-      if wants(name, spelling) { is_settled(twins, result, at, spelling) }
+      if wants(name, spelling) { is_treated_fairly(twins, result, at, spelling) }
     }
   }
 
   var chosen = twins.map(twin => twin.current), taken = Set.of(chosen)
   bids = ranked_bids(twins)
   for done, bid in bids {
-    invariant chosen.size == twins.size and every at in 0..twins.size { is_fair(twins, chosen, at) }
+    invariant chosen.size == twins.size
+      and every at in 0..twins.size { is_allowed_choice(twins, chosen, at) }
     invariant every spelling: Text {
       taken.has(spelling)
         == any at, twin in twins { twin.current == spelling or chosen[at] == spelling }
@@ -170,7 +171,9 @@ pub fn choose(twins: [Name]) -> List<Text> {
         or every later in done..bids.size { saving(twin, chosen[at]) >= bids[later].saving }
     }
 
-    invariant every past in bids[..done] { is_settled(twins, chosen, past.twin, past.spelling) }
+    invariant every past in bids[..done] {
+      is_treated_fairly(twins, chosen, past.twin, past.spelling)
+    }
 
     if chosen[bid.twin] == twins[bid.twin].current and not taken.has(bid.spelling) {
       chosen[bid.twin] = bid.spelling

@@ -104,9 +104,11 @@ proof fn twin_is_well_chosen(
     names.get(Int(twin)) == weighed[n] and chosen.get(Int(twin)) == spellings[n]
   }
 
-  require spelling.is_fair(weighed, spellings, at)
+  require spelling.is_allowed_choice(weighed, spellings, at)
   require every other: Text {
-    if spelling.wants(weighed[at], other) { spelling.is_settled(weighed, spellings, at, other) }
+    if spelling.wants(weighed[at], other) {
+      spelling.is_treated_fairly(weighed, spellings, at, other)
+    }
   }
 
   claim is_well_chosen(entries, names, chosen, twins[at])

@@ -41,15 +41,15 @@ spec fn is_respelled(names: [Text], finding: Finding) -> Bool {
 }
 
 // Whether `spelling` is a proper name, and that of `id` but for its case.
-spec fn fits(entries: [Entry], id: Id, spelling: [u8]) -> Bool {
+spec fn is_spelling_of(entries: [Entry], id: Id, spelling: [u8]) -> Bool {
   is_entry_name(spelling) and has_key(entries, id, parent_of(entries, id), key_of(spelling))
 }
 
-spec fn all_fit(entries: [Entry], written: [[u8]], named: [Id]) -> Bool {
-  written.size == named.size and every at, id in named { fits(entries, id, written[at]) }
+spec fn are_spellings_of(entries: [Entry], written: [[u8]], named: [Id]) -> Bool {
+  written.size == named.size and every at, id in named { is_spelling_of(entries, id, written[at]) }
 }
 
-proof fn written_names_fit(
+proof fn written_names_are_spellings(
   entries: [Entry],
   links: Landings,
   start: Id,
@@ -59,10 +59,10 @@ proof fn written_names_fit(
   require retrace(entries, links, start, parts, named) is not none,
     every part in parts { not part.has('/') }
   decreases parts.size
-  claim all_fit(entries, parts.filter(model.is_name), named)
+  claim are_spellings_of(entries, parts.filter(model.is_name), named)
 
   if parts.last() is some(part) {
-    written_names_fit(
+    written_names_are_spellings(
       entries,
       links,
       start,
@@ -77,13 +77,13 @@ spec fn are_new_names(entries: [Entry], names: [Text]) -> Bool {
   names.size == entries.size and every id: Id {
     if entries.get(Int(id)) is some(entry) and names[Int(id)] != entry.name {
       entry.is_asset
-        and fits(entries, id, names[Int(id)])
+        and is_spelling_of(entries, id, names[Int(id)])
         and not is_taken(entries, names, id, names[Int(id)])
     }
   }
 }
 
-proof fn chosen_names_fit(
+proof fn chosen_names_only_change_case(
   tree: Tree,
   resolver: Resolver,
   findings: [Finding],
@@ -97,11 +97,11 @@ proof fn chosen_names_fit(
 
   prove every finding in findings {
     if finding.resolution.outcome is :works(route) | :mendable(route) {
-      all_fit(tree.entries, finding.meant().parts('/').filter(model.is_name), route.named)
+      are_spellings_of(tree.entries, finding.meant().parts('/').filter(model.is_name), route.named)
     }
   } by {
     path = finding.meant()
-    written_names_fit(
+    written_names_are_spellings(
       tree.entries,
       resolver.mended,
       start_of(base_of(tree, finding.reference), path),
@@ -111,10 +111,10 @@ proof fn chosen_names_fit(
   }
 
   prove every id: Id, entry in tree.entries {
-    chosen[Int(id)] == entry.name or fits(tree.entries, id, chosen[Int(id)])
+    chosen[Int(id)] == entry.name or is_spelling_of(tree.entries, id, chosen[Int(id)])
   } by {
-    if not fits(tree.entries, id, chosen[Int(id)]) {
-      misfit_is_never_cheaper(tree.entries, findings, id, chosen[Int(id)], entry.name)
+    if not is_spelling_of(tree.entries, id, chosen[Int(id)]) {
+      non_spelling_is_never_cheaper(tree.entries, findings, id, chosen[Int(id)], entry.name)
       name = names[Int(id)]
       now = chosen[Int(id)]
       prove other_mentions(name, now) >= other_mentions(name, name.current)
@@ -124,25 +124,25 @@ proof fn chosen_names_fit(
   prove have_no_slash(chosen)
 }
 
-proof fn misfit_is_never_cheaper(
+proof fn non_spelling_is_never_cheaper(
   entries: [Entry],
   findings: [Finding],
   id: Id,
-  misfit: [u8],
+  non_spelling: [u8],
   other: [u8],
 ) {
-  require not fits(entries, id, misfit)
+  require not is_spelling_of(entries, id, non_spelling)
   require every finding in findings {
     if finding.resolution.outcome is :works(route) | :mendable(route) {
-      all_fit(entries, finding.meant().parts('/').filter(model.is_name), route.named)
+      are_spellings_of(entries, finding.meant().parts('/').filter(model.is_name), route.named)
     }
   }
 
   decreases findings.size
-  claim reference_edits(findings, id, misfit) >= reference_edits(findings, id, other)
+  claim reference_edits(findings, id, non_spelling) >= reference_edits(findings, id, other)
 
   if findings.last() is some(finding) {
-    misfit_is_never_cheaper(entries, findings[..findings.size - 1], id, misfit, other)
+    non_spelling_is_never_cheaper(entries, findings[..findings.size - 1], id, non_spelling, other)
   }
 }
 
