@@ -13,7 +13,7 @@ import ./tree {
 }
 import ./walk { Landings, Route, can_retrace, landings_of, place_of, retrace }
 
-part proofs/choosing, proofs/renaming
+part proofs/choosing, proofs/meanings, proofs/renaming
 
 // Where a reference is written. A link's target is one too, since a rename can break it.
 pub type Source = line(list: Text, number: Int) | link(Id)
@@ -121,16 +121,6 @@ pub fn make(tree: Tree, take references: List<Reference>) -> Plan {
   plan = draft(tree, references)
   if not is_sound(tree, plan) { panic("the plan failed its rehearsal, so it wasn't printed") }
   plan
-}
-
-proof fn verdicts_rule_out_guesses(tree: Tree, findings: [Finding]) {
-  require has_true_verdicts(tree, findings)
-  require every finding in findings {
-    finding.resolution.outcome is :works(_) | :mendable(_)
-      or finding.right_path == finding.reference.path
-  }
-
-  claim promises.never_guesses(tree, findings)
 }
 
 // The promises are proved here, where they can't lean on the rehearsal.
