@@ -2,8 +2,9 @@
 import file_details
 import io
 import system
+import ./letter_case { case_key }
 import ./plan { Reference }
-import ./tree { Id, Kind, Tree, case_key }
+import ./tree { Id, Kind, Tree }
 import ./walk { Landings, Walk }
 
 // The names in a folder outside the asset folder, under their case keys.

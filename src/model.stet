@@ -1,7 +1,8 @@
 // What a path means. The claims about plans rest on these definitions, so they share no code with
 // the program: they have no index, no table of links, and no choice among routes.
 import system
-import ./tree { Entry, Id, has_key, is_link, key_of, root }
+import ./letter_case { key_of }
+import ./tree { Entry, Id, has_key, is_link, root }
 
 // Where a path has led.
 pub spec data Place {

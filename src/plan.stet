@@ -1,4 +1,5 @@
 // Works out the renames and the edits that make the references work where case matters.
+import ./letter_case { keeps_caseless_letters, key_of, same_key_keeps_caseless_letters }
 import ./model { Place, are_twins, arrive, look_up, parent_of, start_of, target_of, through }
 import ./promises {
   base_of, covers_all, has_true_verdicts, is_asset, is_in_doubt, is_in_working_locked_line,
@@ -7,10 +8,7 @@ import ./promises {
 }
 import ./resolve { Resolution, Resolver }
 import ./spelling { Name, cost, saving }
-import ./tree {
-  Entry, Id, Tree, has_key, is_entry_name, is_link, is_tree, keeps_caseless_letters, key_of,
-  same_key_keeps_caseless_letters,
-}
+import ./tree { Entry, Id, Tree, has_key, is_entry_name, is_link, is_tree }
 import ./walk { Landings, Route, can_retrace, landings_of, place_of, retrace }
 
 part proofs/choosing, proofs/meanings, proofs/renaming

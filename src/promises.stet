@@ -1,10 +1,11 @@
 // What a plan promises, in the terms of model.stet. `plan.make` is proved to keep each of these.
+import ./letter_case { keeps_caseless_letters, key_of }
 import ./model {
   are_twins, could_fork, could_mean, finds_nothing, is_name, is_too_long, look_up, opens, parent_of,
   target_of, through,
 }
 import ./plan { Decision, Finding, Plan, Reference }
-import ./tree { Entry, Id, Tree, is_link, is_tree, keeps_caseless_letters, key_of }
+import ./tree { Entry, Id, Tree, is_link, is_tree }
 import ./walk { place_of }
 
 pub spec fn are_kept(tree: Tree, references: [Reference], plan: Plan) -> Bool {

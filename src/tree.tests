@@ -1,13 +1,5 @@
 import ./samples { tree_of }
 
-test case_key {
-  "Hero.PNG" => "hero.png"
-  "ÉLODIE"   => "élodie"
-  "ΟΔΟΣ"     => "οδοσ"
-  "οδος"     => "οδοσ"
-  "Straße"   => "straße"
-}
-
 test "a name is found exactly, or with all of its twins" {
   tree = tree_of(["Hero.png", "hero.png", "art/HERO.png"])
   expect tree.find(tree.top, "hero.png").map(id => tree.path(id)) == "hero.png"
@@ -22,12 +14,6 @@ test "a folder never has one name twice" {
   expect tree.add(tree.top, "hero", :folder) == hero and tree.entries[hero].kind is :file
   expect not tree.change_case(hero, "Hero") and tree.path(hero) == "hero"
   expect tree.change_case(hero, "HERO") and tree.path(hero) == "HERO"
-}
-
-// The tree takes a quicker way for a name that's all ASCII, and the two ways have to agree.
-test "an ASCII name's key is its simple folding" {
-  name = "{Char(u8(each(0..128)))}"
-  expect case_key(name) == unicode.fold_simple(name)
 }
 
 test "only what's below the asset folder is an asset, with a relative path" {

@@ -1,9 +1,10 @@
 // Follows a path through a tree, one name at a time, as Linux does or with case ignored.
+import ./letter_case { key_of }
 import ./model {
   Place, arrive, child, could_stand_for, is_folder, has_twin, may_fork, may_land, may_reach, moved,
   parent_of, start_of, target_of, through,
 }
-import ./tree { Entry, Id, Tree, has_key, is_link, is_tree, key_of, root }
+import ./tree { Entry, Id, Tree, has_key, is_link, is_tree, root }
 
 part proofs/walk
 

@@ -1,5 +1,5 @@
 // Why two names with one key have the same letter after each stray byte.
-part of tree
+part of letter_case
 
 // Folding neither makes an escape nor changes one. The ranges are small enough to try in full.
 proof fn folding_keeps_escapes(code: Int) {
