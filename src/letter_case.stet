@@ -1,6 +1,5 @@
-// Says which names differ only in case. Letters are matched by Unicode's simple folding, except
-// that one has no case if it comes straight after a stray byte, which is one that isn't valid
-// UTF-8.
+// Says which names differ only in case, by Unicode's simple folding. A letter has no case if it
+// comes straight after a stray byte, which is one that isn't valid UTF-8.
 import unicode
 
 part proofs/letter_case
@@ -23,17 +22,27 @@ pub fn case_key(name: Str) -> Text {
   key
 }
 
-fn ends_in_stray_byte(chars: [Char]) -> Bool {
-  match chars {
-    // These escapes are the four bytes of a valid character.
-    [.., '\u{10fef4}', '\u{10fe8f}', '\u{10feba}' | '\u{10febb}', '\u{10fe80}'..='\u{10febf}'] =>
-      false
-    [.., '\u{10fe80}'..='\u{10feff}'] => true
-    else => false
-  }
+// `system.decode_file_name` escapes each stray byte, from 0x80 to 0xff, as one of these characters.
+const first_escape = '\u{10fe80}'
+const last_escape = '\u{10feff}'
+
+fn byte_escaped_by(char: Char) -> Int? {
+  if first_escape <= char <= last_escape { 0x80 + Int(char) - Int(first_escape) } else { none }
 }
 
-// The rest states the rule for claims, and shares nothing with the code above.
+fn ends_in_stray_byte(chars: [Char]) -> Bool {
+  chars is [.., last] and byte_escaped_by(last) is not none and not ends_in_lookalike(chars)
+}
+
+// A name can really have a character from `first_escape` to `last_escape`. The four bytes of its
+// UTF-8 are then escaped, though none of them is stray.
+fn ends_in_lookalike(chars: [Char]) -> Bool {
+  [.., a, b, c, d] = chars else return false
+  (byte_escaped_by(a), byte_escaped_by(b), byte_escaped_by(c), byte_escaped_by(d))
+    is (some(0xf4), some(0x8f), some(0xba | 0xbb), some(0x80..=0xbf))
+}
+
+// The rest states the rule again, for claims. It checks the code above, so keep the two apart.
 
 // Two names have the same key if they differ only in case.
 pub spec fn key_of(name: [u8]) -> [u8] {
