@@ -25,6 +25,19 @@ RENAME = re.compile(r'"(.*?)" -> "(.*?)" \((\d+) edits?, against (\d+) to keep i
 LOCKED = re.compile(r'pack:(\d+): "(.*?)" is locked, and should be "(.*?)"')
 KEEP = re.compile(r'"(.*?)" \((\d+) edits?, against (\d+) to rename it "(.*?)"(.*)\)')
 
+# The random trees have to bring up each of these, or a check of it would pass without being tried.
+KINDS_OF_CASE = {
+    # edits
+    "line", "line (knock-on)", "line (backslashes)", "link", "link (knock-on)",
+    # references that are left for a person
+    *(problem + note for problem in ["wasn't found", "could mean", "the plan can't mend", "locked"]
+      for note in ["", " (backslashes)"]),
+    # reasons that a name passes over a cheaper spelling
+    "twin's", "held by a link", "held by a lock", "unclear",
+    # a plan after which a second run finds nothing to do
+    "finished",
+}
+
 
 def random_path(rng, entries, start):
     """A path from start to some entry, sometimes through another, and often in the wrong case."""
@@ -160,6 +173,54 @@ def inode(path):
     return os.stat(path).st_ino if os.path.exists(path) else None
 
 
+class Reference:
+    """A line or a link, and what Linux says about it before the plan is carried out.
+
+    `written` and `meant` are each the folder that it starts from, and a path.
+    """
+
+    def __init__(self, label, path, written, meant, assets):
+        self.label, self.written, self.meant = label, written, meant
+        self.path = path  # what to open to use it, which follows the plan as that's carried out
+        self.reached = inode(path)
+        self.could_mean = {inode(place) for place in meanings(*meant)}
+        self.could_fork = forks(*meant, assets)
+        # A link is in its way if that's broken, or if it works but has a second meaning.
+        self.obstacles = {link for link in filter(os.path.islink, could_name(*meant))
+                          if not os.path.exists(link) or len(meanings(*target(link))) > 1}
+        self.needs_slashes = meant != written
+
+    def is_edited(self):
+        return self.rewritten()[1] != self.written[1]
+
+    def among(self, lines):
+        """Those of the report's lines that are about it."""
+        return [line for line in lines if line.startswith(self.label)]
+
+
+class Line(Reference):
+    def __init__(self, list_name, number, text, assets):
+        label = f"{list_name}:{number}: "
+        super().__init__(label, text, (ASSETS, text), (ASSETS, as_meant(text)), assets)
+
+    def rewritten(self):
+        return ASSETS, self.path
+
+
+class Link(Reference):
+    def __init__(self, path, assets):
+        label = f'link "{os.path.relpath(path, ASSETS)}": '
+        super().__init__(label, path, target(path), target(path), assets)
+        self.old_path = path
+
+    def rewritten(self):
+        return target(self.path)
+
+
+def texts(lines):
+    return [line.path for line in lines]
+
+
 def write_pack(locked):
     with open("pack", "w", encoding="utf-8") as file:
         file.write("\n".join(locked))
@@ -184,12 +245,12 @@ def renames_in(report):
     return report[("Then rename" if report["Edit these references"] else "Rename") + ", in this order"]
 
 
-def carry_out(report, references, meant, seen):
-    """Returns the edited references, and where the renames moved each path."""
-    edited, moves = list(references), []
+def carry_out(report, own, seen):
+    """Edits the lines and the links, and renames. Returns where the renames moved each path."""
+    moves = []
     for line in report["Edit these references"]:
         number, link, old, new, note = EDIT.fullmatch(line).groups()
-        path = old if link else meant[int(number) - 1]
+        path = old if link else own[int(number) - 1].meant[1]
         assert path.lower() == new.lower(), line
         assert (note == " (backslashes)") == (path != old), line
         if link:
@@ -197,27 +258,26 @@ def carry_out(report, references, meant, seen):
             os.remove(f"{ASSETS}/{link}")
             os.symlink(new, f"{ASSETS}/{link}")
         else:
-            assert edited[int(number) - 1] == old, line
-            edited[int(number) - 1] = new
+            assert own[int(number) - 1].path == old, line
+            own[int(number) - 1].path = new
         seen[("link" if link else "line") + (note or "")] += 1
     for line in renames_in(report):
         old, new = (f"{ASSETS}/{path}" for path in RENAME.fullmatch(line).groups()[:2])
         assert not os.path.lexists(new), line
         os.rename(old, new)
         moves.append((old, new))
-    return edited, moves
+    return moves
 
 
 def ask_the_vendor(report, locked, seen):
-    """Returns the locked lines as the report says that they should be."""
-    edited = list(locked)
-    for number, old, new in (match.groups() for match in map(LOCKED.fullmatch, report["Left for a person"])
-                             if match):
-        assert edited[int(number) - 1] == old != new and as_meant(old).lower() == new.lower(), old
+    """Edits the locked lines to be as the report says that they should."""
+    for match in filter(None, map(LOCKED.fullmatch, report["Left for a person"])):
+        number, old, new = match.groups()
+        line = locked[int(number) - 1]
+        assert line.path == old != new and line.meant[1].lower() == new.lower(), old
         assert inode(old) is None, (old, "works, and needs no edit")
-        edited[int(number) - 1] = new
-        seen["locked" + ("" if as_meant(old) == old else " (backslashes)")] += 1
-    return edited
+        line.path = new
+        seen["locked" + (" (backslashes)" if line.needs_slashes else "")] += 1
 
 
 def moved(path, moves):
@@ -227,7 +287,7 @@ def moved(path, moves):
     return path
 
 
-def check_spellings(report, assets, moves, mentions, held, in_locked, unclear, seen):
+def check_spellings(report, assets, moves, mentions, from_outside, in_locked, unclear, seen):
     """Checks the spelling that each entry ended up with, and the costs that were printed for it."""
     was = {entry: os.path.basename(entry) for entry in assets}
     now = {entry: os.path.basename(moved(entry, moves)) for entry in assets}
@@ -249,13 +309,13 @@ def check_spellings(report, assets, moves, mentions, held, in_locked, unclear, s
     for entry in assets:
         to_keep, spent = cost(entry, was[entry]), cost(entry, now[entry])
         assert now[entry] == was[entry] or spent < to_keep, (entry, "was renamed for nothing")
-        is_pinned = entry in held or entry in in_locked or entry in unclear
+        is_pinned = entry in from_outside or entry in in_locked or entry in unclear
         assert now[entry] == was[entry] or not is_pinned, (entry, "had to keep its name")
         for cheaper in (other for other in NAMES + mentions[entry] if cost(entry, other) < spent):
             owners = [twin for twin in twins(entry, assets) if cheaper == was[twin]
                       or (cheaper == now[twin] and saving(twin, cheaper) >= saving(entry, cheaper))]
             assert is_pinned or owners, (entry, "would be cheaper as", cheaper)
-            seen["twin's" if owners else "held" if entry in held
+            seen["twin's" if owners else "held by a link" if entry in from_outside
                  else "held by a lock" if entry in in_locked else "unclear"] += 1
 
         rivals = set(mentions[entry]) - {was[entry]}
@@ -265,7 +325,7 @@ def check_spellings(report, assets, moves, mentions, held, in_locked, unclear, s
             assert costs == [to_keep, cost(entry, rival)], (entry, "has the wrong costs")
             if now[entry] == was[entry]:
                 assert costs[1] == min(cost(entry, other) for other in rivals), entry
-                reason = ("a link outside the asset folder" if entry in held
+                reason = ("a link outside the asset folder" if entry in from_outside
                           else "a locked list" if entry in in_locked else "its twin")
                 assert obstacle == (f", which {reason} rules out" if costs[1] < to_keep else "")
 
@@ -295,83 +355,90 @@ def check_script(seed, edited, locked, totals):
     assert open("pack", encoding="utf-8").read() == "\n".join(locked)
 
 
-def check(seed, locked_count, seen):
-    references, links, assets = world_for(seed)
-    own_count = len(references) - locked_count
-    own, locked = references[:own_count], references[own_count:]
-    meanings.cache_clear()
-    paths = references + links
-    worked = [inode(path) for path in paths]
-    written = [(ASSETS, path) for path in references] + [target(link) for link in links]
-    meant = [(ASSETS, as_meant(path)) for path in references] + written[len(references):]
-    could_mean = [{inode(place) for place in meanings(*each)} for each in meant]
-    could_fork = [forks(*each, assets) for each in meant]
-    # A link is in a reference's way if it's broken, or if it works but has a second meaning.
-    obstacles = [{link for link in filter(os.path.islink, could_name(*each))
-                  if not os.path.exists(link) or len(meanings(*target(link))) > 1}
-                 for each in meant]
-    held = linked_from_outside(written + meant, assets)
-    in_locked = {entry for path in locked if inode(path) for entry in named(ASSETS, path)}
-    labels = [f"-:{n + 1}: " for n in range(own_count)] + [f"pack:{n + 1}: " for n in range(locked_count)]
-    labels += [f'link "{os.path.relpath(link, ASSETS)}": ' for link in links]
+def check_outcome(reference, report, mended_links, seen):
+    """Checks where a reference leads after the plan, and returns the kind that it counts as."""
+    label, files = reference.label, reference.could_mean
+    left = [line for line in reference.among(report["Left for a person"]) if not LOCKED.fullmatch(line)]
+    if reference.reached is not None:
+        assert inode(reference.path) == reference.reached, (label, "no longer reaches its file")
+        assert bool(left) == (len(files) > 1), label
+        return "working"
 
-    report, totals = run(own, locked)
-    by_vendor = ask_the_vendor(report, locked, seen)
-    edited, moves = carry_out(report, own, [path for _, path in meant], seen)
-    edited += by_vendor + [moved(link, moves) for link in links]
-    rewritten = [(ASSETS, path) for path in edited[:len(references)]]
-    rewritten += [target(link) for link in edited[len(references):]]
+    if len(files) == 1 and not left:
+        assert {inode(reference.path)} == files, (label, "wasn't mended")
+        return "backslashes" if reference.needs_slashes else "wrong case"
+
+    assert not reference.among(report["Edit these references"]) and not reference.is_edited(), label
+    problem = ["wasn't found", "the plan can't mend", "could mean"][min(len(files), 2)]
+    is_dangling_link = isinstance(reference, Link) and not files
+    assert (not left) if is_dangling_link else (problem in left[0]), (label, left)
+    assert len(files) != 1 or reference.obstacles - mended_links, (label, "could be mended")
+    seen[problem + (" (backslashes)" if reference.needs_slashes else "")] += 1
+    return "unclear" if files else "dangling" if is_dangling_link else "missing"
+
+
+def mentions_in(references, assets, moves):
+    """How these references, which work after the plan, used to spell each entry."""
     origin = {moved(entry, moves): entry for entry in assets}
-    mended_links = {link for link, label in zip(links, labels[len(references):])
-                    if os.path.exists(moved(link, moves))
-                    and not any(line.startswith(label) for line in report["Left for a person"])}
-    mentions, unclear, census = collections.defaultdict(list), set(), collections.Counter()
-    for at, (label, path, before, files) in enumerate(zip(labels, edited, worked, could_mean)):
-        left = [line for line in report["Left for a person"] if line.startswith(label)
-                and not LOCKED.fullmatch(line)]
-        if before is not None:
-            assert inode(path) == before, (label, "no longer reaches its file")
-            assert bool(left) == (len(files) > 1), label
-            census["working"] += 1
-        elif len(files) == 1 and not left:
-            assert {inode(path)} == files, (label, "wasn't mended")
-            census["wrong case" if meant[at] == written[at] else "backslashes"] += 1
-        else:
-            edits = report["Edit these references"]
-            assert not any(line.startswith(label) for line in edits), label
-            assert written[at][1] == rewritten[at][1], label
-            kind = ["wasn't found", "the plan can't mend", "could mean"][min(len(files), 2)]
-            is_dangling_link = label.startswith("link") and not files
-            assert (not left) if is_dangling_link else (kind in left[0]), (label, left)
-            assert len(files) != 1 or obstacles[at] - mended_links, (label, "could be mended")
-            seen[kind + ("" if meant[at] == written[at] else " (backslashes)")] += 1
-            census["unclear" if files else "dangling" if is_dangling_link else "missing"] += 1
-            unclear.update(could_fork[at] if files else [])
-            continue
-
-        for entry, (_, name) in zip(named(*rewritten[at]), names_in(meant[at][1]), strict=True):
+    mentions = collections.defaultdict(list)
+    for reference in references:
+        entries, names = named(*reference.rewritten()), names_in(reference.meant[1])
+        for entry, (_, name) in zip(entries, names, strict=True):
             mentions[origin.get(entry)].append(name)
+    return mentions
 
-    check_spellings(report, assets, moves, mentions, held, in_locked, unclear, seen)
-    listed_links = len(links) - census["dangling"]
-    assert totals == [
-        len(references) + listed_links,
+
+def census(by_kind, lines, links):
+    """The numbers that the report should give for its references."""
+    listed_links = len(links) - len(by_kind["dangling"])
+    return [
+        len(lines) + listed_links,
         *([listed_links] if listed_links else []),
-        *(census[kind] for kind in ["working", "wrong case", "unclear", "missing"]),
-        *([census["backslashes"]] if census["backslashes"] else []),
-        sum(old[1] != new[1] for old, new in zip(written, rewritten))
-        - sum(old != new for old, new in zip(locked, by_vendor)),
-        len(moves),
-        len(report["Left for a person"]),
-    ], totals
+        *(len(by_kind[kind]) for kind in ["working", "wrong case", "unclear", "missing"]),
+        *([len(by_kind["backslashes"])] if by_kind["backslashes"] else []),
+    ]
+
+
+def check(seed, locked_count, seen):
+    all_texts, link_paths, assets = world_for(seed)
+    meanings.cache_clear()
+    own_count = len(all_texts) - locked_count
+    own_texts, locked_texts = all_texts[:own_count], all_texts[own_count:]
+    own = [Line("-", number, text, assets) for number, text in enumerate(own_texts, 1)]
+    locked = [Line("pack", number, text, assets) for number, text in enumerate(locked_texts, 1)]
+    links = [Link(path, assets) for path in link_paths]
+    references = own + locked + links
+    from_outside = linked_from_outside(
+        [each.written for each in references] + [each.meant for each in references], assets)
+    in_locked = {entry for line in locked if line.reached for entry in named(*line.written)}
+
+    report, totals = run(own_texts, locked_texts)
+    ask_the_vendor(report, locked, seen)
+    moves = carry_out(report, own, seen)
+    for link in links:
+        link.path = moved(link.old_path, moves)
+
+    mended_links = {link.old_path for link in links
+                    if os.path.exists(link.path) and not link.among(report["Left for a person"])}
+    by_kind = collections.defaultdict(list)
+    for reference in references:
+        by_kind[check_outcome(reference, report, mended_links, seen)].append(reference)
+
+    with_a_say = by_kind["working"] + by_kind["wrong case"] + by_kind["backslashes"]
+    mentions = mentions_in(with_a_say, assets, moves)
+    unclear = {entry for reference in by_kind["unclear"] for entry in reference.could_fork}
+    check_spellings(report, assets, moves, mentions, from_outside, in_locked, unclear, seen)
+    edit_count = sum(reference.is_edited() for reference in own + links)
+    plan_totals = [edit_count, len(moves), len(report["Left for a person"])]
+    assert totals == census(by_kind, own + locked, links) + plan_totals, totals
 
     # With nothing else left for a person, the plan and the vendor's edits are the whole job.
     if all(map(LOCKED.fullmatch, report["Left for a person"])):
-        assert not any(run(edited[:own_count], by_vendor)[0].values())
+        assert not any(run(texts(own), texts(locked))[0].values())
         seen["finished"] += 1
 
     if seed % 5 == 0:
-        check_script(seed, edited[:own_count], locked, totals)
+        check_script(seed, texts(own), locked_texts, totals)
 
 
 def main():
@@ -384,7 +451,7 @@ def main():
             print("failed with seed", seed)
             raise
     print(dict(seen))
-    assert len(seen) == 18, "some kind of case never came up"
+    assert set(seen) == KINDS_OF_CASE, ("never came up, or wasn't expected:", set(seen) ^ KINDS_OF_CASE)
 
 
 main()
