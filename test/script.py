@@ -9,9 +9,6 @@ import subprocess
 import tempfile
 from pathlib import Path
 
-HOME = os.getcwd()
-SHELLS = [["sh"]] + ([["bash", "--posix"]] if shutil.which("bash") else [])
-
 # Root may write anything, unless it gives that up.
 UNPRIVILEGED = ["setpriv", "--bounding-set=-all"] if os.geteuid() == 0 else []
 
@@ -42,40 +39,45 @@ def snapshot():
     return found
 
 
-def casehunt(*args, **options):
-    return subprocess.run([os.environ["PROGRAM"], *args], capture_output=True, **options)
-
-
-def script_for(*args, locked=(), **options):
-    result = casehunt("--script", *(f"--locked={name}" for name in locked), "--", *args, **options)
+def script_from(command, **options):
+    """Runs a command that should print a script, and returns that."""
+    result = subprocess.run(command, capture_output=True, **options)
     assert result.returncode == 1 and result.stdout, result
     return result.stdout
 
 
-def sh(script, prefix=(), piped=True):
-    """Runs a script. Its temporary files go in tmp, and the tools in ../tools come first."""
-    Path("../fix.sh").write_bytes(script)
-    env = {**os.environ, "TMPDIR": "tmp", "CDPATH": "..",
-           "PATH": os.path.abspath("../tools") + ":" + os.environ["PATH"]}
-    return subprocess.run([*prefix, *shell, *([] if piped else ["../fix.sh"])], env=env, timeout=100,
-                          input=script if piped else b"", capture_output=True)
+def script_for(*args, locked=(), **options):
+    locks = [f"--locked={name}" for name in locked]
+    return script_from([os.environ["PROGRAM"], "--script", *locks, "--", *args], **options)
 
 
-def finishes(script, counts, **options):
-    result = sh(script, **options)
-    assert (result.returncode, result.stderr) == (0, b""), result
-    assert result.stdout.decode() == f"Done: {counts}.\n" and not os.listdir("tmp"), result
+class Shell:
+    """A shell that runs scripts, and the ways that a test can expect one to end."""
 
+    def __init__(self, *command):
+        self.command = command
 
-def stops(script, words, **options):
-    result = sh(script, **options)
-    assert (result.returncode, result.stdout) == (1, b"") and words.encode() in result.stderr, result
+    def run(self, script, prefix=(), piped=True):
+        """Its temporary files go in tmp, and the tools in ../tools come first."""
+        Path("../fix.sh").write_bytes(script)
+        env = {**os.environ, "TMPDIR": "tmp", "CDPATH": "..",
+               "PATH": os.path.abspath("../tools") + ":" + os.environ["PATH"]}
+        return subprocess.run([*prefix, *self.command, *([] if piped else ["../fix.sh"])], env=env,
+                              timeout=100, input=script if piped else b"", capture_output=True)
 
+    def finishes(self, script, counts, **options):
+        result = self.run(script, **options)
+        assert (result.returncode, result.stderr) == (0, b""), result
+        assert result.stdout.decode() == f"Done: {counts}.\n" and not os.listdir("tmp"), result
 
-def refuses(script, words, **options):
-    before = snapshot()
-    stops(script, words + ", so nothing was changed", **options)
-    assert snapshot() == before
+    def stops(self, script, words, **options):
+        result = self.run(script, **options)
+        assert (result.returncode, result.stdout) == (1, b"") and words.encode() in result.stderr, result
+
+    def refuses(self, script, words, **options):
+        before = snapshot()
+        self.stops(script, words + ", so nothing was changed", **options)
+        assert snapshot() == before
 
 
 def replace_tool(name, code):
@@ -88,7 +90,7 @@ TESTS = []
 
 
 def test(*cases):
-    """Runs a test in an empty folder, once for each case's arguments."""
+    """Runs a test in an empty folder, once for each shell and each case's arguments."""
     return lambda function: TESTS.extend((function, case) for case in cases or [()])
 
 
@@ -110,15 +112,15 @@ def game():
 
 
 @test([True], [False])
-def makes_just_the_plans_changes_and_only_once(piped):
+def makes_just_the_plans_changes_and_only_once(shell, piped):
     script = game()
     expected = {path.replace("art", "Art").replace("faces", "Faces").replace("ann", "Ann"): entry
                 for path, entry in snapshot().items()}
     for path, text in [("assets/links/cast", "../Art/Faces"), ("cast", EDITED_CAST)]:
         expected[path] = expected[path][0], text
-    finishes(script, COUNTS, piped=piped, prefix=UNPRIVILEGED)
+    shell.finishes(script, COUNTS, piped=piped, prefix=UNPRIVILEGED)
     assert snapshot() == expected
-    refuses(script, "has changed", piped=piped)
+    shell.refuses(script, "has changed", piped=piped)
 
 
 @test(["echo >> cast", 'cast" has changed'],
@@ -138,108 +140,108 @@ def makes_just_the_plans_changes_and_only_once(piped):
       ["ln -s nowhere assets/Art", 'assets/Art" is in the way of "./assets/art"'],
       ["chmod 555 assets", 'assets/art" may not be written'],
       ["chmod 555 assets/links", 'assets/links/cast" may not be written'])
-def refuses_after(change, words):
+def refuses_after(shell, change, words):
     script = game()
     subprocess.run(change, shell=True, check=True)
-    refuses(script, words, prefix=UNPRIVILEGED)
+    shell.refuses(script, words, prefix=UNPRIVILEGED)
 
 
 @test()
-def does_nothing_if_it_is_cut_short():
+def does_nothing_if_it_is_cut_short(shell):
     script = game()
     before = snapshot()
     line_ends = [at + 1 for at, byte in enumerate(script) if byte == ord("\n")]
     for size in {*line_ends, *range(0, len(script), 37), *range(len(script) - 20, len(script))}:
-        assert not sh(script[:size]).stdout and snapshot() == before, size
+        assert not shell.run(script[:size]).stdout and snapshot() == before, size
 
 
 @test([True], [False])
-def fails_if_it_is_cut_short_between_its_parts(piped):
+def fails_if_it_is_cut_short_between_its_parts(shell, piped):
     write("assets/a/b")
     write("cast", "a\\b\n" * 2500)
     script = script_for("assets", "cast")
     part_ends = [match.end() for match in re.finditer(rb"}(?=\n+{ [a-z])", script)]
     assert len(part_ends) == 5
     for size in part_ends:
-        refuses(script[:size], "the script was cut short", piped=piped)
-    finishes(script, "2,500 references edited, 0 renames", piped=piped)
+        shell.refuses(script[:size], "the script was cut short", piped=piped)
+    shell.finishes(script, "2,500 references edited, 0 renames", piped=piped)
 
 
 @test()
-def refuses_if_a_signal_comes_while_it_saves_its_edits():
+def refuses_if_a_signal_comes_while_it_saves_its_edits(shell):
     script = game()
     replace_tool("mktemp", 'kill -TERM "$SCRIPT"; exec $real "$@"')
-    refuses(script, "a signal came", prefix=["sh", "-c", 'SCRIPT=$$ exec "$@"', "sh"])
+    shell.refuses(script, "a signal came", prefix=["sh", "-c", 'SCRIPT=$$ exec "$@"', "sh"])
 
 
 @test()
-def refuses_if_it_has_no_room_for_its_edits():
+def refuses_if_it_has_no_room_for_its_edits(shell):
     write("assets/a/b")
     write("cast", "a\\b\n" * 200)
-    refuses(script_for("assets", "cast"), 'preparing the edits to "./cast" failed',
-            prefix=["prlimit", "--fsize=1000", "--core=0"])
+    shell.refuses(script_for("assets", "cast"), 'preparing the edits to "./cast" failed',
+                  prefix=["prlimit", "--fsize=1000", "--core=0"])
 
 
 @test()
-def names_a_failed_check_before_a_missing_temporary_folder():
+def names_a_failed_check_before_a_missing_temporary_folder(shell):
     script = game()
     os.rmdir("tmp")
     write("cast", "saved since")
-    refuses(script, 'cast" has changed')
+    shell.refuses(script, 'cast" has changed')
 
 
 @test(["dd", 'editing the list "./cast" failed'],
       ["ln", 'editing the link "./assets/links/cast" failed'],
       ["mv", 'renaming "./assets/art/faces/ann.png" to "Ann.png" failed'])
-def stops_at_a_step_that_fails(tool, words):
+def stops_at_a_step_that_fails(shell, tool, words):
     script = game()
     replace_tool(tool, '[ -e "$0.failed" ] && exec $real "$@"; : > "$0.failed"; exit 1')
-    stops(script, words + ", so the script stopped there")
+    shell.stops(script, words + ", so the script stopped there")
     assert read("assets/art/faces/ann.png") == "Ann"
 
 
 @test(["echo new >"], ["mkdir"], ["ln -s nowhere"], ["ln -s .."])
-def spares_a_name_that_is_taken_after_the_checks(make):
+def spares_a_name_that_is_taken_after_the_checks(shell, make):
     script = game()
     replace_tool("mv", f'{make} Ann.png; exec $real "$@"')
-    stops(script, 'to "Ann.png" failed')
+    shell.stops(script, 'to "Ann.png" failed')
     assert read("assets/art/faces/ann.png") == "Ann"
 
 
 @test(*([name] for name in HOSTILE + ["a\n", "\n}\ntouch ran\n"]))
-def takes_any_name_in_a_link_or_a_rename(name):
+def takes_any_name_in_a_link_or_a_rename(shell, name):
     wrong = name.upper()
     write(f"{name}/{name}/{name}", "kept")
     for n in "12":
         os.symlink(f"{wrong}/{wrong}", f"{name}/{name}{n}")
-    finishes(script_for(name, input=b""), "0 references edited, 2 renames")
+    shell.finishes(script_for(name, input=b""), "0 references edited, 2 renames")
     os.symlink(f"{name}/{name}", f"{name}/{name}3")
-    finishes(script_for(name, input=b""), "1 reference edited, 0 renames")
+    shell.finishes(script_for(name, input=b""), "1 reference edited, 0 renames")
     assert [read(f"{name}/{name}{n}") for n in "123"] == ["kept"] * 3 and len(snapshot()) == 7
 
 
 @test(*([name] for name in HOSTILE))
-def takes_any_name_in_a_list_or_as_one(name):
+def takes_any_name_in_a_list_or_as_one(shell, name):
     write(f"assets/{name}")
     write(name, f"{name.upper()}\n{name}x\n")
-    finishes(script_for("assets", name), "1 reference edited, 0 renames")
+    shell.finishes(script_for("assets", name), "1 reference edited, 0 renames")
     assert read(name) == f"{name}\n{name}x\n" and len(snapshot()) == 4
 
 
 # The Kelvin sign is a capital k of three bytes.
 @test(*([old, new, end] for end in ["", "\n", "\r\n", "\n\r", "\n\n"]
         for old, new in [("a\\k", "a/k"), ("\u212a", "k"), ("k", "\u212a"), ("1E1", "1e1")]))
-def changes_only_the_references_in_a_list(old, new, end):
+def changes_only_the_references_in_a_list(shell, old, new, end):
     text = "\ufeff\n\r\n \t\ngone\udce9\r\r\n\ufeff\ufeff{}" + end
     write(f"assets/{new}")
     write("cast", text.format(old))
-    finishes(script_for("assets", "cast"), "1 reference edited, 0 renames")
+    shell.finishes(script_for("assets", "cast"), "1 reference edited, 0 renames")
     assert read("cast") == text.format(new)
 
 
 @test(["soft"], ["hard", "soft", "lists/cast", "hard"], ["-", "hard"], ["hard", "-"],
       ["/dev/stdin", "soft"])
-def shows_the_edits_under_every_name(*names):
+def shows_the_edits_under_every_name(shell, *names):
     write("assets/ann")
     write("lists/cast", "Ann\n")
     os.link("lists/cast", "hard")
@@ -247,13 +249,13 @@ def shows_the_edits_under_every_name(*names):
     for folder in [".", "assets", "lists"]:
         os.chmod(folder, 0o555)
     script = script_for("assets", *names, stdin=open("hard"))
-    finishes(script, "1 reference edited, 0 renames", prefix=UNPRIVILEGED)
+    shell.finishes(script, "1 reference edited, 0 renames", prefix=UNPRIVILEGED)
     assert read("hard") == read("soft") == read("lists/cast") == "ann\n" and os.path.islink("soft")
 
 
 @test(*([name, "<"] for name in ["-", "/dev/stdin", "/dev/fd/0", "/proc/self/fd/0", "input"]),
       ["/dev/fd/3", "3<"], ["-", "|"], ["/dev/stdin", "|"], ["fifo", "&"])
-def neither_edits_nor_checks_a_stream(name, way):
+def neither_edits_nor_checks_a_stream(shell, name, way):
     def run(text):
         write("stream", text)
         command = f'"$PROGRAM" --script assets cast {name}'
@@ -268,11 +270,11 @@ def neither_edits_nor_checks_a_stream(name, way):
     assert f'"{name}"'.encode() in result.stderr and b"give it as a file" in result.stderr, result
     script = run("Art\n").stdout
     os.remove("stream")
-    finishes(script, COUNTS)
+    shell.finishes(script, COUNTS)
 
 
 @test()
-def works_on_a_copy_whose_hard_links_came_apart():
+def works_on_a_copy_whose_hard_links_came_apart(shell):
     game()
     os.link("cast", "hard")
     script = script_for("assets", "cast", "hard")
@@ -280,35 +282,35 @@ def works_on_a_copy_whose_hard_links_came_apart():
     shutil.copytree(".", "../copy", symlinks=True)
     os.chdir("../copy")
     write("hard", "saved since")
-    refuses(script, 'hard" has changed')
+    shell.refuses(script, 'hard" has changed')
     write("hard", CAST)
-    finishes(script, COUNTS)
+    shell.finishes(script, COUNTS)
     assert read("cast") == read("hard") == EDITED_CAST
     os.chdir("../game")
     assert snapshot() == before
 
 
 @test()
-def edits_a_list_that_is_then_renamed():
+def edits_a_list_that_is_then_renamed(shell):
     write("assets/lists/cast", "Lists/Cast\n" * 4 + "lists/cast\n")
     os.symlink("lists", "assets/door")
-    finishes(script_for("assets", "assets/door/cast"), "2 references edited, 2 renames")
+    shell.finishes(script_for("assets", "assets/door/cast"), "2 references edited, 2 renames")
     assert read("assets/door/Cast") == "Lists/Cast\n" * 5
 
 
 @test([0o600], [0o2775], [0o4755])
-def keeps_a_lists_permissions(mode):
+def keeps_a_lists_permissions(shell, mode):
     script = game()
     os.chmod("cast", mode)
-    finishes(script, COUNTS, prefix=UNPRIVILEGED)
+    shell.finishes(script, COUNTS, prefix=UNPRIVILEGED)
     assert stat.S_IMODE(os.stat("cast").st_mode) == mode
 
 
 @test()
-def leaves_a_list_with_no_edits_unwritten():
+def leaves_a_list_with_no_edits_unwritten(shell):
     script = game()
     os.utime("extras", (0, 0))
-    finishes(script, COUNTS)
+    shell.finishes(script, COUNTS)
     assert os.stat("extras").st_mtime == 0
 
 
@@ -321,14 +323,14 @@ def vendors_game():
 
 @test([[], ["pack"]], [["pack"], ["hard"]], [["hard", "soft"], ["pack"]], [["soft"], ["-"]],
       [["-"], ["soft"]], [[], ["/dev/stdin"]])
-def never_writes_a_locked_list(names, locked):
+def never_writes_a_locked_list(shell, names, locked):
     vendors_game()
     os.link("pack", "hard")
     os.symlink("pack", "soft")
     os.utime("pack", (0, 0))
     os.chmod("pack", 0o444)
     script = script_for("assets", "cast", *names, locked=locked, stdin=open("pack"))
-    finishes(script, "1 reference edited, 0 renames", prefix=UNPRIVILEGED)
+    shell.finishes(script, "1 reference edited, 0 renames", prefix=UNPRIVILEGED)
     assert read("cast") == "ann\nann\n" and read("pack") == "Ann\nann\n"
     assert os.stat("pack").st_mtime == 0
 
@@ -337,36 +339,34 @@ def never_writes_a_locked_list(names, locked):
       ["rm pack", "pack\" can't be read"],
       *([change, 'cast" is now the locked list "./pack"']
         for change in ["ln -f pack cast", "ln -sf pack cast", "ln -sf cast pack"]))
-def refuses_for_a_locked_list_after(change, words):
+def refuses_for_a_locked_list_after(shell, change, words):
     vendors_game()
     script = script_for("assets", "cast", locked=["pack"])
     subprocess.run(change, shell=True, check=True)
-    refuses(script, words)
+    shell.refuses(script, words)
 
 
 @test()
-def refuses_for_locked_standard_input_after_a_link_to_it():
+def refuses_for_locked_standard_input_after_a_link_to_it(shell):
     vendors_game()
     script = script_for("assets", "cast", locked=["-"], stdin=open("pack"))
     subprocess.run("ln -sf pack cast", shell=True, check=True)
-    refuses(script, 'cast" is now the locked list "./pack"')
+    shell.refuses(script, 'cast" is now the locked list "./pack"')
 
 
 @test(["pack", "looking up the locked lists failed"], ["cast", "cast\" can't be read"])
-def refuses_if_it_cannot_tell_a_list_from_a_locked_one(name, words):
+def refuses_if_it_cannot_tell_a_list_from_a_locked_one(shell, name, words):
     vendors_game()
     script = script_for("assets", "cast", locked=["pack"])
     replace_tool("stat", f'case $* in *{name}) exit 1 ;; esac; exec $real "$@"')
-    refuses(script, words)
+    shell.refuses(script, words)
 
 
-def script_from(command):
-    """Runs a command line, in which `hunt` prints a script for the list cast."""
+def vendors_script(command):
+    """Makes the vendor's game, and runs a shell line in which `hunt` prints a script for cast."""
+    vendors_game()
     os.symlink("/dev/stdin", "input")
-    result = subprocess.run('hunt() { "$PROGRAM" --script assets cast "$@"; }; ' + command,
-                            shell=True, capture_output=True)
-    assert result.returncode == 1 and result.stdout, result
-    return result.stdout
+    return script_from('hunt() { "$PROGRAM" --script assets cast "$@"; }; ' + command, shell=True)
 
 
 WAYS_TO_LOCK = [
@@ -387,46 +387,43 @@ WAYS_TO_JOIN = ["ln -sf pack cast", "ln -f pack cast", "ln -sf cast pack", "ln -
 
 
 @test(*itertools.product(WAYS_TO_LOCK, WAYS_TO_JOIN))
-def never_writes_a_locked_list_however_it_was_given(command, change):
-    vendors_game()
-    script = script_from(command)
+def never_writes_a_locked_list_however_it_was_given(shell, command, change):
+    script = vendors_script(command)
     os.chdir(subprocess.check_output(change + '; printf %s "$PWD"', shell=True))
-    refuses(script, '"./cast" is now the locked list "./pack"')
+    shell.refuses(script, '"./cast" is now the locked list "./pack"')
 
 
 @test(*itertools.product(WAYS_TO_LOCK, ["mv pack old; ln -sf old cast", "mv pack cast"]))
-def never_writes_a_locked_list_that_has_moved(command, change):
-    vendors_game()
-    script = script_from(command)
+def never_writes_a_locked_list_that_has_moved(shell, command, change):
+    script = vendors_script(command)
     subprocess.run(change, shell=True, check=True)
     is_named = command == WAYS_TO_LOCK[0]
-    refuses(script, "pack\" can't be read" if is_named else '"./cast" is now a locked list')
+    shell.refuses(script, "pack\" can't be read" if is_named else '"./cast" is now a locked list')
 
 
 @test(*itertools.product(WAYS_TO_LOCK, ["true"]),
       *itertools.product(["hunt --locked - < pack"], ["rm pack", "echo >> pack"]),
       *itertools.product(["cat pack | hunt --locked -"], ["ln -sf pack cast"]))
-def edits_a_list_that_is_not_the_locked_one(command, change):
-    vendors_game()
-    script = script_from(command)
+def edits_a_list_that_is_not_the_locked_one(shell, command, change):
+    script = vendors_script(command)
     subprocess.run(change, shell=True, check=True)
-    finishes(script, "1 reference edited, 0 renames")
+    shell.finishes(script, "1 reference edited, 0 renames")
     assert read("cast") == "ann\nann\n"
 
 
 @test(*([name] for name in HOSTILE))
-def takes_any_name_as_a_locked_list(name):
+def takes_any_name_as_a_locked_list(shell, name):
     vendors_game()
     os.rename("pack", name)
-    finishes(script_for("assets", "cast", locked=[name]), "1 reference edited, 0 renames")
+    shell.finishes(script_for("assets", "cast", locked=[name]), "1 reference edited, 0 renames")
     assert read(name) == "Ann\nann\n" and len(snapshot()) == 5
 
 
 @test(["awk"], ["cat"], ["head"])
-def refuses_if_a_tool_garbles_the_text(tool):
+def refuses_if_a_tool_garbles_the_text(shell, tool):
     script = game()
     replace_tool(tool, '$real "$@" | tr p q')
-    refuses(script, 'preparing the edits to "./cast" failed')
+    shell.refuses(script, 'preparing the edits to "./cast" failed')
 
 
 TEAR = 'echo torn > cast; : > "$0.failed"; '
@@ -435,25 +432,25 @@ TEAR = 'echo torn > cast; : > "$0.failed"; '
 @test([TEAR + "exit 1", 'editing the list "./cast" failed'],
       [TEAR + "exit 0", 'editing the list "./cast" failed'],
       [TEAR + "kill -TERM $PPID", "a signal came"])
-def restores_a_list_that_is_partly_written(fault, words):
+def restores_a_list_that_is_partly_written(shell, fault, words):
     script = game()
     before = snapshot()
     replace_tool("dd", '[ -e "$0.failed" ] && exec $real "$@"; ' + fault)
-    stops(script, words)
+    shell.stops(script, words)
     assert snapshot() == before
-    finishes(script, COUNTS)
+    shell.finishes(script, COUNTS)
 
 
 @test()
-def keeps_a_copy_of_a_list_that_it_cannot_restore():
+def keeps_a_copy_of_a_list_that_it_cannot_restore(shell):
     script = game()
     replace_tool("dd", TEAR + "exit 1")
-    result = sh(script)
+    result = shell.run(script)
     assert result.returncode == 1 and read(result.stderr.decode().split('"')[-2]) == CAST, result
 
 
 @test(*([tool] for tool in "awk cat cut dd head ln mktemp mv readlink rm sha256sum truncate wc".split()))
-def loses_no_text_whichever_call_fails(tool):
+def loses_no_text_whichever_call_fails(shell, tool):
     for call in itertools.count(1):
         os.makedirs(f"../{call}/tmp")
         os.chdir(f"../{call}")
@@ -461,7 +458,7 @@ def loses_no_text_whichever_call_fails(tool):
         write("../tools/calls")
         replace_tool(tool, f"""calls=${{0%/*}}/calls; printf x >> "$calls"; read -r made < "$calls"
                                [ ${{#made}} != {call} ] && exec $real "$@" """)
-        result = sh(script)
+        result = shell.run(script)
         if len(read("../tools/calls")) < call:
             assert result.returncode == 0 and call > 1, result
             return
@@ -470,51 +467,60 @@ def loses_no_text_whichever_call_fails(tool):
 
 
 @test()
-def spares_a_list_that_is_saved_after_the_checks():
+def spares_a_list_that_is_saved_after_the_checks(shell):
     script = game()
     replace_tool("awk", 'echo more >> cast; exec $real "$@"')
-    stops(script, '"./cast" changed just before its edit')
+    shell.stops(script, '"./cast" changed just before its edit')
     assert read("cast") == CAST + "more\n"
 
 
 @test()
-def keeps_control_characters_out_of_its_messages():
+def keeps_control_characters_out_of_its_messages(shell):
     write("assets/\x1b[2j")
     script = script_for("assets", input=b"\x1b[2J\n" * 2)
     os.remove("assets/\x1b[2j")
-    refuses(script, 'assets/?[2j" is gone')
+    shell.refuses(script, 'assets/?[2j" is gone')
 
 
 @test()
-def renames_a_folder_on_the_way_to_the_assets():
+def renames_a_folder_on_the_way_to_the_assets(shell):
     for name in "abc":
         write(f"assets/{name}/file")
-    finishes(script_for("assets/b/..", input=b"A\nB\nC\n" * 2), "0 references edited, 3 renames")
+    shell.finishes(script_for("assets/b/..", input=b"A\nB\nC\n" * 2), "0 references edited, 3 renames")
     assert sorted(os.listdir("assets")) == ["A", "B", "C"]
 
 
 @test()
-def renames_deeper_than_one_path_can_name():
+def renames_deeper_than_one_path_can_name(shell):
     half = "/".join(["x" * 250] * 10)
     os.makedirs(f"assets/{half}")
     os.symlink(half, "assets/down")
     write(f"assets/down/{half}/ann")
     script = script_for("assets", input=f"down/{half}/Ann\n".encode() * 2)
-    finishes(script, "0 references edited, 1 rename")
+    shell.finishes(script, "0 references edited, 1 rename")
     assert os.listdir(f"assets/down/{half}") == ["Ann"]
 
 
-for shell in SHELLS:
-    for function, case in TESTS:
-        folder = tempfile.mkdtemp(dir=HOME)
-        os.makedirs(folder + "/game/tmp")
-        os.mkdir(folder + "/assets")  # where CDPATH would lead
-        os.chdir(folder + "/game")
-        try:
-            function(*case)
-        except Exception:
-            print("failed:", shell, function.__name__, ascii(case))
-            raise
-        os.chdir(HOME)
-        subprocess.run(["chmod", "-R", "u+rwX", folder], check=True)
-        subprocess.run(["rm", "-r", folder], check=True)
+def run_test(function, shell, case):
+    home = os.getcwd()
+    folder = tempfile.mkdtemp(dir=home)
+    os.makedirs(folder + "/game/tmp")
+    os.mkdir(folder + "/assets")  # where CDPATH would lead
+    os.chdir(folder + "/game")
+    try:
+        function(shell, *case)
+    except Exception:
+        print("failed:", shell.command, function.__name__, ascii(case))
+        raise
+    os.chdir(home)
+    subprocess.run(["chmod", "-R", "u+rwX", folder], check=True)
+    subprocess.run(["rm", "-r", folder], check=True)
+
+
+def main():
+    for shell in [Shell("sh")] + ([Shell("bash", "--posix")] if shutil.which("bash") else []):
+        for function, case in TESTS:
+            run_test(function, shell, case)
+
+
+main()
