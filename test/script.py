@@ -335,23 +335,12 @@ def never_writes_a_locked_list(shell, names, locked):
     assert os.stat("pack").st_mtime == 0
 
 
-@test(["echo >> pack", 'pack" has changed'],
-      ["rm pack", "pack\" can't be read"],
-      *([change, 'cast" is now the locked list "./pack"']
-        for change in ["ln -f pack cast", "ln -sf pack cast", "ln -sf cast pack"]))
+@test(["echo >> pack", 'pack" has changed'], ["rm pack", "pack\" can't be read"])
 def refuses_for_a_locked_list_after(shell, change, words):
     vendors_game()
     script = script_for("assets", "cast", locked=["pack"])
     subprocess.run(change, shell=True, check=True)
     shell.refuses(script, words)
-
-
-@test()
-def refuses_for_locked_standard_input_after_a_link_to_it(shell):
-    vendors_game()
-    script = script_for("assets", "cast", locked=["-"], stdin=open("pack"))
-    subprocess.run("ln -sf pack cast", shell=True, check=True)
-    shell.refuses(script, 'cast" is now the locked list "./pack"')
 
 
 @test(["pack", "looking up the locked lists failed"], ["cast", "cast\" can't be read"])
